@@ -1,0 +1,39 @@
+# Notes
+
+## Open questions
+- **Can two shifts ever tie?** The brief sends ties downward. But if 2 down and 2 up both suit everyone, so does the written key, which is smaller. The rule is kept as written, and never has a tie to break. If "smallest" meant something else, such as the most room to spare, the suggestions would change.
+- **How far may a song move?** The brief sets no limit, so there is none. A shift of over an octave is suggested if it's the smallest that works.
+- **What if an assigned singer hasn't given her range?** She can be assigned, but the song isn't called ready until she has.
+- **May a singer take two parts of one song?** No, since she can't sing both at once. Giving her another part moves her.
+
+## Rules that must always hold
+Who may do what. Each role may also do all that those above it in this table may.
+
+| Who | May see | May do |
+|-|-|-|
+| A visitor | Nothing | Sign in, accept an invitation, or reset a password |
+| A singer | Every song and its cast, and the ranges of this year's singers | Change her own range, name and password |
+| An arranger | The same | Add a song, correct any song, and delete one that she added |
+| A director | Email addresses too | Assign singers, say who sings this year, delete any song, invite and disable people, and give roles |
+
+Keys
+1. The suggested shift keeps every assigned singer in range, and no smaller shift does. A tie goes downward.
+2. A song is only said to have no key if no shift at all suits everyone. The parts that are to blame are then named.
+3. A song with an empty part is never called ready. Nor is one with a singer whose range isn't known.
+
+Saved data
+
+4. Only a singer can change her own range. Not even a director can.
+5. Only arrangers and directors change songs. Only a director, or the arranger who added a song, deletes it.
+6. Only a director assigns singers. When a part or a song is removed, its assignments go with it.
+7. Only a director says who is singing this year.
+8. Every assignment is of one of this year's singers, to a part that exists. She has at most one part in a song.
+9. No range has its lowest note above its highest.
+
+Secrets
+
+10. The range of someone who isn't singing this year is shown only to her.
+11. Only directors see email addresses.
+
+## Other rules that a user would notice
+- Notes run from C1 to C7, and C4 is middle C. A range includes both of its ends.
