@@ -1,0 +1,32 @@
+import test_tabs { css }
+import server/scenarios { TestClient }
+import ./account { joined }
+import ./main { play }
+
+with scenarios
+
+test "a singer saves her range, and nobody else's changes" with test_tabs {
+  play(() => {
+    (ann, bo) = (joined("ann"), joined("bo"))
+    tab = ann.open_tab("/")
+    tab.type("Lowest note", "G3")
+    tab.type("Highest note", "D5")
+    tab.click("Save my range")
+    expect ann.send(Server.voices.mine()) == Range { low: 55, high: 74 }
+    expect bo.send(Server.voices.mine()) is none
+  })
+}
+
+test "a range that's upside down or missing is refused, with the reason" with test_tabs {
+  play(() => {
+    ann = joined("ann")
+    tab = ann.open_tab("/")
+    tab.type("Lowest note", "D5")
+    tab.type("Highest note", "G3")
+    tab.click("Save my range")
+    expect tab.has_text(css("form"), "The lowest note can't be above the highest.")
+    expect ann.send(Server.voices.mine()) is none
+    expect ann.send(Server.voices.save(Edit.of(none, none))) fails e
+      and e.message == "Choose your lowest and highest notes."
+  })
+}
