@@ -37,3 +37,4 @@ Secrets
 
 ## Other rules that a user would notice
 - Notes run from C1 to C7, and C4 is middle C. A range includes both of its ends.
+- Nobody joins without a director's invitation.

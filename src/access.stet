@@ -2,7 +2,11 @@
 // test the user themselves.
 import server/backend { User }
 import server/private_rows
+import ../share/roles { Role }
 import ./state { State, Voice }
+
+pub fn may_arrange(user: User) -> Bool { user.role >= Role.arranger.rank() }
+pub fn may_direct(user: User) -> Bool { user.role >= Role.director.rank() }
 
 // Returns none if the singer has given no range, or if `user` may not see it.
 pub fn voice(db: State, user: User, singer_id: Str) -> Voice? {

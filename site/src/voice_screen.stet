@@ -3,19 +3,15 @@ import editing { Draft }
 import widgets/toasts
 import ../../share/pitch { Range }
 import ../../src/voices
-import ./layout { Layout }
+import ./layout { Shell }
 import ./note_field { NoteField }
 
-view VoiceScreen() at "/" in Layout {
+view VoiceScreen() at "/" in Shell {
   live range = await Server.voices.mine()
 
   <title>"My voice"</title>
-  <header>
-    <h1>"My voice"</h1>
-    <button on.click={Server.sign_out("/")}>"Sign out"</button>
-  </header>
+  <h1>"My voice"</h1>
   <RangeForm saved={@range}/>
-  <toasts.ToastList/>
 }
 
 view RangeForm(saved: Range?) {
