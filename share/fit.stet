@@ -1,0 +1,124 @@
+// Which shifts suit a song's singers. A shift is a number of semitones, and is negative for down.
+import ./pitch { Note, Range }
+
+// No two notes are further apart than this, so no larger shift could suit anyone.
+const furthest_shift = pitch.highest_note - pitch.lowest_note
+
+pub type Shift = Int where -furthest_shift <= it <= furthest_shift
+
+// `range` is none until she has given it.
+pub data Singer { key id: Text, name: Text, range: Range? }
+
+// A part, together with the singers who are assigned to it.
+pub data Section { key id: Int, name: Text, range: Range, singers: List<Singer> }
+
+// ## What the brief asks for
+// The claims use these definitions, and the code doesn't.
+
+pub spec fn is_in_range(part: Range, voice: Range, shift: Int) -> Bool {
+  voice.low <= part.low + shift and part.high + shift <= voice.high
+}
+
+pub spec fn suits(section: Section, shift: Int) -> Bool {
+  every singer in section.singers {
+    if singer.range is some(voice) { is_in_range(section.range, voice, shift) }
+  }
+}
+
+pub spec fn suits_everyone(sections: [Section], shift: Int) -> Bool {
+  every section in sections { suits(section, shift) }
+}
+
+// ## Windows
+
+// The shifts from `lowest` to `highest`. It's empty if those have crossed.
+pub data Window { lowest: Shift = -furthest_shift, highest: Shift = furthest_shift }
+
+pub fn Window.has(self, shift: Int) -> Bool { @lowest <= shift <= @highest }
+pub fn Window.is_empty(self) -> Bool { @lowest > @highest }
+
+fn Window.overlap(self, other: Window) -> Window {
+  Window { lowest: max(@lowest, other.lowest), highest: min(@highest, other.highest) }
+}
+
+pub fn voice_window(part: Range, voice: Range) -> Window {
+  claim every shift: Int { result.has(shift) == is_in_range(part, voice, shift) }
+
+  Window { lowest: voice.low - part.low, highest: voice.high - part.high }
+}
+
+pub fn Section.window(self) -> Window {
+  claim every shift: Shift { result.has(shift) == suits(self, shift) }
+
+  var shared = Window {}
+  for singer in @singers {
+    if singer.range is some(voice) { shared = shared.overlap(voice_window(@range, voice)) }
+  }
+
+  shared
+}
+
+pub fn song_window(sections: [Section]) -> Window {
+  claim every shift: Shift { result.has(shift) == suits_everyone(sections, shift) }
+
+  var shared = Window {}
+  for section in sections { shared = shared.overlap(section.window()) }
+  shared
+}
+
+// ## The suggestion
+
+pub fn suggested_shift(sections: [Section]) -> Shift? {
+  claim if result is some(shift) { suits_everyone(sections, shift) }
+
+  // If any shift suits everyone, the suggestion is smaller, or is as small and no higher.
+  claim every other: Int {
+    if suits_everyone(sections, other) {
+      result is some(shift)
+        and (shift.abs() < other.abs() or (shift.abs() == other.abs() and shift <= other))
+    }
+  }
+
+  window = song_window(sections)
+  if window.is_empty() { return none }
+  if window.highest < 0 { window.highest } else { max(window.lowest, 0) }
+}
+
+// The order is how a list of songs is sorted.
+pub type Status = ready | needs_ranges | needs_singers | no_key
+
+// More singers or ranges can't bring back a key, so having none is what's reported first.
+pub fn status(sections: [Section]) -> Status {
+  claim (result is :ready)
+    == (not sections.is_empty()
+      and suggested_shift(sections) is not none
+      and every section in sections {
+        not section.singers.is_empty()
+          and every singer in section.singers { singer.range is not none }
+      })
+
+  claim (result is :no_key) == (suggested_shift(sections) is none)
+
+  if suggested_shift(sections) is none { return :no_key }
+  if sections.is_empty() or sections.any(section => section.singers.is_empty()) {
+    return :needs_singers
+  }
+
+  if sections.any(section => section.singers.any(singer => singer.range is none)) {
+    return :needs_ranges
+  }
+
+  :ready
+}
+
+// The harm to rule out: a group starts a ready song in its suggested key, and a note has nobody to
+// sing it, or someone has to strain for it.
+pub proof fn a_ready_song_can_be_sung(sections: [Section], section: Section, note: Note) {
+  require status(sections) is :ready and sections.has(section)
+  require section.range.low <= note <= section.range.high
+
+  claim section.singers.size >= 1
+  claim suggested_shift(sections) is some(shift) and every singer in section.singers {
+    singer.range is some(voice) and voice.low <= note + shift <= voice.high
+  }
+}

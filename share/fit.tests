@@ -1,0 +1,26 @@
+import ./examples { sung_by }
+
+test "a song stays as written if it can, and otherwise moves as little as it has to" {
+  expect suggested_shift([sung_by("C4-C5", ["G3-G5"])]) == 0
+  expect suggested_shift([sung_by("C4-C5", ["C4-C5"])]) == 0
+  expect suggested_shift([sung_by("C4-C5", ["F3-B♭4"])]) == -2
+  expect suggested_shift([sung_by("C4-C5", ["E♭4-A5"])]) == 3
+  expect suggested_shift([sung_by("C7-C7", ["C1-C1"])]) == -72
+}
+
+test "every singer of every part counts" {
+  sections = [sung_by("C4-G5", ["G3-A5", "G3-F5"]), sung_by("G2-C4", ["E2-E4"])]
+  expect song_window(sections) == Window { lowest: -3, highest: -2 }
+  expect suggested_shift(sections) == -2 and status(sections) is :ready
+}
+
+test "a song isn't ready with an empty part, an unknown range or no parts" {
+  cast = sung_by("C4-C5", ["G3-G5"])
+  expect status([cast, sung_by("C3-C4", [])]) is :needs_singers
+  expect status([cast, sung_by("C3-C4", ["C3-C4", "?"])]) is :needs_ranges
+  expect status([]) is :needs_singers
+}
+
+test "a song that has no key says so, even while a part is empty" {
+  expect status([sung_by("C4-C5", ["C4-B4"]), sung_by("C3-C4", [])]) is :no_key
+}
