@@ -1,6 +1,7 @@
 // Notes, and ranges of them.
 
 pub const octave = 12
+pub const middle_c = 60
 pub const lowest_note = 24   // C1
 pub const highest_note = 96  // C7
 

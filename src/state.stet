@@ -4,6 +4,7 @@ import server/members
 import server/private_rows { Private }
 import server/saved_state
 import server/store
+import ../share/arrangement { Arrangement }
 import ../share/pitch { Range }
 import ../share/roles { Role }
 
@@ -14,10 +15,13 @@ pub type UserName = Text
 // A singer's comfortable range, and when she last said that it was right.
 pub data Voice { range: Range, checked_at: Moment }
 
+pub data Song { arrangement: Arrangement, added_by: Text, changed_by: Text, changed_at: Moment }
+
 pub type State {
   // By user id. Show these to others, and not email addresses.
   pub names: store.Table<Text, UserName> = store.Table(),
   pub voices: store.Table<Text, Private<Voice>> = store.Table(),  // by user id
+  pub songs: store.Table<Text, Song> = store.Table(),             // by id
 }
 
 pub State is store.Tables
@@ -42,16 +46,30 @@ pub State is saved_state.Stored {
   // This runs after every change, whichever mutation, job or sign-up made it. If a rule is broken,
   // nothing is saved.
   fn rules(before: State, after: State, edit tx: saved_state.Tx) {
-    State { names, voices } = after
+    State { names, voices, songs } = after
+    is_director = tx.role >= Role.director.rank()
 
     only_own_name = names.all_changes(before.names, (member_id, _, _) => member_id == tx.user_id)
-    tx.guard_rule(
-      "only a director can set someone else's name",
-      only_own_name or tx.role >= Role.director.rank(),
-    )
+    tx.guard_rule("only a director can set someone else's name", only_own_name or is_director)
 
     only_own_range = voices.all_changes(before.voices, (singer_id, _, _) => singer_id == tx.user_id)
     kept_ranges = tx.keeps_rule("only a singer can change her own range", only_own_range)
     proved require kept_ranges
+
+    only_arrangers = songs.all_changes(before.songs, (_, _, _) => tx.role >= Role.arranger.rank())
+    kept_songs = tx.keeps_rule("only arrangers and directors change songs", only_arrangers)
+    proved require kept_songs
+
+    only_own_songs = songs.all_changes(
+      before.songs,
+      (_, old_song, new_song) => match (old_song, new_song) {
+        (some(deleted), none) => is_director or deleted.added_by == tx.user_id
+        (some(was), some(now)) => now.added_by == was.added_by
+        (none, _) => new_song?.added_by == tx.user_id
+      },
+    )
+    kept_deletion =
+      tx.keeps_rule("only a director or whoever added a song deletes it", only_own_songs)
+    proved require kept_deletion
   }
 }

@@ -1,11 +1,13 @@
 // These tests break each rule in `State.rules` on purpose. The mutations never do, so nothing else
 // would notice if a rule were weakened or removed.
+import ./group { shenandoah }
 
 // Returns whether the rules let `user_id` make this edit, starting from a State in which Ann has
-// a range.
+// a range, and Ari has added a song.
 fn is_allowed(user_id: Str, role: Int = 0, make_edit: fn(edit State)) -> Bool {
   var before = State {}
   before.voices.insert("ann", voice_of("ann", 55, 74))
+  before.songs.insert("song", song_by("ari"))
   var after = copy before, tx = saved_state.fake_tx(user_id, Moment.epoch(), role)
   make_edit(edit after)
   saved_state.run_rules(before, after, edit tx)
@@ -30,4 +32,24 @@ test "only a singer can change her own range" {
 
 fn voice_of(id: Str, low: Int, high: Int) -> Private<Voice> {
   Private(id, Voice { range: Range { low, high }, checked_at: Moment.epoch() })
+}
+
+test "only arrangers and directors change songs" {
+  (singer, arranger) = (Role.singer.rank(), Role.arranger.rank())
+  corrected = Song { ..song_by("ari"), changed_by: "bo" }
+  expect is_allowed("bo", arranger, current => current.songs.put("song", corrected))
+  expect not is_allowed("bo", singer, current => current.songs.put("song", corrected))
+  expect not is_allowed("bo", singer, current => current.songs.put("new", song_by("bo")))
+}
+
+test "only a director or whoever added a song deletes it" {
+  (arranger, director) = (Role.arranger.rank(), Role.director.rank())
+  expect is_allowed("ari", arranger, current => current.songs.remove("song"))
+  expect is_allowed("dee", director, current => current.songs.remove("song"))
+  expect not is_allowed("bo", arranger, current => current.songs.remove("song"))
+  expect not is_allowed("bo", arranger, current => current.songs.put("song", song_by("bo")))
+}
+
+fn song_by(id: Str) -> Song {
+  Song { arrangement: shenandoah(), added_by: id, changed_by: id, changed_at: Moment.epoch() }
 }

@@ -1,0 +1,62 @@
+// What arrangers do to the song book.
+import calls { Edit, Seen }
+import unicode
+import server/backend { Tx, User }
+import ../share/arrangement { Arrangement, Part }
+import ./access
+import ./state { Song, State }
+
+export query to_correct(user: User, db: State, id: Text) -> Arrangement {
+  access.song(db, user, id, :correct).arrangement
+}
+
+// Returns the new song's id.
+export mutation add(user: User, edit db: State, edit tx: Tx, written: Arrangement) -> Text {
+  access.check_arranger(user)
+  check_part_names(written.parts)
+  id = tx.new_id()
+  db.songs.insert(id, Song {
+    arrangement: written,
+    added_by: user.id,
+    changed_by: user.id,
+    changed_at: tx.now,
+  })
+
+  id
+}
+
+export mutation correct(
+  user: User,
+  edit db: State,
+  edit tx: Tx,
+  id: Text,
+  change: Edit<Arrangement>,
+) -> Arrangement {
+  saved = access.song(db, user, id, :correct)
+  corrected = change.over(saved.arrangement)
+  if corrected == saved.arrangement { return corrected }
+  check_part_names(corrected.parts)
+  db.songs.put(id, Song {
+    ..saved,
+    arrangement: corrected,
+    changed_by: user.id,
+    changed_at: tx.now,
+  })
+
+  corrected
+}
+
+export mutation delete(user: User, edit db: State, id: Text, seen: Seen<Arrangement>) {
+  seen.check_unchanged(access.song(db, user, id, :delete).arrangement)
+  db.songs.remove(id)
+}
+
+// A clash is explained by its parts' names, so those have to tell them apart.
+fn check_part_names(parts: [Part]) {
+  var names = Set<Text>()
+  for i, part in parts {
+    if not names.add(unicode.name_key(part.name)) {
+      fail calls.invalid("Another part already has this name.", field: "parts[{i}].name")
+    }
+  }
+}
