@@ -11,9 +11,9 @@ pub fn may_direct(user: User) -> Bool { user.role >= Role.director.rank() }
 
 // Returns none if the singer has given no range, or if `user` may not see it.
 pub fn voice(db: State, user: User, singer_id: Str) -> Voice? {
-  claim if result is not none { singer_id == user.id }
+  claim if result is not none { singer_id == user.id or db.roster.has(singer_id) }
 
-  if singer_id != user.id { return none }
+  if singer_id != user.id and not db.roster.has(singer_id) { return none }
   stored = try db.voices.get(singer_id)
   stored.read(private_rows.read_as(singer_id))
 }
@@ -24,7 +24,7 @@ pub fn check_arranger(user: User) {
   }
 }
 
-pub type SongAction = read | correct | delete
+pub type SongAction = read | correct | delete | cast
 
 pub fn may_delete(user: User, saved: Song) -> Bool {
   may_direct(user) or (may_arrange(user) and saved.added_by == user.id)
@@ -32,6 +32,10 @@ pub fn may_delete(user: User, saved: Song) -> Bool {
 
 // Returns the song if `user` may do `action` to it. Otherwise the page shows why they may not.
 pub fn song(db: State, user: User, id: Str, action: SongAction) -> Song {
+  if action is :cast and not may_direct(user) {
+    fail calls.forbidden("Only a director can assign singers.")
+  }
+
   if action is not :read { check_arranger(user) }
   saved = db.songs.get(id) else fail calls.not_found("That song isn't in the book any more.")
   if action is :delete and not may_delete(user, saved) {

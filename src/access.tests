@@ -1,9 +1,14 @@
+import calls { Seen }
 import server/access_test { Customer }
 import server/scenarios { anonymous }
 import server/two_worlds
+import ../share/arrangement { Arrangement }
 import ./account { joined, signed_in }
+import ./group { alto, shenandoah }
 import ./main { play }
 import ./people { invited }
+import ./songs
+import ./casting
 
 // This fails if a user can see or change what's another's, or use what's only for directors. It
 // finds each export by itself, so the list has only what the group is meant to share.
@@ -12,7 +17,7 @@ test "each route keeps users apart" with scenarios {
   access_test.run(play, set_up_users, [
     :shared("/_calls/account/join"),
     :shared("/_calls/reset/*"),
-    :shared("/_calls/songs/to_correct /_calls/songs/correct"),
+    :shared("/_calls/book/* /_calls/songs/to_correct /_calls/songs/correct"),
   ])
 }
 
@@ -38,10 +43,12 @@ fn set_up_users(name: Str) -> Customer {
   expect signed_out.post("/_calls/sign_out", "").status() == 204
   (arranger, _) = invited("arranger-{name}", :arranger)
   (leaver, leaver_id) = invited("left-{name}", :arranger)
+  song_id = arranger.send(Server.songs.add(Arrangement { ..shenandoah(), title: name }))
+  director.send(Server.casting.place(song_id, leaver_id, Seen.of(none), alto))
   Customer {
     people: [arranger, user],
     staff: [copy director],
-    staff_only: ["/_calls/people/*"],
+    staff_only: ["/_calls/people/* /_calls/casting/* /_calls/roster/set_singing"],
     refused: [(signed_out, "/_calls/account/me")],
     leavers: [(leaver, director.new_call(Server.people.set_disabled(leaver_id, true)))],
   }

@@ -1,8 +1,14 @@
 // The people and the song that the scenes share.
+import calls { Edit, ExportCall, Seen }
 import server/scenarios { TestClient }
-import ../share/arrangement { Arrangement, Part }
+import ../share/arrangement { Arrangement, Part, PartId }
 import ../share/examples { notes }
+import ./account { signed_in }
+import ./book
 import ./people { invited }
+import ./voices
+import ./songs
+import ./casting
 
 pub const soprano = 1
 pub const alto = 2
@@ -22,3 +28,60 @@ pub fn shenandoah() -> Arrangement {
 }
 
 pub fn new_arranger(name: Str = "ari") -> TestClient { invited(name, :arranger).0 }
+
+pub data Member { client: TestClient, id: Text }
+
+// A range of "?" is one that she hasn't given.
+pub fn new_singer(name: Str, range: Str) -> Member {
+  (client, id) = invited(name)
+  member = Member { client, id }
+  if range != "?" { member.set_range(range) }
+  member
+}
+
+pub fn Member.set_range(self, range: Str) {
+  _ = @client.send(Server.voices.save(Edit.of(@client.send(Server.voices.mine()), notes(range))))
+}
+
+pub data Group {
+  director: TestClient,
+  arranger: TestClient,
+  sue: Member,
+  ali: Member,
+  bob: Member,
+  song_id: Text,
+}
+
+// Shenandoah with a singer on each part. Sue can take shifts from -7 to -2, Ali from -4 to 3, and
+// Bob from -3 to 5. So -3 and -2 suit everyone.
+pub fn Group.new() -> Group {
+  arranger = new_arranger()
+  choir = Group {
+    director: signed_in("director"),
+    song_id: arranger.send(Server.songs.add(shenandoah())),
+    arranger,
+    sue: new_singer("sue", "G3-F5"),
+    ali: new_singer("ali", "F3-D5"),
+    bob: new_singer("bob", "E2-E4"),
+  }
+
+  choir.place(choir.sue, none, soprano)
+  choir.place(choir.ali, none, alto)
+  choir.place(choir.bob, none, bass)
+  choir
+}
+
+pub fn Group.placing(self, singer: Member, from: PartId?, to: PartId?) -> ExportCall<()> {
+  Server.casting.place(@song_id, singer.id, Seen.of(from), to)
+}
+
+pub fn Group.place(self, singer: Member, from: PartId?, to: PartId?) {
+  @director.send(@placing(singer, from, to))
+}
+
+pub fn Group.song(self) -> book.Song { @director.send(Server.book.song(@song_id)) }
+
+// Gives a line for each part, such as "Alto: ali sue".
+pub fn Group.cast(self) -> List<Text> {
+  @song().sections.map(section => "{section.name}: {section.singers.map(it => it.name).join(" ")}")
+}

@@ -12,6 +12,7 @@ import ./account { UserName }
 import ./account_mail
 import ../share/roles
 import ../share/roles { Role }
+import ./roster
 import ./state { database, State }
 
 // If the role went to whoever joined first, a stranger could take over a new server. If no
@@ -65,12 +66,14 @@ Invitation is backend.Change {
     member = password_reset.invite(edit tx, @email, members.as_staff(staff), database)
     members.set_role(edit tx, member.id, @role.rank(), members.as_staff(staff), database)
     db.names.put(member.id, @name)
+    db.roster.put(member.id, ())
   }
 }
 
 // Removes someone who hasn't accepted, which ends their link and frees their address.
 export mutation withdraw(staff: Staff, edit db: State, edit tx: Tx, id: Text) {
   members.withdraw_invitation(edit tx, id, members.as_staff(staff), database)
+  roster.leave(edit db, id)
   db.names.remove(id)
 }
 
@@ -78,16 +81,17 @@ export mutation set_role(staff: Staff, edit _db: State, edit tx: Tx, id: Text, r
   members.set_role(edit tx, id, role.rank(), members.as_staff(staff), database)
 }
 
-// For someone who has left. They're signed out and can't sign in, and their rows stay.
+// For someone who has left. They're signed out and can't sign in, and give up their parts.
 export mutation set_disabled(
   staff: Staff,
-  edit _db: State,
+  edit db: State,
   edit tx: Tx,
   id: Text,
   is_disabled: Bool,
 ) {
   if is_disabled {
     members.disable(edit tx, id, members.as_staff(staff), database)
+    roster.leave(edit db, id)
   } else {
     members.enable(edit tx, id, members.as_staff(staff), database)
   }

@@ -3,8 +3,11 @@ import server/backend
 import server/http
 import ./account
 import ./account_mail
+import ./book
+import ./casting
 import ./people
 import ./reset
+import ./roster
 import ./songs
 import ./state { database }
 import ./voices
@@ -19,8 +22,11 @@ pub fn config() -> http.Config {
 // A file's add_routes serves its queries and mutations.
 pub fn add(edit router: backend.Router) {
   account.add_routes(edit router)
+  book.add_routes(edit router)
+  casting.add_routes(edit router)
   people.add_routes(edit router)
   reset.add_routes(edit router)
+  roster.add_routes(edit router)
   songs.add_routes(edit router)
   voices.add_routes(edit router)
   backend.add_sign_out(edit router, database)

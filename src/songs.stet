@@ -4,6 +4,7 @@ import unicode
 import server/backend { Tx, User }
 import ../share/arrangement { Arrangement, Part }
 import ./access
+import ./casting
 import ./state { Song, State }
 
 export query to_correct(user: User, db: State, id: Text) -> Arrangement {
@@ -43,12 +44,14 @@ export mutation correct(
     changed_at: tx.now,
   })
 
+  casting.release_removed_parts(edit db, id)
   corrected
 }
 
 export mutation delete(user: User, edit db: State, id: Text, seen: Seen<Arrangement>) {
   seen.check_unchanged(access.song(db, user, id, :delete).arrangement)
   db.songs.remove(id)
+  casting.release_removed_parts(edit db, id)
 }
 
 // A clash is explained by its parts' names, so those have to tell them apart.

@@ -4,7 +4,7 @@ import server/members
 import server/private_rows { Private }
 import server/saved_state
 import server/store
-import ../share/arrangement { Arrangement }
+import ../share/arrangement { Arrangement, PartId }
 import ../share/pitch { Range }
 import ../share/roles { Role }
 
@@ -17,14 +17,29 @@ pub data Voice { range: Range, checked_at: Moment }
 
 pub data Song { arrangement: Arrangement, added_by: Text, changed_by: Text, changed_at: Moment }
 
+pub data AssignmentIndexes { singer: store.Index<Text> }
+
+pub AssignmentIndexes is store.Indexes<(Text, Text), PartId> {
+  fn add_keys(edit self, key: (Text, Text), _part: PartId) { @singer.add(key.1) }
+}
+
 pub type State {
   // By user id. Show these to others, and not email addresses.
   pub names: store.Table<Text, UserName> = store.Table(),
   pub voices: store.Table<Text, Private<Voice>> = store.Table(),  // by user id
   pub songs: store.Table<Text, Song> = store.Table(),             // by id
+  pub roster: store.Table<Text, ()> = store.Table(),              // the ids of this year's singers
+
+  // By song and singer, so nobody can have two parts in one song.
+  pub assignments: store.Table<(Text, Text), PartId, store.InMemory, AssignmentIndexes> =
+    store.Table(),
 }
 
 pub State is store.Tables
+
+pub fn State.has_part(self, song_id: Str, part_id: PartId) -> Bool {
+  @songs.get(song_id) is some(song) and song.arrangement.has_part(part_id)
+}
 
 pub const database = saved_state.Database<State>.new()
 
@@ -46,7 +61,7 @@ pub State is saved_state.Stored {
   // This runs after every change, whichever mutation, job or sign-up made it. If a rule is broken,
   // nothing is saved.
   fn rules(before: State, after: State, edit tx: saved_state.Tx) {
-    State { names, voices, songs } = after
+    State { names, voices, songs, roster, assignments } = after
     is_director = tx.role >= Role.director.rank()
 
     only_own_name = names.all_changes(before.names, (member_id, _, _) => member_id == tx.user_id)
@@ -71,5 +86,42 @@ pub State is saved_state.Stored {
     kept_deletion =
       tx.keeps_rule("only a director or whoever added a song deletes it", only_own_songs)
     proved require kept_deletion
+
+    only_removed_parts = assignments.all_changes(before.assignments, (key, old_part, new_part) => {
+      new_part is none and old_part is some(part_id) and not after.has_part(key.0, part_id)
+    })
+
+    kept_cast = tx.keeps_rule("only a director assigns singers", is_director or only_removed_parts)
+    proved require kept_cast
+
+    only_directors = roster.all_changes(before.roster, (_, _, _) => is_director)
+    kept_roster = tx.keeps_rule("only a director says who is singing this year", only_directors)
+    proved require kept_roster
+  }
+
+  // Each reference takes two rules, since a change at either end could break it.
+  fn invariants(before: State, after: State, edit checks: saved_state.Checks) {
+    State { songs, roster, assignments, .. } = after
+
+    are_real = assignments.all_changes(before.assignments, (key, _, new_part) => {
+      part_id = new_part else return true
+      after.has_part(key.0, part_id) and roster.has(key.1)
+    })
+
+    kept_real =
+      checks.keeps_rule("only this year's singers are assigned, to parts that exist", are_real)
+    proved require kept_real
+
+    parts_are_kept = songs.all_changes(before.songs, (id, _, _) => {
+      assignments.all().under(id).values().all(part_id => after.has_part(id, part_id))
+    })
+
+    checks.guard_rule("nobody is left on a part that's removed", parts_are_kept)
+
+    leavers_are_released = roster.all_changes(before.roster, (id, _, _) => {
+      roster.has(id) or assignments.count_by(it => it.singer, id) == 0
+    })
+
+    checks.guard_rule("a singer who leaves keeps no parts", leavers_are_released)
   }
 }

@@ -77,7 +77,7 @@ view AccountMenu(person: Person) {
   fn disable() {
     is_sure = await dialog.confirm(
       "Disable {person.name}'s account?",
-      detail: "They'll be signed out, and can't sign in again.",
+      detail: "They'll be signed out and taken off all their parts, and can't sign in again.",
       accept: "Disable",
       is_destructive: true,
     )

@@ -1,0 +1,99 @@
+import calls { Edit }
+import tasks
+import server/scenarios
+import ./group { Group, alto, bass, new_singer, shenandoah, soprano }
+import ./main { play }
+import ./people { invited }
+import ./roster
+import ./songs
+
+with scenarios
+
+test "a singer who is given another part leaves the first, and the song is no longer ready" {
+  play(() => {
+    choir = Group()
+    expect choir.song().status is :ready and choir.song().suggested_shift == -2
+    choir.place(choir.sue, soprano, alto)
+    expect choir.cast() == ["Soprano: ", "Alto: ali sue", "Bass: bob"]
+    expect choir.song().status is :needs_singers
+    choir.place(choir.ali, alto, none)
+    expect choir.cast() == ["Soprano: ", "Alto: sue", "Bass: bob"]
+  })
+}
+
+test "only a director assigns singers, or says who sings this year" {
+  play(() => {
+    choir = Group()
+    for client in [copy choir.sue.client, copy choir.arranger] {
+      for call in [
+        choir.placing(choir.sue, soprano, alto),
+        choir.placing(choir.sue, soprano, none),
+        Server.roster.set_singing(choir.sue.id, false),
+      ] {
+        expect client.send(call) fails e and e.kind is :forbidden
+      }
+    }
+  })
+}
+
+test "a part keeps its singers when it's renamed or moved, and loses them when it's removed" {
+  play(() => {
+    choir = Group()
+    var duet = shenandoah()
+    _ = duet.parts.remove(1)
+    duet.parts.swap(0, 1)
+    duet.parts[1].name = "Solo"
+    _ = choir.arranger.send(Server.songs.correct(choir.song_id, Edit.of(shenandoah(), duet)))
+    expect choir.cast() == ["Bass: bob", "Solo: sue"]
+    expect choir.place(choir.ali, none, alto) fails e
+      and e.message == "That part has been removed from the song."
+
+    _ = choir.arranger.send(Server.songs.correct(choir.song_id, Edit.of(duet, shenandoah())))
+    expect choir.cast() == ["Soprano: sue", "Alto: ", "Bass: bob"]
+  })
+}
+
+test "a singer who leaves or is disabled gives up her parts, and can't be given one" {
+  play(() => {
+    choir = Group()
+    id = copy choir.bob.id
+    choir.director.send(
+      each(Server.roster.set_singing(id, false), Server.people.set_disabled(id, true))
+    )
+    expect choir.cast()[2] == "Bass: " and choir.song().status is :needs_singers
+    expect choir.place(choir.bob, none, bass) fails e
+      and e.message == "That person isn't singing this year."
+  })
+}
+
+test "someone whose account is disabled can't be one of this year's singers" {
+  play(() => {
+    choir = Group()
+    choir.director.send(Server.people.set_disabled(choir.bob.id, true))
+    expect choir.director.send(Server.roster.set_singing(choir.bob.id, true)) fails e
+      and e.message.contains("Their account is disabled.")
+  })
+}
+
+test "of two directors who move a singer at once, one is told that she has moved" {
+  play(() => {
+    (choir, (dee, _)) = (Group(), invited("dee", :director))
+    (directors, parts) = ([copy choir.director, dee], [alto, bass])
+    replies = simulate(only: [], () => {
+      tasks.map_index(2, i => directors[i].post_call(choir.placing(choir.sue, soprano, parts[i])))
+    })
+
+    expect replies.count(reply => reply.status() == 200) == 1
+    expect replies.count(reply => reply.contains("has just been changed")) == 1
+    expect choir.cast().count(line => line.contains("sue")) == 1
+  })
+}
+
+test "a singer who is assigned just as she leaves ends up with no part" {
+  play(() => {
+    (choir, tom) = (Group(), new_singer("tom", "C3-A4"))
+    both = [choir.placing(tom, none, bass), Server.roster.set_singing(tom.id, false)]
+    _ = simulate(only: [], () => tasks.map_index(2, i => choir.director.post_call(both[i])))
+    expect choir.cast()[2] == "Bass: bob"
+  })
+}
