@@ -13,6 +13,7 @@
 
 /* Fields that sit side by side while there's room. */
 .fields { display: grid; grid-template-columns: repeat(auto-fit, minmax(12rem, 1fr)); gap: 1rem; align-items: start }
+.remarks { white-space: pre-line; overflow-wrap: anywhere; max-width: 70ch }
 .columns.top { align-items: start }
 
 .lobby { max-width: 28rem; padding-top: 10vh }

@@ -1,3 +1,4 @@
+import test_tabs { BrowserTab, css }
 import server/scenarios { anonymous }
 import ./account { joined, signed_in }
 import ./group { new_arranger, shenandoah }
@@ -56,5 +57,89 @@ test "a caller who skips the page can't save parts that make no sense" {
       body = `{"written":{"title":"Song","parts":[PARTS]}}`.replace("PARTS", parts)
       expect ari.post("/_calls/songs/add", body).contains(answer)
     }
+  })
+}
+
+// ## Through the page
+
+fn fill_part(tab: BrowserTab, number: Int, low: Str, high: Str) {
+  tab.type("Lowest note of part {number}", low)
+  tab.type("Highest note of part {number}", high)
+}
+
+test "an arranger writes up a song, corrects it and deletes it" with test_tabs {
+  play(() => {
+    tab = new_arranger().open_tab("/songs/new")
+    tab.type("Title", "Lida Rose")
+    tab.type("Written key", "B♭ major")
+    tab.click("Barbershop")
+    tab.click("Remove part 3")
+    fill_part(tab, 1, "D4", "C5")
+    fill_part(tab, 2, "F3", "F4")
+    fill_part(tab, 3, "F2", "B♭3 / A♯3")
+    tab.click("Add to the book")
+    expect tab.is_visible("Written in B♭ major")
+    expect tab.texts(css(".part-label")) == ["Tenor D4–C5", "Lead F3–F4", "Bass F2–B♭3"]
+
+    tab.click("Edit song")
+    fill_part(tab, 2, "F3", "G4")
+    tab.click("Move part 2 up")
+    tab.click("Save changes")
+    expect tab.texts(css(".part-label")) == ["Lead F3–G4", "Tenor D4–C5", "Bass F2–B♭3"]
+
+    address = tab.address()
+    tab.click("Delete song")
+    tab.click("Delete")
+    expect tab.address() == "/"
+    tab.visit(address)
+    expect tab.is_visible("That song isn't in the book any more.")
+  })
+}
+
+test "each mistake in a song is explained, and what was typed stays" with test_tabs {
+  play(() => {
+    tab = new_arranger().open_tab("/songs/new")
+    tab.type("Title", "Duet")
+    tab.click("Add to the book")
+    expect tab.has_text(css("form"), "A song needs from 1 to 24 parts.")
+    for number in 1..=2 {
+      tab.click("Add a part")
+      tab.type("Name of part {number}", if number == 1 { "Lead" } else { "lead " })
+      fill_part(tab, number, "C5", "C4")
+    }
+
+    tab.click("Add to the book")
+    expect tab.has_text(css("form"), "The lowest note can't be above the highest.")
+    for number in 1..=2 { fill_part(tab, number, "C4", "C5") }
+    tab.click("Add to the book")
+    expect tab.texts(css(".field-error")) == ["Another part already has this name."]
+    expect tab.value("Title") == "Duet"
+  })
+}
+
+test "two arrangers correct different parts at once, and neither's work is lost" with test_tabs {
+  play(() => {
+    (ari, ash) = (new_arranger("ari"), new_arranger("ash"))
+    editor = "/songs/{ari.send(Server.songs.add(shenandoah()))}/edit"
+    (first, second) = (ari.open_tab(editor), ash.open_tab(editor))
+    fill_part(first, 1, "D4", "A5")
+    fill_part(second, 3, "F2", "B3")
+    first.click("Save changes")
+    second.click("Save changes")
+    expect second.address() == editor  // The first press stops to show Ari's change.
+    second.click("Save changes")
+    expect second.texts(css(".part-label")) == ["Soprano D4–A5", "Alto A3–B4", "Bass F2–B3"]
+  })
+}
+
+test "a singer isn't offered the editor" with test_tabs {
+  play(() => {
+    address = "/songs/{new_arranger().send(Server.songs.add(shenandoah()))}"
+    tab = joined("ann").open_tab(address)
+    expect not tab.is_visible("Edit song") and not tab.is_visible("Delete song")
+    tab.visit("{address}/edit")
+    expect tab.is_visible("Only arrangers and directors can change the song book.")
+    tab.visit("/songs/new")
+    expect tab.is_visible("Only arrangers and directors can add songs.")
   })
 }

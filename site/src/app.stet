@@ -7,6 +7,8 @@ import ./account_screen
 import ./people_screen
 import ./reset_screens
 import ./sign_in { SignInForm }
+import ./song_editor
+import ./song_screen
 import ./voice_screen
 
 // The page's settings, which an ordinary app leaves as they are.

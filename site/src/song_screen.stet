@@ -1,0 +1,65 @@
+// One song: its key, the shifts that suit its singers, and who sings what.
+import calls
+import icons { Icon }
+import router
+import widgets/dialog
+import widgets/relative_time { RelativeTime }
+import ../../src/account
+import ../../src/book { Song }
+import ../../src/songs
+import ./layout { Shell }
+
+view SongScreen(id: Text) at "/songs/{id}" in Shell {
+  live song = await Server.book.song(id)
+  live me = await Server.account.me()
+
+  <title>{@song.arrangement.title}</title>
+  <SongHeader song={@song} may_edit={@me.may_arrange}/>
+  <ul class="list">
+    for section in @song.sections {
+      <li class="part-label">"{section.name} {section.range.label()}"</li>
+    }
+  </ul>
+  if not @song.arrangement.remarks.is_blank() {
+    <section>
+      <h2>"Remarks"</h2>
+      <p class="remarks">{@song.arrangement.remarks}</p>
+    </section>
+  }
+  <small class="muted">
+    "{@song.changed_by} last changed this arrangement "
+    <RelativeTime at={@song.changed_at} is_past={true}/>
+    "."
+  </small>
+}
+
+view SongHeader(song: Song, may_edit: Bool) {
+  live written = song.arrangement
+  live decision = calls.deciding_on(@written)
+  live key_line = @written.written_key.map(it => "Written in {it.label}") else ""
+
+  fn delete() {
+    is_sure = await dialog.confirm(
+      "Delete {@written.title}?",
+      detail: "Its parts and who sings them go too. This can't be undone.",
+      accept: "Delete",
+      is_destructive: true,
+    )
+    if not is_sure { return }
+    await Server.songs.delete(song.id, @decision.seen)
+    router.replace("/")
+  }
+
+  <header>
+    <hgroup>
+      <h1>{@written.title}</h1>
+      <p>{[@written.credit, @key_line].filter(it => not it.is_blank()).join(" · ")}</p>
+    </hgroup>
+    if song.may_delete {
+      <button class="ghost" on.click={await delete()}>"Delete song"</button>
+    }
+    if may_edit {
+      <a class="button" href="/songs/{song.id}/edit"><Icon name={icons.pencil}/>"Edit song"</a>
+    }
+  </header>
+}
