@@ -66,6 +66,19 @@ pub fn song_window(sections: [Section]) -> Window {
   shared
 }
 
+pub fn count_out_of_range(sections: [Section], shift: Shift) -> Int {
+  claim (result == 0) == suits_everyone(sections, shift)
+
+  sections.sum(section => section.singers.count(singer => {
+    singer.range is some(voice) and not voice_window(section.range, voice).has(shift)
+  }))
+}
+
+// Until this is true every shift works, which isn't worth showing.
+pub fn has_known_range(sections: [Section]) -> Bool {
+  sections.any(section => section.singers.any(singer => singer.range is not none))
+}
+
 // ## The suggestion
 
 pub fn suggested_shift(sections: [Section]) -> Shift? {

@@ -30,6 +30,9 @@ pub table SongKey | label: Str {
   b_minor         | "B minor"
 }
 
+// As a chord chart has it, such as "E♭" or "Cm".
+pub fn SongKey.short_label(self) -> Text { @label.replace(" major", "").replace(" minor", "m") }
+
 // The key's home note, in the octave that begins at middle C.
 pub fn SongKey.home_note(self) -> Int { pitch.middle_c + Int(self) % octave }
 

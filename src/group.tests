@@ -85,3 +85,5 @@ pub fn Group.song(self) -> book.Song { @director.send(Server.book.song(@song_id)
 pub fn Group.cast(self) -> List<Text> {
   @song().sections.map(section => "{section.name}: {section.singers.map(it => it.name).join(" ")}")
 }
+
+pub fn Group.song_address(self) -> Text { "/songs/{@song_id}" }

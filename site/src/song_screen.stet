@@ -4,17 +4,34 @@ import icons { Icon }
 import router
 import widgets/dialog
 import widgets/relative_time { RelativeTime }
+import ../../share/clash
+import ../../share/fit { Shift }
 import ../../src/account
 import ../../src/book { Song }
 import ../../src/songs
 import ./layout { Shell }
+import ./shift_strip { ShiftStrip }
+import ./verdict { Verdict }
 
-view SongScreen(id: Text) at "/songs/{id}" in Shell {
+// `shift` is one that's being tried out. It's in the address, so a link shows others the same.
+view SongScreen(id: Text, edit shift: Shift? = none) at "/songs/{id}" in Shell {
   live song = await Server.book.song(id)
   live me = await Server.account.me()
+  live shown =
+    @shift else @song.suggested_shift else clash.closest_shift(fit.song_window(@song.sections))
 
   <title>{@song.arrangement.title}</title>
   <SongHeader song={@song} may_edit={@me.may_arrange}/>
+  <Verdict song={@song}/>
+  if fit.has_known_range(@song.sections) {
+    <div class="stack">
+      <hgroup>
+        <h2>"Try a shift"</h2>
+        <p>"Each step is a semitone. Pick one to see who would be out of range."</p>
+      </hgroup>
+      <ShiftStrip song={@song} shown={@shown} on.pick={@shift = value}/>
+    </div>
+  }
   <ul class="list">
     for section in @song.sections {
       <li class="part-label">"{section.name} {section.range.label()}"</li>

@@ -1,0 +1,88 @@
+// What the screens say about keys, against answers that were worked out by hand from `Group.new`.
+import test_tabs { BrowserTab, css }
+import server/scenarios { becomes_true }
+import ./group { Group, alto, bass, new_singer, soprano }
+import ./main { play }
+
+with scenarios
+
+fn verdict(tab: BrowserTab) -> List<Text> {
+  tab.texts(css(".verdict .badge, .verdict h2, .verdict h3, .verdict p"))
+}
+
+test "a ready song gives its key, and marks each shift that suits everyone" with test_tabs {
+  play(() => {
+    choir = Group()
+    tab = choir.sue.client.open_tab(choir.song_address())
+    expect verdict(tab) == [
+      "Ready",
+      "Sing it in C major, down 2 semitones",
+      "Any shift from −3 to −2 keeps everyone in range.",
+    ]
+    expect tab.texts(css(".shift.fits strong")) == ["−3", "−2"]
+    expect tab.texts(css(".shift.suggested strong")) == ["−2"]
+    expect tab.texts(css(".shift span")).join(" ") == "A♭ A B♭ B C D♭ D E♭ E F G♭ G A♭"
+    expect tab.texts(css(".shift:not(.fits) small")).join(" ").replace(" out", "")
+      == "2 2 1 1 1 1 1 1 2 2 3"
+  })
+}
+
+test "a song with an empty part or an unknown range isn't called ready" with test_tabs {
+  play(() => {
+    choir = Group()
+    choir.place(choir.sue, soprano, none)
+    tab = choir.ali.client.open_tab(choir.song_address())
+    so_far = "The singers so far could sing it in D major, as written."
+    expect verdict(tab) == ["Needs singers", "Not ready yet", so_far, "Nobody is singing Soprano."]
+    expect tab.is_visible("as written: suits everyone so far")
+
+    choir.place(new_singer("una", "?"), none, soprano)
+    tab.reload()
+    expect verdict(tab)
+      == ["Needs ranges", "Not ready yet", so_far, "We're waiting for a range from una."]
+  })
+}
+
+test "when a singer's new range leaves no key, an open screen names the parts" with test_tabs {
+  play(() => {
+    choir = Group()
+    choir.place(new_singer("tom", "D2-D4"), none, bass)
+    tab = choir.ali.client.open_tab(choir.song_address())
+    choir.bob.set_range("A2-E4")
+    expect becomes_true(15s, () => tab.is_visible("No key suits everyone"))
+    expect verdict(tab) == [
+      "No key fits",
+      "No key suits everyone",
+      "Soprano pulls the key down",
+      "It's written up to G5, and sue can't go above F5. It needs a shift of −2 or lower.",
+      "Bass pulls the key up",
+      "It's written down to G2, and bob can't go below A2. It needs a shift of +2 or higher.",
+      "It comes closest in D major, as written, where nobody is out by more than 2 semitones.",
+    ]
+    expect tab.count(css(".shift.fits")) == 0
+  })
+}
+
+test "a part that's too wide for its singer pulls both ways" with test_tabs {
+  play(() => {
+    choir = Group()
+    choir.ali.set_range("B♭3-A4")
+    tab = choir.ali.client.open_tab(choir.song_address())
+    expect tab.texts(css(".pulls h3, .pulls p")) == [
+      "Alto pulls both ways",
+      "It's written down to A3, and ali can't go below B♭3. It needs a shift of +1 or higher.",
+      "It's written up to B4, and ali can't go above A4. It needs a shift of −2 or lower.",
+    ]
+  })
+}
+
+test "the strip reaches shifts of over half an octave" with test_tabs {
+  play(() => {
+    choir = Group()
+    choir.sue.set_range("F3-B4")
+    choir.ali.set_range("C3-D5")
+    choir.bob.set_range("A1-E4")
+    tab = choir.ali.client.open_tab(choir.song_address())
+    expect tab.texts(css(".shift.fits strong")) == ["−9", "−8"]
+  })
+}
