@@ -16,6 +16,20 @@
 .remarks { white-space: pre-line; overflow-wrap: anywhere; max-width: 70ch }
 .columns.top { align-items: start }
 
+/* Rows of ranges under a keyboard. On a phone, each label goes above its bars. */
+.chart-title { margin-bottom: 1rem }
+.chart-row { display: grid; grid-template-columns: 19rem 1fr; column-gap: 1rem; align-items: center }
+.chart > .chart-row { margin-bottom: .4rem }
+.chart-label { display: flex; align-items: center; gap: .35rem; min-height: 2rem; overflow-wrap: anywhere }
+.chart-label > :is(button, .badge) { flex: none }
+.chart-group { padding-block: .35rem; break-inside: avoid }
+.chart-group + .chart-group { border-top: 1px solid var(--border) }
+.singer-label { padding-inline-start: .75rem }
+@media (max-width: 52rem) {
+  .chart-row { grid-template-columns: 1fr }
+  .chart > .chart-row { row-gap: .5rem }
+}
+
 .lobby { max-width: 28rem; padding-top: 10vh }
 .lobby > hgroup { text-align: center }
 .lobby .wordmark { display: grid; justify-items: center; gap: .5rem; font-size: 2rem; color: var(--foreground) }

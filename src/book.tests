@@ -86,3 +86,46 @@ test "the strip reaches shifts of over half an octave" with test_tabs {
     expect tab.texts(css(".shift.fits strong")) == ["−9", "−8"]
   })
 }
+
+test "trying a shift moves the parts, and says who is out of range and by how much" with test_tabs {
+  play(() => {
+    choir = Group()
+    tab = choir.sue.client.open_tab(choir.song_address())
+    expect tab.texts(css(".part-label")) == ["Soprano C4–F5", "Alto G3–A4", "Bass F2–A3"]
+    expect tab.count(css(".strain")) == 0
+
+    tab.click("up 4 semitones: 2 out of range")
+    expect tab.is_visible("Parts in G♭ major, up 4 semitones")
+    expect tab.texts(css(".singer-label"))
+      == ["sue G3–F5 6 too high", "ali F3–D5 1 too high", "bob E2–E4"]
+
+    tab.click("down 5 semitones: 2 out of range")
+    tab.reload()
+    expect tab.texts(css(".singer-label"))
+      == ["sue G3–F5", "ali F3–D5 1 too low", "bob E2–E4 2 too low"]
+    expect tab.is_visible("Sing it in C major, down 2 semitones")
+  })
+}
+
+// Only a black key is exactly as wide as its semitone, so the notes here are all black.
+test "each bar is drawn under the keys of its notes" with test_tabs {
+  play(() => {
+    choir = Group()
+    choir.sue.set_range("F♯4-E♭5")
+    tab = choir.sue.client.open_tab("{choir.song_address()}?shift=1")
+    bars = tab.bounding_boxes(css("[aria-label=Soprano] .singer-row .bar"))
+    expect bars.size == 4
+    for i, (low, high) in [("F♯4", "E♭5"), ("E♭4", "A♭5")] {
+      expect (bars[i].x - tab.bounding_box("Play {low}").x).abs() < 1.0
+      expect (right_edge(bars[i]) - right_edge(tab.bounding_box("Play {high}"))).abs() < 1.0
+    }
+
+    // The strains fill just what the part has beyond the voice.
+    [voice, part, below, above] = bars else panic("there are four")
+    expect (below.x - part.x).abs() < 1.0 and (right_edge(below) - voice.x).abs() < 1.0
+    expect (above.x - right_edge(voice)).abs() < 1.0
+      and (right_edge(above) - right_edge(part)).abs() < 1.0
+  })
+}
+
+fn right_edge(box: test_tabs.BoundingBox) -> F64 { box.x + box.width }

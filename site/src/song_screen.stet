@@ -10,6 +10,7 @@ import ../../src/account
 import ../../src/book { Song }
 import ../../src/songs
 import ./layout { Shell }
+import ./range_chart { RangeChart }
 import ./shift_strip { ShiftStrip }
 import ./verdict { Verdict }
 
@@ -32,11 +33,7 @@ view SongScreen(id: Text, edit shift: Shift? = none) at "/songs/{id}" in Shell {
       <ShiftStrip song={@song} shown={@shown} on.pick={@shift = value}/>
     </div>
   }
-  <ul class="list">
-    for section in @song.sections {
-      <li class="part-label">"{section.name} {section.range.label()}"</li>
-    }
-  </ul>
+  <RangeChart song={@song} shift={@shown}/>
   if not @song.arrangement.remarks.is_blank() {
     <section>
       <h2>"Remarks"</h2>

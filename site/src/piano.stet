@@ -1,0 +1,74 @@
+// A keyboard, and bars that line up with its keys. Every semitone is equally wide, so a bar keeps
+// its length when it's shifted.
+import ../../share/pitch { Range, octave }
+import ./tones
+
+// In semitones, since seven white keys share an octave.
+const white_key_width = 12.0 / 7.0
+
+// The notes that are drawn, from one C to another.
+pub data Scale { first: Int, last: Int }
+
+// It has at least C2 to C6, so that most charts look alike.
+pub fn Scale.covering(ranges: [Range], shifted: [Range] = [], shift: Int = 0) -> Scale {
+  var low = 36, high = 84
+  for range in ranges { (low, high) = (min(low, range.low), max(high, range.high)) }
+  for range in shifted {
+    (low, high) = (min(low, range.low + shift), max(high, range.high + shift))
+  }
+
+  Scale { first: low.floor_div(octave) * octave, last: high.ceil_div(octave) * octave }
+}
+
+fn Scale.percent(self, semitones: F64) -> F64 {
+  100.0 * semitones / (F64(@last - @first) + white_key_width)
+}
+
+// The keys are left out of the Tab order, since there are dozens and a field can do what they do.
+pub view Keyboard(scale: Scale, marked: Range? = none, on.press: Int, ...div) {
+  <div class="keyboard" role="group" aria-label="Piano" ...>
+    for note in scale.first..=scale.last {
+      is_black = pitch.is_black(note)
+      <button
+        type="button"
+        tabindex="-1"
+        class="plain piano-key"
+        class.black={is_black}
+        class.marked={marked is some(range) and range.low <= note <= range.high}
+        style.left="{scale.percent(key_offset(note - scale.first))}%"
+        style.width="{scale.percent(if is_black { 1.0 } else { white_key_width })}%"
+        aria-label="Play {pitch.note_name(note)}"
+        on.click={
+          tones.play([note])
+          on.press(note)
+        }
+      >
+        if note % octave == 0 { {pitch.note_name(note)} }
+      </button>
+    }
+  </div>
+}
+
+// How far a key's left edge is from the keyboard's, in semitones.
+fn key_offset(steps: Int) -> F64 {
+  if pitch.is_black(steps) { return F64(steps) }
+  white_keys_before = (steps * 7 + 6) / octave
+  F64(white_keys_before) * white_key_width
+}
+
+// Holds one row's bars, and has a faint line at each C.
+pub view Track(scale: Scale, children: view()) {
+  <div class="track" aria-hidden="true" style.background-size="{scale.percent(12.0)}% 100%">
+    children()
+  </div>
+}
+
+// Its class says what it is: a `voice`, a `part`, or a `strain` where a part leaves a voice.
+pub view Bar(scale: Scale, low: Int, high: Int, ...span) {
+  <span
+    class="bar"
+    style.left="{scale.percent(F64(low - scale.first))}%"
+    style.width="{scale.percent(F64(high - low + 1))}%"
+    ...
+  ></span>
+}

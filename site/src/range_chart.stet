@@ -1,0 +1,98 @@
+// Draws each part of a song against the ranges of its singers, at one shift.
+import icons { Icon }
+import ../../share/fit { Section, Shift, Singer }
+import ../../share/pitch { Range }
+import ../../src/book { Song }
+import ./piano { Bar, Keyboard, Scale, Track }
+import ./tones
+import ./wording
+
+pub view RangeChart(song: Song, shift: Shift) {
+  live voices = song.sections.flat_map(section => section.singers.filter_map(it => it.range))
+  live scale = Scale.covering(@voices, shifted: song.sections.map(it => it.range), shift: shift)
+
+  <div class="card chart">
+    <div class="row chart-title">
+      <h3>"Parts {wording.in_key(song.arrangement.written_key, shift)}"</h3>
+      if song.arrangement.written_key is some(written) {
+        <button class="small end" on.click={tones.play([written.shifted(shift).home_note()])}>
+          <Icon name={icons.volume_2}/>"Give the pitch"
+        </button>
+      }
+    </div>
+    <div class="chart-row">
+      <small class="muted">"A line is a part, and a band is a singer's comfortable range."</small>
+      <Keyboard scale={@scale}/>
+    </div>
+    for section in song.sections {
+      <div class="chart-group" role="group" aria-label={section.name}>
+        <PartRow section={section} scale={@scale} shift={shift}/>
+        for singer in section.singers {
+          <SingerRow singer={singer} part={section.range} scale={@scale} shift={shift}/>
+        }
+      </div>
+    }
+  </div>
+}
+
+view PartRow(section: Section, scale: Scale, shift: Shift) {
+  live low = section.range.low + shift
+  live high = section.range.high + shift
+
+  <div class="chart-row">
+    <div class="chart-label">
+      <span class="part-label"><strong>{section.name}</strong>" {section.range.label(shift)}"</span>
+      <button
+        class="ghost icon small"
+        aria-label="Hear the lowest and highest notes of {section.name}"
+        on.click={tones.play([@low, @high])}
+      >
+        <Icon name={icons.volume_2}/>
+      </button>
+      if section.singers.is_empty() { <span class="badge warning">"Empty"</span> }
+    </div>
+    <Track scale={scale}><Bar class="part" scale={scale} low={@low} high={@high}/></Track>
+  </div>
+}
+
+view SingerRow(singer: Singer, part: Range, scale: Scale, shift: Shift) {
+  live low = part.low + shift
+  live high = part.high + shift
+
+  <div class="chart-row singer-row">
+    <div class="chart-label">
+      <span class="singer-label">
+        "{singer.name} "
+        if singer.range is some(voice) {
+          <small class="muted">{voice.label()}</small>
+          if strain(part, voice, shift) is some(words) {
+            " " <span class="badge danger">{words}</span>
+          }
+        } else {
+          <span class="badge warning">"No range yet"</span>
+        }
+      </span>
+    </div>
+    <Track scale={scale}>
+      if singer.range is some(voice) {
+        <Bar class="voice" scale={scale} low={voice.low} high={voice.high}/>
+        <Bar class="part" scale={scale} low={@low} high={@high}/>
+        if @low < voice.low {
+          <Bar class="strain" scale={scale} low={@low} high={min(@high, voice.low - 1)}/>
+        }
+        if @high > voice.high {
+          <Bar class="strain" scale={scale} low={max(@low, voice.high + 1)} high={@high}/>
+        }
+      }
+    </Track>
+  </div>
+}
+
+// Says by how many semitones a shifted part leaves a voice, if it does.
+fn strain(part: Range, voice: Range, shift: Shift) -> Text? {
+  window = fit.voice_window(part, voice)
+  var ends = List<Text>()
+  if shift < window.lowest { ends.push("{window.lowest - shift} too low") }
+  if shift > window.highest { ends.push("{shift - window.highest} too high") }
+  if ends.is_empty() { none } else { ends.join(", ") }
+}
