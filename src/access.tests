@@ -1,14 +1,17 @@
-import calls { Seen }
+import calls { Edit, Seen }
 import server/access_test { Customer }
 import server/scenarios { anonymous }
 import server/two_worlds
 import ../share/arrangement { Arrangement }
+import ../share/examples { notes }
 import ./account { joined, signed_in }
 import ./group { alto, shenandoah }
 import ./main { play }
 import ./people { invited }
 import ./songs
 import ./casting
+import ./roster
+import ./voices
 
 // This fails if a user can see or change what's another's, or use what's only for directors. It
 // finds each export by itself, so the list has only what the group is meant to share.
@@ -17,6 +20,7 @@ test "each route keeps users apart" with scenarios {
   access_test.run(play, set_up_users, [
     :shared("/_calls/account/join"),
     :shared("/_calls/reset/*"),
+    :shared("/_calls/roster/everyone"),
     :shared("/_calls/book/* /_calls/songs/to_correct /_calls/songs/correct"),
   ])
 }
@@ -32,6 +36,20 @@ test "only a director can tell what a member's email address is" with scenarios 
       outsiders: [bo, anonymous()],
       () => director.post_call(Server.people.invite("Ann", "ann@example.com", :singer)),
       () => director.post_call(Server.people.invite("Ann", "amy@example.com", :singer)),
+    )
+  })
+}
+
+test "only she can tell the range of someone who isn't singing this year" with scenarios {
+  set_time_limit(5m)
+  two_worlds.run(play, worlds => {
+    (director, (ann, ann_id), (bo, _)) = (signed_in("director"), invited("ann"), invited("bo"))
+    director.send(Server.roster.set_singing(ann_id, false))
+    _ = director.send(Server.songs.add(shenandoah()))
+    _ = worlds.secretly(
+      owner: ann,
+      outsiders: [director, bo, anonymous()],
+      () => ann.post_call(Server.voices.save(Edit.of(none, notes("G3-D5")))),
     )
   })
 }

@@ -6,6 +6,7 @@ import ../share/arrangement { Arrangement }
 import ../share/fit { Section, Shift, Singer, Status }
 import ./access
 import ./account
+import ./roster
 import ./state { State }
 
 pub data Song {
@@ -35,8 +36,9 @@ export query song(user: User, db: State, id: Text) -> Song {
 }
 
 fn sections_of(db: State, user: User, song_id: Str, written: Arrangement) -> List<Section> {
-  var cast =
-    db.assignments.all().under(song_id).map(row => (row.value(), singer(db, user, row.key().1)))
+  var cast = db.assignments.all()
+    .under(song_id)
+    .map(row => (row.value(), roster.singer(db, user, row.key().1)))
   text_order.sort_by(edit cast, ((_, assigned)) => assigned.name)
   written.parts.map(part => Section {
     id: part.id,
@@ -44,8 +46,4 @@ fn sections_of(db: State, user: User, song_id: Str, written: Arrangement) -> Lis
     range: part.range,
     singers: cast.filter(((part_id, _)) => part_id == part.id).map(((_, assigned)) => assigned),
   })
-}
-
-fn singer(db: State, user: User, id: Str) -> Singer {
-  Singer { id, name: account.name_of(db, id), range: access.voice(db, user, id)?.range }
 }

@@ -1,7 +1,49 @@
 // Who is singing this year.
 import calls
-import server/backend { Staff, Tx }
-import ./state { State }
+import extra/text_order
+import server/backend { Staff, Tx, User }
+import ../share/fit { Singer }
+import ./access
+import ./account
+import ./state { database, State }
+
+pub data Member { singer: Singer, checked_at: Moment?, song_count: Int }
+pub data RestingMember { key id: Text, name: Text }
+
+// `singing` runs from the highest voice to the lowest. `resting` leaves out disabled accounts.
+pub data Roster { singing: List<Member>, resting: List<RestingMember> }
+
+export query everyone(user: User) -> Roster {
+  enabled_ids = database.members().list().items.filter(it => not it.disabled).map(it => it.id)
+  Roster {
+    singing: singing(database.state(), user),
+    resting: resting(database.state(), enabled_ids),
+  }
+}
+
+fn singing(db: State, user: User) -> List<Member> {
+  var found = db.roster.all().keys().map(id => Member {
+    singer: singer(db, user, id),
+    checked_at: access.voice(db, user, id)?.checked_at,
+    song_count: db.assignments.count_by(it => it.singer, id),
+  })
+
+  text_order.sort_by(edit found, it => it.singer.name)
+  found.sort_by(it => it.singer.range.map(voice => -(voice.low + voice.high)) else 0)
+  found
+}
+
+fn resting(db: State, ids: [Text]) -> List<RestingMember> {
+  var found = ids
+    .filter(id => not db.roster.has(id))
+    .map(id => RestingMember { id, name: account.name_of(db, id) })
+  text_order.sort_by(edit found, it => it.name)
+  found
+}
+
+pub fn singer(db: State, user: User, id: Str) -> Singer {
+  Singer { id, name: account.name_of(db, id), range: access.voice(db, user, id)?.range }
+}
 
 export mutation set_singing(_: Staff, edit db: State, edit tx: Tx, id: Text, is_singing: Bool) {
   member = tx.members.get(id) else fail calls.not_found("That person isn't in the group any more.")

@@ -7,6 +7,7 @@ import ./account_screen
 import ./people_screen
 import ./reset_screens
 import ./sign_in { SignInForm }
+import ./singers_screen
 import ./song_editor
 import ./song_screen
 import ./voice_screen

@@ -41,6 +41,7 @@ pub view Shell(children: view()) in Layout {
       <a class="brand" href="/"><Icon name={icons.key_round}/>"A Key for Everyone"</a>
       <nav>
         <NavLink href="/" section="songs"><Icon name={icons.mic_vocal}/>"My voice"</NavLink>
+        <NavLink href="/singers" section="singers"><Icon name={icons.users}/>"Singers"</NavLink>
         if @me.may_direct {
           <NavLink href="/people" section="people"><Icon name={icons.user_cog}/>"People"</NavLink>
         }

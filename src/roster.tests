@@ -1,0 +1,32 @@
+import test_tabs { css }
+import server/scenarios
+import ./group { Group, new_singer }
+import ./main { play }
+
+with scenarios
+
+test "the singers are listed from high to low, with their ranges and their songs" with test_tabs {
+  play(() => {
+    (choir, _) = (Group(), new_singer("tom", "C3-A4"))
+    tab = choir.bob.client.open_tab("/singers")
+    expect tab.is_visible("5 singers, 1 with no range yet")
+    expect tab.texts(css(".member p"))
+      == ["sue G3–F5", "ali F3–D5", "tom C3–A4", "bob E2–E4", "ari"]
+    expect tab.texts(css(".member small")).map(line => Text(line.cut_text(" · ").0))
+      == ["1 song", "1 song", "0 songs", "1 song", "0 songs"]
+    expect not tab.is_visible("Take sue off this year's list")
+    expect not tab.is_visible("Add director to this year's list")
+  })
+}
+
+test "a singer who comes back has her range, but not her parts" with test_tabs {
+  play(() => {
+    choir = Group()
+    tab = choir.director.open_tab("/singers")
+    tab.click("Take sue off this year's list")
+    tab.click("Take off")
+    expect tab.texts(css(".list li div")) == ["Director", "sue"]
+    tab.click("Add sue to this year's list")
+    expect tab.is_visible("sue G3–F5") and choir.cast()[0] == "Soprano: "
+  })
+}
