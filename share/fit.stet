@@ -1,4 +1,5 @@
 // Which shifts suit a song's singers. A shift is a number of semitones, and is negative for down.
+import ./arrangement { PartId }
 import ./pitch { Note, Range }
 
 // No two notes are further apart than this, so no larger shift could suit anyone.
@@ -10,7 +11,13 @@ pub type Shift = Int where -furthest_shift <= it <= furthest_shift
 pub data Singer { key id: Text, name: Text, range: Range? }
 
 // A part, together with the singers who are assigned to it.
-pub data Section { key id: Int, name: Text, range: Range, singers: List<Singer> }
+pub data Section { key id: PartId, name: Text, range: Range, singers: List<Singer> }
+
+pub fn Section.has_singer(self, id: Str) -> Bool { @singers.any(singer => singer.id == id) }
+
+pub fn section_of(sections: [Section], singer_id: Str) -> Section? {
+  sections.first_where(section => section.has_singer(singer_id))
+}
 
 // ## What the brief asks for
 // The claims use these definitions, and the code doesn't.

@@ -24,6 +24,7 @@
 .chart-label > :is(button, .badge) { flex: none }
 .chart-group { padding-block: .35rem; break-inside: avoid }
 .chart-group + .chart-group { border-top: 1px solid var(--border) }
+.candidates { min-width: 19rem }
 .singer-label { padding-inline-start: .75rem }
 @media (max-width: 52rem) {
   .chart-row { grid-template-columns: 1fr }

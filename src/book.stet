@@ -13,11 +13,14 @@ pub data Song {
   id: Text,
   arrangement: Arrangement,
   sections: List<Section>,
+  available: List<Singer>,  // all of this year's singers
   status: Status,
   suggested_shift: Shift?,
   changed_by: Text,
   changed_at: Moment,
+  may_edit: Bool,
   may_delete: Bool,
+  may_cast: Bool,
 }
 
 export query song(user: User, db: State, id: Text) -> Song {
@@ -29,9 +32,12 @@ export query song(user: User, db: State, id: Text) -> Song {
     status: fit.status(sections),
     suggested_shift: fit.suggested_shift(sections),
     sections,
+    available: roster.singing(db, user).map(member => member.singer),
     changed_by: account.name_of(db, saved.changed_by),
     changed_at: saved.changed_at,
+    may_edit: access.may_arrange(user),
     may_delete: access.may_delete(user, saved),
+    may_cast: access.may_direct(user),
   }
 }
 

@@ -1,6 +1,7 @@
 import calls { Edit }
 import tasks
-import server/scenarios
+import test_tabs { css }
+import server/scenarios { becomes_true }
 import ./group { Group, alto, bass, new_singer, shenandoah, soprano }
 import ./main { play }
 import ./people { invited }
@@ -95,5 +96,52 @@ test "a singer who is assigned just as she leaves ends up with no part" {
     both = [choir.placing(tom, none, bass), Server.roster.set_singing(tom.id, false)]
     _ = simulate(only: [], () => tasks.map_index(2, i => choir.director.post_call(both[i])))
     expect choir.cast()[2] == "Bass: bob"
+  })
+}
+
+// ## Through the page
+
+test "a director sees how well each singer suits a part, and recasts it" with test_tabs {
+  play(() => {
+    (choir, _, _) = (Group(), new_singer("viv", "C4-A5"), new_singer("nat", "C4-C5"))
+    tab = choir.director.open_tab(choir.song_address())
+    tab.click("Take sue off Soprano")
+    expect tab.is_visible("Nobody is singing Soprano.")
+    tab.click("Add a singer to Soprano")
+    expect tab.texts(css("[role=menuitem] > span")).chunks(2).map(pair => pair.join(": ")) == [
+      "viv: fits −2 to +2",
+      "sue: fits −7 to −2",
+      "ali from Alto: fits −9 to −5",
+      "nat: part too wide",
+      "bob from Bass: fits −22 to −15",
+      "ari: no range yet",
+    ]
+    tab.click(css("[role=menuitem] > span", text: "viv"))
+    expect tab.is_visible("Sing it in D major, as written")
+  })
+}
+
+test "an arranger isn't offered the casting" with test_tabs {
+  play(() => {
+    choir = Group()
+    tab = choir.arranger.open_tab(choir.song_address())
+    expect not tab.is_visible("Add a singer to Soprano")
+      and not tab.is_visible("Take sue off Soprano")
+  })
+}
+
+test "a press that arrives after the singer has moved changes nothing, and says why"
+    with test_tabs {
+  play(() => {
+    choir = Group()
+    tab = choir.director.open_tab(choir.song_address())
+    tab.set_network(:late_request(2s))
+    tab.click("Take sue off Soprano")
+    choir.place(choir.sue, soprano, alto)
+    expect becomes_true(
+      10s,
+      () => tab.has_text(css("body"), "That singer's part has just been changed."),
+    )
+    expect choir.cast()[1] == "Alto: ali sue"
   })
 }

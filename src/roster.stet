@@ -21,7 +21,7 @@ export query everyone(user: User) -> Roster {
   }
 }
 
-fn singing(db: State, user: User) -> List<Member> {
+pub fn singing(db: State, user: User) -> List<Member> {
   var found = db.roster.all().keys().map(id => Member {
     singer: singer(db, user, id),
     checked_at: access.voice(db, user, id)?.checked_at,

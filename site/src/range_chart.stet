@@ -3,6 +3,7 @@ import icons { Icon }
 import ../../share/fit { Section, Shift, Singer }
 import ../../share/pitch { Range }
 import ../../src/book { Song }
+import ./casting_controls { AddSingerMenu, RemoveSingerButton }
 import ./piano { Bar, Keyboard, Scale, Track }
 import ./tones
 import ./wording
@@ -26,16 +27,24 @@ pub view RangeChart(song: Song, shift: Shift) {
     </div>
     for section in song.sections {
       <div class="chart-group" role="group" aria-label={section.name}>
-        <PartRow section={section} scale={@scale} shift={shift}/>
+        <PartRow section={section} scale={@scale} shift={shift}>
+          if song.may_cast {
+            <AddSingerMenu song={song} section={section} shift={shift}/>
+          }
+        </PartRow>
         for singer in section.singers {
-          <SingerRow singer={singer} part={section.range} scale={@scale} shift={shift}/>
+          <SingerRow singer={singer} part={section.range} scale={@scale} shift={shift}>
+            if song.may_cast {
+              <RemoveSingerButton song_id={song.id} section={section} singer={singer}/>
+            }
+          </SingerRow>
         }
       </div>
     }
   </div>
 }
 
-view PartRow(section: Section, scale: Scale, shift: Shift) {
+view PartRow(section: Section, scale: Scale, shift: Shift, children: view()) {
   live low = section.range.low + shift
   live high = section.range.high + shift
 
@@ -50,12 +59,13 @@ view PartRow(section: Section, scale: Scale, shift: Shift) {
         <Icon name={icons.volume_2}/>
       </button>
       if section.singers.is_empty() { <span class="badge warning">"Empty"</span> }
+      children()
     </div>
     <Track scale={scale}><Bar class="part" scale={scale} low={@low} high={@high}/></Track>
   </div>
 }
 
-view SingerRow(singer: Singer, part: Range, scale: Scale, shift: Shift) {
+view SingerRow(singer: Singer, part: Range, scale: Scale, shift: Shift, children: view()) {
   live low = part.low + shift
   live high = part.high + shift
 
@@ -72,6 +82,7 @@ view SingerRow(singer: Singer, part: Range, scale: Scale, shift: Shift) {
           <span class="badge warning">"No range yet"</span>
         }
       </span>
+      children()
     </div>
     <Track scale={scale}>
       if singer.range is some(voice) {

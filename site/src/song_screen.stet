@@ -6,7 +6,6 @@ import widgets/dialog
 import widgets/relative_time { RelativeTime }
 import ../../share/clash
 import ../../share/fit { Shift }
-import ../../src/account
 import ../../src/book { Song }
 import ../../src/songs
 import ./layout { Shell }
@@ -17,12 +16,11 @@ import ./verdict { Verdict }
 // `shift` is one that's being tried out. It's in the address, so a link shows others the same.
 view SongScreen(id: Text, edit shift: Shift? = none) at "/songs/{id}" in Shell {
   live song = await Server.book.song(id)
-  live me = await Server.account.me()
   live shown =
     @shift else @song.suggested_shift else clash.closest_shift(fit.song_window(@song.sections))
 
   <title>{@song.arrangement.title}</title>
-  <SongHeader song={@song} may_edit={@me.may_arrange}/>
+  <SongHeader song={@song}/>
   <Verdict song={@song}/>
   if fit.has_known_range(@song.sections) {
     <div class="stack">
@@ -47,7 +45,7 @@ view SongScreen(id: Text, edit shift: Shift? = none) at "/songs/{id}" in Shell {
   </small>
 }
 
-view SongHeader(song: Song, may_edit: Bool) {
+view SongHeader(song: Song) {
   live written = song.arrangement
   live decision = calls.deciding_on(@written)
   live key_line = @written.written_key.map(it => "Written in {it.label}") else ""
@@ -72,7 +70,7 @@ view SongHeader(song: Song, may_edit: Bool) {
     if song.may_delete {
       <button class="ghost" on.click={await delete()}>"Delete song"</button>
     }
-    if may_edit {
+    if song.may_edit {
       <a class="button" href="/songs/{song.id}/edit"><Icon name={icons.pencil}/>"Edit song"</a>
     }
   </header>
