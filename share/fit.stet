@@ -19,6 +19,14 @@ pub fn section_of(sections: [Section], singer_id: Str) -> Section? {
   sections.first_where(section => section.has_singer(singer_id))
 }
 
+pub fn empty_parts(sections: [Section]) -> List<Text> {
+  sections.filter(it => it.singers.is_empty()).map(it => it.name)
+}
+
+pub fn singers_with_no_range(sections: [Section]) -> List<Text> {
+  sections.flat_map(it => it.singers).filter(it => it.range is none).map(it => it.name)
+}
+
 // ## What the brief asks for
 // The claims use these definitions, and the code doesn't.
 

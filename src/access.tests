@@ -7,7 +7,7 @@ import ../share/examples { notes }
 import ./account { joined, signed_in }
 import ./group { alto, shenandoah }
 import ./main { play }
-import ./people { invited }
+import ./people { id_of, invited }
 import ./songs
 import ./casting
 import ./roster
@@ -46,6 +46,7 @@ test "only she can tell the range of someone who isn't singing this year" with s
     (director, (ann, ann_id), (bo, _)) = (signed_in("director"), invited("ann"), invited("bo"))
     director.send(Server.roster.set_singing(ann_id, false))
     _ = director.send(Server.songs.add(shenandoah()))
+    director.send(Server.people.invite("cy", "cy@example.com", :singer))
     _ = worlds.secretly(
       owner: ann,
       outsiders: [director, bo, anonymous()],
@@ -63,6 +64,8 @@ fn set_up_users(name: Str) -> Customer {
   (leaver, leaver_id) = invited("left-{name}", :arranger)
   song_id = arranger.send(Server.songs.add(Arrangement { ..shenandoah(), title: name }))
   director.send(Server.casting.place(song_id, leaver_id, Seen.of(none), alto))
+  director.send(Server.people.invite(name, "unsure-{name}@example.com", :singer))
+  director.send(Server.people.withdraw(id_of(director, "unsure-{name}")))
   Customer {
     people: [arranger, user],
     staff: [copy director],

@@ -11,13 +11,21 @@ pub type UserName = state.UserName
 
 pub fn name_of(db: State, user_id: Str) -> Text { db.names.get(user_id) else "" }
 
-pub data Me { id: Text, name: UserName, role: Role, may_arrange: Bool, may_direct: Bool }
+pub data Me {
+  id: Text,
+  name: UserName,
+  role: Role,
+  is_singing: Bool,
+  may_arrange: Bool,
+  may_direct: Bool,
+}
 
 export query me(user: User, db: State) -> Me {
   Me {
     id: user.id,
     name: own_name(db, user),
     role: roles.with_rank(user.role),
+    is_singing: db.roster.has(user.id),
     may_arrange: access.may_arrange(user),
     may_direct: access.may_direct(user),
   }

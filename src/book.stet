@@ -1,9 +1,12 @@
 // The song book as everyone reads it. A song's key is worked out afresh each time, so it can't fall
 // behind a corrected part or a changed range.
+import fields
 import extra/text_order
 import server/backend { User }
 import ../share/arrangement { Arrangement }
+import ../share/clash
 import ../share/fit { Section, Shift, Singer, Status }
+import ../share/keys { SongKey }
 import ./access
 import ./account
 import ./roster
@@ -38,6 +41,50 @@ export query song(user: User, db: State, id: Text) -> Song {
     may_edit: access.may_arrange(user),
     may_delete: access.may_delete(user, saved),
     may_cast: access.may_direct(user),
+  }
+}
+
+// A song's line in the table of contents.
+pub data Entry {
+  key id: Text,
+  title: Text,
+  credit: Text,
+  written_key: SongKey?,
+  status: Status,
+  shift: Shift?,        // It's also none while no singer's range is known.
+  holdups: List<Text>,  // the names of the parts or the singers that the status is about
+  my_part: Text?,
+}
+
+pub Entry is fields.Fields
+
+export query contents(user: User, db: State) -> List<Entry> {
+  var entries = db.songs.all().keys().map(id => entry(db, user, id))
+  text_order.sort_by(edit entries, it => it.title)
+  entries
+}
+
+fn entry(db: State, user: User, id: Str) -> Entry {
+  written = access.song(db, user, id, :read).arrangement
+  sections = sections_of(db, user, id, written)
+  Entry {
+    id,
+    title: written.title,
+    credit: written.credit,
+    written_key: written.written_key,
+    status: fit.status(sections),
+    shift: if fit.has_known_range(sections) { fit.suggested_shift(sections) } else { none },
+    holdups: holdups(sections),
+    my_part: fit.section_of(sections, user.id)?.name,
+  }
+}
+
+fn holdups(sections: [Section]) -> List<Text> {
+  match fit.status(sections) {
+    :ready => []
+    :needs_ranges => fit.singers_with_no_range(sections)
+    :needs_singers => fit.empty_parts(sections)
+    :no_key => sections.filter(it => clash.pull(it, sections) is not :neither).map(it => it.name)
   }
 }
 

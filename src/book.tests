@@ -1,8 +1,11 @@
 // What the screens say about keys, against answers that were worked out by hand from `Group.new`.
 import test_tabs { BrowserTab, css }
 import server/scenarios { becomes_true }
-import ./group { Group, alto, bass, new_singer, soprano }
+import ../share/arrangement { Arrangement }
+import ../share/examples { notes }
+import ./group { Group, alto, bass, new_singer, shenandoah, soprano }
 import ./main { play }
+import ./songs
 
 with scenarios
 
@@ -129,3 +132,50 @@ test "each bar is drawn under the keys of its notes" with test_tabs {
 }
 
 fn right_edge(box: test_tabs.BoundingBox) -> F64 { box.x + box.width }
+
+// ## The table of contents
+
+// Adds a copy of Shenandoah, and returns the group with that as its song.
+fn with_another(choir: Group, title: Str, bass_notes: Str) -> Group {
+  var written = Arrangement { ..shenandoah(), title, credit: "" }
+  written.parts[2].range = notes(bass_notes)
+  Group { ..choir, song_id: choir.arranger.send(Server.songs.add(written)) }
+}
+
+fn row(tab: BrowserTab, number: Int) -> Text {
+  tab.texts(css("tbody tr:nth-child({number}) .entry > *")).join(" | ")
+}
+
+test "the book gives each song's status and key, and the reader's own part" with test_tabs {
+  play(() => {
+    choir = Group()
+    _ = with_another(choir, "Water Night", "G2-B3")
+    with_another(choir, "Lullabye", "G2-F4").place(choir.bob, none, bass)
+    deep = with_another(choir, "Deep River", "E2-B3")
+    deep.place(choir.sue, none, soprano)
+    deep.place(choir.bob, none, bass)
+
+    tab = choir.sue.client.open_tab("/")
+    expect tab.texts(css(".stats dd")) == ["1", "0", "2", "1"]
+    expect row(tab, 1) == "Deep River | No key fits | Soprano, Bass | — | Soprano"
+    expect row(tab, 2)
+      == "Lullabye | Needs singers | Soprano, Alto | D♭ major | down 1 semitone, so far | —"
+    expect row(tab, 3) == "Shenandoah | Traditional | Ready | C major | down 2 semitones | Soprano"
+    expect row(tab, 4) == "Water Night | Needs singers | Soprano, Alto, Bass | — | —"
+
+    tab.type("Search songs", "tradition")
+    expect becomes_true(2s, () => tab.texts(css(".row-link")) == ["Shenandoah"])
+    tab.visit("/?filter=status:no_key")
+    expect tab.texts(css(".row-link")) == ["Deep River"]
+  })
+}
+
+test "a newcomer finds an empty book, and is asked for her range" with test_tabs {
+  play(() => {
+    tab = new_singer("una", "?").client.open_tab("/")
+    expect tab.has_text(css(".empty"), "There are no songs yet.")
+      and not tab.is_visible("Add a song")
+    tab.click("Set your range")
+    expect tab.address() == "/voice"
+  })
+}

@@ -8,7 +8,7 @@ with scenarios
 test "a singer saves her range, and nobody else's changes" with test_tabs {
   play(() => {
     (ann, bo) = (joined("ann"), joined("bo"))
-    tab = ann.open_tab("/")
+    tab = ann.open_tab("/voice")
     tab.type("Lowest note", "G3")
     tab.type("Highest note", "D5")
     tab.click("Save my range")
@@ -20,7 +20,7 @@ test "a singer saves her range, and nobody else's changes" with test_tabs {
 test "a range that's upside down or missing is refused, with the reason" with test_tabs {
   play(() => {
     ann = joined("ann")
-    tab = ann.open_tab("/")
+    tab = ann.open_tab("/voice")
     tab.type("Lowest note", "D5")
     tab.type("Highest note", "G3")
     tab.click("Save my range")

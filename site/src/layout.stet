@@ -40,7 +40,8 @@ pub view Shell(children: view()) in Layout {
     <header>
       <a class="brand" href="/"><Icon name={icons.key_round}/>"A Key for Everyone"</a>
       <nav>
-        <NavLink href="/" section="songs"><Icon name={icons.mic_vocal}/>"My voice"</NavLink>
+        <NavLink href="/" section="songs"><Icon name={icons.book_open}/>"Songs"</NavLink>
+        <NavLink href="/voice" section="voice"><Icon name={icons.mic_vocal}/>"My voice"</NavLink>
         <NavLink href="/singers" section="singers"><Icon name={icons.users}/>"Singers"</NavLink>
         if @me.may_direct {
           <NavLink href="/people" section="people"><Icon name={icons.user_cog}/>"People"</NavLink>

@@ -34,9 +34,8 @@ fn choices(song: Song) -> Text {
 }
 
 view WhatsMissing(sections: [Section]) {
-  live empty_parts = sections.filter(it => it.singers.is_empty()).map(it => it.name)
-  live unknown =
-    sections.flat_map(it => it.singers).filter(it => it.range is none).map(it => it.name)
+  live empty_parts = fit.empty_parts(sections)
+  live unknown = fit.singers_with_no_range(sections)
 
   if not @empty_parts.is_empty() {
     <p>"Nobody is singing {locale.list(@empty_parts, :disjunction)}."</p>

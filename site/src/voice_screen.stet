@@ -6,7 +6,7 @@ import ../../src/voices
 import ./layout { Shell }
 import ./note_field { NoteField }
 
-view VoiceScreen() at "/" in Shell {
+view VoiceScreen() at "/voice" in Shell {
   live range = await Server.voices.mine()
 
   <title>"My voice"</title>
