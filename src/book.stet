@@ -7,6 +7,7 @@ import ../share/arrangement { Arrangement }
 import ../share/clash
 import ../share/fit { Section, Shift, Singer, Status }
 import ../share/keys { SongKey }
+import ../share/pitch { Range }
 import ./access
 import ./account
 import ./roster
@@ -85,6 +86,39 @@ fn holdups(sections: [Section]) -> List<Text> {
     :needs_ranges => fit.singers_with_no_range(sections)
     :needs_singers => fit.empty_parts(sections)
     :no_key => sections.filter(it => clash.pull(it, sections) is not :neither).map(it => it.name)
+  }
+}
+
+pub data MyPart {
+  key song_id: Text,
+  title: Text,
+  written_key: SongKey?,
+  status: Status,
+  shift: Shift?,
+  name: Text,
+  range: Range,  // as written
+}
+
+export query my_parts(user: User, db: State) -> List<MyPart> {
+  mine = db.assignments.all_with_key(it => it.singer, user.id).keys()
+  var parts = mine.map(((song_id, _)) => my_part(db, user, song_id))
+  text_order.sort_by(edit parts, it => it.title)
+  parts
+}
+
+fn my_part(db: State, user: User, song_id: Str) -> MyPart {
+  written = access.song(db, user, song_id, :read).arrangement
+  sections = sections_of(db, user, song_id, written)
+  section =
+    fit.section_of(sections, user.id) else panic("every assignment is to a part that exists")
+  MyPart {
+    song_id,
+    title: written.title,
+    written_key: written.written_key,
+    status: fit.status(sections),
+    shift: fit.suggested_shift(sections),
+    name: section.name,
+    range: section.range,
   }
 }
 

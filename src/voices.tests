@@ -1,6 +1,7 @@
 import test_tabs { css }
 import server/scenarios { TestClient }
 import ./account { joined }
+import ./group { Group }
 import ./main { play }
 
 with scenarios
@@ -28,5 +29,31 @@ test "a range that's upside down or missing is refused, with the reason" with te
     expect ann.send(Server.voices.mine()) is none
     expect ann.send(Server.voices.save(Edit.of(none, none))) fails e
       and e.message == "Choose your lowest and highest notes."
+  })
+}
+
+test "a singer finds her range on the piano" with test_tabs {
+  play(() => {
+    ann = joined("ann")
+    tab = ann.open_tab("/voice")
+    tab.click("Play A♭3")
+    tab.click("That's my lowest")
+    tab.click("Play E5")
+    tab.click("That's my highest")
+    expect tab.count(css(".piano-key.marked")) == 21
+    tab.click("Save my range")
+    expect ann.send(Server.voices.mine()) == Range { low: 56, high: 76 }
+  })
+}
+
+test "a singer sees her part in its suggested key, which follows her range" with test_tabs {
+  play(() => {
+    tab = Group().sue.client.open_tab("/voice")
+    expect tab.texts(css(".my-part > *"))
+      == ["Shenandoah", "Soprano C4–F5", "Ready · in C major, down 2 semitones"]
+    tab.type("Highest note", "D5")
+    tab.click("Save my range")
+    expect tab.texts(css(".my-part > *"))
+      == ["Shenandoah", "Soprano D4–G5 5 too high", "No key fits · in D major, as written"]
   })
 }

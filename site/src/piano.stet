@@ -1,5 +1,6 @@
 // A keyboard, and bars that line up with its keys. Every semitone is equally wide, so a bar keeps
 // its length when it's shifted.
+import ../../share/fit { Shift }
 import ../../share/pitch { Range, octave }
 import ./tones
 
@@ -10,14 +11,16 @@ const white_key_width = 12.0 / 7.0
 pub data Scale { first: Int, last: Int }
 
 // It has at least C2 to C6, so that most charts look alike.
-pub fn Scale.covering(ranges: [Range], shifted: [Range] = [], shift: Int = 0) -> Scale {
+pub fn Scale.covering(notes: [Int]) -> Scale {
   var low = 36, high = 84
-  for range in ranges { (low, high) = (min(low, range.low), max(high, range.high)) }
-  for range in shifted {
-    (low, high) = (min(low, range.low + shift), max(high, range.high + shift))
-  }
-
+  for note in notes { (low, high) = (min(low, note), max(high, note)) }
   Scale { first: low.floor_div(octave) * octave, last: high.ceil_div(octave) * octave }
+}
+
+// The notes that a scale has to cover to show a range.
+pub fn ends(range: Range?, shift: Shift = 0) -> List<Int> {
+  known = range else return []
+  [known.low + shift, known.high + shift]
 }
 
 fn Scale.percent(self, semitones: F64) -> F64 {

@@ -9,8 +9,9 @@ import ./tones
 import ./wording
 
 pub view RangeChart(song: Song, shift: Shift) {
-  live voices = song.sections.flat_map(section => section.singers.filter_map(it => it.range))
-  live scale = Scale.covering(@voices, shifted: song.sections.map(it => it.range), shift: shift)
+  live part_ends = song.sections.flat_map(it => piano.ends(it.range, shift))
+  live voice_ends = song.sections.flat_map(it => it.singers).flat_map(it => piano.ends(it.range))
+  live scale = Scale.covering(@part_ends + @voice_ends)
 
   <div class="card chart">
     <div class="row chart-title">
@@ -66,37 +67,45 @@ view PartRow(section: Section, scale: Scale, shift: Shift, children: view()) {
 }
 
 view SingerRow(singer: Singer, part: Range, scale: Scale, shift: Shift, children: view()) {
-  live low = part.low + shift
-  live high = part.high + shift
-
   <div class="chart-row singer-row">
     <div class="chart-label">
       <span class="singer-label">
         "{singer.name} "
         if singer.range is some(voice) {
-          <small class="muted">{voice.label()}</small>
-          if strain(part, voice, shift) is some(words) {
-            " " <span class="badge danger">{words}</span>
-          }
+          <small class="muted">"{voice.label()} "</small>
+          <StrainBadge part={part} voice={voice} shift={shift}/>
         } else {
           <span class="badge warning">"No range yet"</span>
         }
       </span>
       children()
     </div>
-    <Track scale={scale}>
-      if singer.range is some(voice) {
-        <Bar class="voice" scale={scale} low={voice.low} high={voice.high}/>
-        <Bar class="part" scale={scale} low={@low} high={@high}/>
-        if @low < voice.low {
-          <Bar class="strain" scale={scale} low={@low} high={min(@high, voice.low - 1)}/>
-        }
-        if @high > voice.high {
-          <Bar class="strain" scale={scale} low={max(@low, voice.high + 1)} high={@high}/>
-        }
-      }
-    </Track>
+    <PartOverVoice scale={scale} part={part} voice={singer.range} shift={shift}/>
   </div>
+}
+
+pub view PartOverVoice(scale: Scale, part: Range, voice: Range?, shift: Shift) {
+  live low = part.low + shift
+  live high = part.high + shift
+
+  <Track scale={scale}>
+    if voice is some(known) {
+      <Bar class="voice" scale={scale} low={known.low} high={known.high}/>
+    }
+    <Bar class="part" scale={scale} low={@low} high={@high}/>
+    if voice is some(known) and @low < known.low {
+      <Bar class="strain" scale={scale} low={@low} high={min(@high, known.low - 1)}/>
+    }
+    if voice is some(known) and @high > known.high {
+      <Bar class="strain" scale={scale} low={max(@low, known.high + 1)} high={@high}/>
+    }
+  </Track>
+}
+
+pub view StrainBadge(part: Range, voice: Range?, shift: Shift) {
+  if voice is some(known) and strain(part, known, shift) is some(words) {
+    <span class="badge danger">{words}</span>
+  }
 }
 
 // Says by how many semitones a shifted part leaves a voice, if it does.

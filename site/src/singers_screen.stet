@@ -11,7 +11,7 @@ import ./piano { Bar, Keyboard, Scale, Track }
 view SingersScreen() at "/singers" in Shell {
   live group = await Server.roster.everyone()
   live me = await Server.account.me()
-  live scale = Scale.covering(@group.singing.filter_map(it => it.singer.range))
+  live scale = Scale.covering(@group.singing.flat_map(it => piano.ends(it.singer.range)))
   live unknown = @group.singing.count(it => it.singer.range is none)
 
   <title>"Singers"</title>

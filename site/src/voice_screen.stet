@@ -1,21 +1,42 @@
-// Where a singer keeps her own range up to date.
+// Where a singer keeps her own range up to date, and sees how her parts sit in it.
 import editing { Draft }
 import widgets/toasts
-import ../../share/pitch { Range }
+import ../../share/pitch { Note, Range }
+import ../../src/book { MyPart }
 import ../../src/voices
 import ./layout { Shell }
 import ./note_field { NoteField }
+import ./piano { Keyboard, Scale }
+import ./range_chart { PartOverVoice, StrainBadge }
+import ./wording
 
 view VoiceScreen() at "/voice" in Shell {
   live range = await Server.voices.mine()
+  live parts = await Server.book.my_parts()
 
   <title>"My voice"</title>
-  <h1>"My voice"</h1>
+  <header>
+    <hgroup>
+      <h1>"My voice"</h1>
+      <p>
+        "Give the notes that you can sing comfortably on an ordinary day. Only you can change them."
+      </p>
+    </hgroup>
+  </header>
   <RangeForm saved={@range}/>
+  <div class="stack">
+    <h2>"My parts"</h2>
+    if @parts.is_empty() {
+      <p class="empty">"The parts that the director gives you will be listed here."</p>
+    } else {
+      <MyParts parts={@parts} voice={@range}/>
+    }
+  </div>
 }
 
 view RangeForm(saved: Range?) {
   var draft = Draft.of(saved)
+  var tried: Note? = none
 
   <form
     class="card"
@@ -26,8 +47,58 @@ view RangeForm(saved: Range?) {
       toasts.show("Your range is saved.", kind: :success)
     }
   >
-    <NoteField label="Lowest note" note={edit @draft.low}/>
-    <NoteField label="Highest note" note={edit @draft.high}/>
+    <div class="big-piano">
+      <Keyboard
+        scale={Scale.covering(piano.ends(saved))}
+        marked={@draft.value()}
+        on.press={@tried = Note.of(value)}
+      />
+    </div>
+    <div class="row trying">
+      if @tried is some(note) {
+        <strong>{pitch.both_names(note)}</strong>
+        <button type="button" class="small" on.click={@draft.low.set(note)}>
+          "That's my lowest"
+        </button>
+        <button type="button" class="small" on.click={@draft.high.set(note)}>
+          "That's my highest"
+        </button>
+      } else {
+        <span class="muted">"Press a key and sing along. Middle C is C4."</span>
+      }
+    </div>
+    <div class="ends">
+      <NoteField label="Lowest note" note={edit @draft.low}/>
+      <NoteField label="Highest note" note={edit @draft.high}/>
+    </div>
     <button class="primary">"Save my range"</button>
   </form>
+}
+
+view MyParts(parts: [MyPart], voice: Range?) {
+  live part_ends = parts.flat_map(it => piano.ends(it.range, it.shift else 0))
+  live scale = Scale.covering(@part_ends + piano.ends(voice))
+
+  <div class="card chart">
+    <div class="chart-row">
+      <small class="muted">"A line is a part, and the band is your saved range."</small>
+      <Keyboard scale={@scale}/>
+    </div>
+    for part in parts {
+      shift = part.shift else 0
+      <div class="chart-group chart-row">
+        <div class="my-part">
+          <a href="/songs/{part.song_id}">{part.title}</a>
+          <p>
+            "{part.name} {part.range.label(shift)} "
+            <StrainBadge part={part.range} voice={voice} shift={shift}/>
+          </p>
+          <small class="status {wording.tone(part.status)}">
+            "{wording.status_name(part.status)} · {wording.in_key(part.written_key, shift)}"
+          </small>
+        </div>
+        <PartOverVoice scale={@scale} part={part.range} voice={voice} shift={shift}/>
+      </div>
+    }
+  </div>
 }
