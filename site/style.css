@@ -7,8 +7,9 @@
   --radius: 10px;
 }
 
-.brand, .wordmark { font-family: var(--font-heading); font-weight: 700 }
-.brand svg, .wordmark svg { color: var(--primary-text) }
+.brand, .wordmark, h2 { font-family: var(--font-heading); font-weight: 700 }
+h2 { font-size: 1.25rem }
+.shell > main > .stack { margin-top: 1rem }
 .account-link { display: flex; align-items: center; gap: .5rem; color: inherit; text-decoration: none }
 
 /* Fields that sit side by side while there's room. */
@@ -17,6 +18,7 @@
 .columns.top { align-items: start }
 
 /* Rows of ranges under a keyboard. On a phone, each label goes above its bars. */
+.chart p { margin: 0 }
 .chart-title { margin-bottom: 1rem }
 .chart-row { display: grid; grid-template-columns: 19rem 1fr; column-gap: 1rem; align-items: center }
 .chart > .chart-row { margin-bottom: .4rem }
@@ -34,7 +36,7 @@
 .lobby { max-width: 28rem; padding-top: 10vh }
 .lobby > hgroup { text-align: center }
 .lobby .wordmark { display: grid; justify-items: center; gap: .5rem; font-size: 2rem; color: var(--foreground) }
-.wordmark svg { width: 2.5rem; height: 2.5rem }
+.wordmark svg { width: 2.5rem; height: 2.5rem; color: var(--primary-text) }
 
 .sign-in { width: 100%; max-width: 24rem; margin-inline: auto }
 .signed-out { visibility: hidden }

@@ -60,7 +60,7 @@ test "when a singer's new range leaves no key, an open screen names the parts" w
       "It's written up to G5, and sue can't go above F5. It needs a shift of −2 or lower.",
       "Bass pulls the key up",
       "It's written down to G2, and bob can't go below A2. It needs a shift of +2 or higher.",
-      "It comes closest in D major, as written, where nobody is out by more than 2 semitones.",
+      "The nearest miss is to sing it in D major, as written, where nobody is out by more than 2 semitones.",
     ]
     expect tab.count(css(".shift.fits")) == 0
   })

@@ -83,7 +83,9 @@ test "an arranger writes up a song, corrects it and deletes it" with test_tabs {
 
     tab.click("Edit song")
     fill_part(tab, 2, "F3", "G4")
-    tab.click("Move part 2 up")
+    tab.press_in("Move Lead", "space")
+    tab.press("up")
+    tab.press("space")
     tab.click("Save changes")
     expect tab.texts(css(".part-label")) == ["Lead F3–G4", "Tenor D4–C5", "Bass F2–B♭3"]
 

@@ -7,7 +7,7 @@
 
 .track { position: relative; align-self: stretch; min-height: 1.4rem; background-image: linear-gradient(to right, var(--border) 1px, transparent 1px); print-color-adjust: exact }
 .bar { position: absolute; top: 50%; height: .4rem; translate: 0 -50%; border-radius: 1rem }
-.bar:global(.voice) { height: 1.1rem; border-radius: .3rem; background: color-mix(in oklab, var(--chart-1) 28%, var(--background)) }
+.bar:global(.voice) { height: 1.1rem; border-radius: .3rem; background: color-mix(in oklab, var(--chart-1) 36%, var(--card)) }
 .bar:global(.part) { background: var(--chart-1) }
 .bar:global(.strain) { height: .7rem; border-radius: .15rem; background: var(--destructive) }
 

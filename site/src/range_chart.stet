@@ -23,7 +23,7 @@ pub view RangeChart(song: Song, shift: Shift) {
       }
     </div>
     <div class="chart-row">
-      <small class="muted">"A line is a part, and a band is a singer's comfortable range."</small>
+      <small class="muted">"Lines are parts, and bands are singers' ranges."</small>
       <Keyboard scale={@scale}/>
     </div>
     for section in song.sections {

@@ -30,7 +30,7 @@ view SingersScreen() at "/singers" in Shell {
   } else {
     <div class="card chart">
       <div class="chart-row">
-        <small class="muted">"Each singer sets her own range, under My voice."</small>
+        <small class="muted">"Singers set their own ranges, under My voice."</small>
         <Keyboard scale={@scale}/>
       </div>
       for member in @group.singing key member.singer.id {

@@ -1,5 +1,6 @@
 // Where an arranger adds a song or corrects one.
 import editing { Draft }
+import extra/sortable { Sortable }
 import icons { Icon }
 import router
 import ../../share/arrangement { Arrangement, Part, PartName }
@@ -86,7 +87,12 @@ table Voicing | label: Str   | part_names: [Str] {
   barbershop  | "Barbershop" | ["Tenor", "Lead", "Baritone", "Bass"]
 }
 
+// What the sortable list needs to know of a part that's still being typed.
+data ListedPart { id: Text, name: Text }
+
 view PartList(edit parts: Draft<List<Part>>) {
+  live rows = @parts.map(part => ListedPart { id: part.id.text(), name: part.name.text() })
+
   fn add_part(name: Str) {
     edit part = @parts.add()
     part.id.set(Random.below(arrangement.part_id_limit))
@@ -100,14 +106,23 @@ view PartList(edit parts: Draft<List<Part>>) {
         "Give each part's notes as they sound in the written key. Middle C is C4, and a tenor line in the treble clef sounds an octave lower than it looks."
       </p>
     </hgroup>
-    for i, _ in @parts {
-      <PartRow
-        part={edit @parts[i]}
-        number={i + 1}
-        on.raise={@parts.swap(i - 1, i)}
-        on.remove={_ = @parts.remove(i)}
-      />
-    }
+    <Sortable
+      items={@rows}
+      id={it => it.id}
+      name={it => it.name}
+      label="Parts"
+      by_handle_only={true}
+      on.move={
+        moved = @parts.remove(value.from.index)
+        @parts.insert(value.to.index, moved)
+      }
+    >
+      view row(listed) {
+        if @rows.find_where(it => it.id == listed.id) is some(i) {
+          <PartRow part={edit @parts[i]} number={i + 1} on.remove={_ = @parts.remove(i)}/>
+        }
+      }
+    </Sortable>
     <div class="row">
       <button type="button" disabled={@parts.size >= arrangement.max_parts} on.click={add_part("")}>
         <Icon name={icons.plus}/>"Add a part"
@@ -124,7 +139,7 @@ view PartList(edit parts: Draft<List<Part>>) {
   </div>
 }
 
-view PartRow(edit part: Draft<Part>, number: Int, on.raise, on.remove) {
+view PartRow(edit part: Draft<Part>, number: Int, on.remove) {
   <div class="part-row">
     <Field label="Name" aria-label="Name of part {number}" value={edit @part.name} required/>
     <NoteField
@@ -137,24 +152,8 @@ view PartRow(edit part: Draft<Part>, number: Int, on.raise, on.remove) {
       aria-label="Highest note of part {number}"
       note={edit @part.range.high}
     />
-    <div class="part-buttons">
-      <button
-        type="button"
-        class="ghost icon"
-        aria-label="Move part {number} up"
-        disabled={number == 1}
-        on.click={on.raise()}
-      >
-        <Icon name={icons.arrow_up}/>
-      </button>
-      <button
-        type="button"
-        class="ghost icon"
-        aria-label="Remove part {number}"
-        on.click={on.remove()}
-      >
-        <Icon name={icons.x}/>
-      </button>
-    </div>
+    <button type="button" class="ghost icon" aria-label="Remove part {number}" on.click={on.remove()}>
+      <Icon name={icons.x}/>
+    </button>
   </div>
 }

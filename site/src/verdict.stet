@@ -57,7 +57,7 @@ view Clash(song: Song) {
     }
   </ul>
   <p>
-    "It comes closest {in_key(song.arrangement.written_key, @closest)}, "
+    "The nearest miss is to sing it {in_key(song.arrangement.written_key, @closest)}, "
     "where nobody is out by more than {wording.semitones(clash.stretch(@window, @closest))}."
   </p>
 }
