@@ -122,7 +122,7 @@ fn my_part(db: State, user: User, song_id: Str) -> MyPart {
   }
 }
 
-fn sections_of(db: State, user: User, song_id: Str, written: Arrangement) -> List<Section> {
+pub fn sections_of(db: State, user: User, song_id: Str, written: Arrangement) -> List<Section> {
   var cast = db.assignments.all()
     .under(song_id)
     .map(row => (row.value(), roster.singer(db, user, row.key().1)))

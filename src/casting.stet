@@ -2,7 +2,9 @@
 import calls { Seen }
 import server/backend { User }
 import ../share/arrangement { Arrangement, PartId }
+import ../share/fit { Section }
 import ./access
+import ./book
 import ./state { State }
 
 // Puts a singer on a part, or takes her out of the song if `to` is none. `from` is the part that
@@ -15,19 +17,41 @@ export mutation place(
   from: Seen<PartId?>,
   to: PartId?,
 ) {
-  song = access.song(db, user, id, :cast)
-  if not db.roster.has(singer_id) { fail calls.invalid("That person isn't singing this year.") }
+  _ = access.song(db, user, id, :cast)
   from.check_unchanged(
     db.assignments.get((id, singer_id)),
     message: "That singer's part has just been changed. Have another look, and try again.",
   )
+  assign(edit db, id, singer_id, to)
+}
 
-  part_id = to else return db.assignments.remove((id, singer_id))
-  if not song.arrangement.has_part(part_id) {
+pub data Placement { singer_id: Text, to: PartId? }
+
+// Makes several moves, or none of them. Advice depends on every part and singer of the song, so
+// this is refused if any of those has changed.
+export mutation recast(
+  user: User,
+  edit db: State,
+  id: Text,
+  seen: Seen<List<Section>>,
+  placements: List<Placement>,
+) {
+  song = access.song(db, user, id, :cast)
+  seen.check_unchanged(
+    book.sections_of(db, user, id, song.arrangement),
+    message: "This song or its singers have just changed. Have another look, and try again.",
+  )
+  for placement in placements { assign(edit db, id, placement.singer_id, placement.to) }
+}
+
+fn assign(edit db: State, song_id: Str, singer_id: Str, to: PartId?) {
+  if not db.roster.has(singer_id) { fail calls.invalid("That person isn't singing this year.") }
+  part_id = to else return db.assignments.remove((song_id, singer_id))
+  if not db.has_part(song_id, part_id) {
     fail calls.invalid("That part has been removed from the song.")
   }
 
-  db.assignments.put((id, singer_id), part_id)
+  db.assignments.put((song_id, singer_id), part_id)
 }
 
 // Call this after correcting or deleting a song.

@@ -29,6 +29,7 @@ test "only a director assigns singers, or says who sings this year" {
       for call in [
         choir.placing(choir.sue, soprano, alto),
         choir.placing(choir.sue, soprano, none),
+        Server.casting.recast(choir.song_id, Seen.of(choir.song().sections), []),
         Server.roster.set_singing(choir.sue.id, false),
       ] {
         expect client.send(call) fails e and e.kind is :forbidden
@@ -143,5 +144,39 @@ test "a press that arrives after the singer has moved changes nothing, and says 
       () => tab.has_text(css("body"), "That singer's part has just been changed."),
     )
     expect choir.cast()[1] == "Alto: ali sue"
+  })
+}
+
+test "a director follows advice, and the song stands as it promised" with test_tabs {
+  play(() => {
+    (choir, _) = (Group(), new_singer("viv", "C4-A5"))
+    choir.bob.set_range("A2-E4")
+    expect not choir.arranger.open_tab(choir.song_address()).is_visible("What would help")
+    tab = choir.director.open_tab(choir.song_address())
+    expect tab.texts(css(".advice div > *")) == [
+      "viv sings Soprano, and sue sits this one out",
+      "It would be ready in E major, up 2 semitones.",
+    ]
+    tab.click("Apply: viv sings Soprano, and sue sits this one out")
+    expect tab.is_visible("Sing it in E major, up 2 semitones")
+      and choir.cast()[0] == "Soprano: viv"
+    expect tab.is_visible("It's the only key that keeps everyone in range.")
+  })
+}
+
+test "advice that's out of date moves nobody" {
+  play(() => {
+    (choir, viv) = (Group(), new_singer("viv", "C4-A5"))
+    swap = [
+      Placement { singer_id: choir.sue.id, to: none },
+      Placement { singer_id: viv.id, to: soprano },
+    ]
+    following = Server.casting.recast(choir.song_id, Seen.of(choir.song().sections), swap)
+    choir.director.send(Server.roster.set_singing(viv.id, false))
+    expect choir.director.send(following) fails e
+      and e.message == "That person isn't singing this year."
+    choir.bob.set_range("A2-E4")
+    expect choir.director.send(following) fails e and e.code == "changed_elsewhere"
+    expect choir.cast()[0] == "Soprano: sue"
   })
 }

@@ -1,5 +1,5 @@
 // How a director puts singers on a part, and takes them off.
-import calls { Seen }
+import calls
 import icons { Icon }
 import widgets/menus { Menu, MenuItem }
 import ../../share/clash
@@ -31,10 +31,9 @@ fn stretch_for(singer: Singer, section: Section, shift: Shift) -> Int? {
 
 view Candidate(song: Song, section: Section, singer: Singer, shift: Shift) {
   live current = fit.section_of(song.sections, singer.id)
+  live decision = calls.deciding_on(@current?.id)
 
-  <MenuItem
-    on.click={await Server.casting.place(song.id, singer.id, Seen.of(@current?.id), section.id)}
-  >
+  <MenuItem on.click={await Server.casting.place(song.id, singer.id, @decision.seen, section.id)}>
     <span>
       {singer.name}
       if @current is some(other) { <small class="muted">" from {other.name}"</small> }
@@ -51,10 +50,12 @@ view Candidate(song: Song, section: Section, singer: Singer, shift: Shift) {
 }
 
 pub view RemoveSingerButton(song_id: Str, section: Section, singer: Singer) {
+  live decision = calls.deciding_on(some(section.id))
+
   <button
     class="ghost icon small end"
     aria-label="Take {singer.name} off {section.name}"
-    on.click={await Server.casting.place(song_id, singer.id, Seen.of(some(section.id)), none)}
+    on.click={await Server.casting.place(song_id, singer.id, @decision.seen, none)}
   >
     <Icon name={icons.x}/>
   </button>

@@ -1,8 +1,8 @@
 // Where an arranger adds a song or corrects one.
 import editing { Draft }
-import extra/sortable { Sortable }
 import icons { Icon }
 import router
+import extra/sortable { Sortable }
 import ../../share/arrangement { Arrangement, Part, PartName }
 import ../../share/keys { SongKey }
 import ../../src/account
@@ -152,7 +152,12 @@ view PartRow(edit part: Draft<Part>, number: Int, on.remove) {
       aria-label="Highest note of part {number}"
       note={edit @part.range.high}
     />
-    <button type="button" class="ghost icon" aria-label="Remove part {number}" on.click={on.remove()}>
+    <button
+      type="button"
+      class="ghost icon"
+      aria-label="Remove part {number}"
+      on.click={on.remove()}
+    >
       <Icon name={icons.x}/>
     </button>
   </div>

@@ -8,6 +8,7 @@ import ../../share/clash
 import ../../share/fit { Shift }
 import ../../src/book { Song }
 import ../../src/songs
+import ./advice_list { AdviceList }
 import ./layout { Shell }
 import ./range_chart { RangeChart }
 import ./shift_strip { ShiftStrip }
@@ -22,6 +23,7 @@ view SongScreen(id: Text, edit shift: Shift? = none) at "/songs/{id}" in Shell {
   <title>{@song.arrangement.title}</title>
   <SongHeader song={@song}/>
   <Verdict song={@song}/>
+  if @song.may_cast { <AdviceList song={@song}/> }
   if fit.has_known_range(@song.sections) {
     <div class="stack">
       <hgroup>
