@@ -9,7 +9,8 @@
 
 .brand, .wordmark, h2 { font-family: var(--font-heading); font-weight: 700 }
 h2 { font-size: 1.25rem }
-.shell > main > .stack { margin-top: 1rem }
+.shell > main > .stack { --gap: .6rem; margin-top: 2rem }
+.shell > main > form { max-width: none }
 .account-link { display: flex; align-items: center; gap: .5rem; color: inherit; text-decoration: none }
 
 /* Fields that sit side by side while there's room. */

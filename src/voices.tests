@@ -54,6 +54,6 @@ test "a singer sees her part in its suggested key, which follows her range" with
     tab.type("Highest note", "D5")
     tab.click("Save my range")
     expect tab.texts(css(".my-part > *"))
-      == ["Shenandoah", "Soprano D4–G5 5 too high", "No key fits · in D major, as written"]
+      == ["Shenandoah", "Soprano D4–G5 5 too high", "No key fits · shown as written"]
   })
 }

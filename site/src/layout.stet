@@ -20,7 +20,9 @@ pub view Layout(children: view()) {
 }
 
 // Goes around the screens that a visitor can see.
-pub view Lobby(children: view()) in Layout {
+pub view Lobby(children: view()) in Layout { <LobbyFrame>children()</LobbyFrame> }
+
+pub view LobbyFrame(children: view()) {
   <main class="flow narrow lobby">
     <hgroup>
       <p class="wordmark"><Icon name={icons.key_round}/>"A Key for Everyone"</p>

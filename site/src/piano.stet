@@ -23,6 +23,9 @@ pub fn ends(range: Range?, shift: Shift = 0) -> List<Int> {
   [known.low + shift, known.high + shift]
 }
 
+// How far along the keyboard a note is, from 0 to 1.
+pub fn Scale.fraction(self, note: Int) -> F64 { F64(note - @first) / F64(@last - @first) }
+
 fn Scale.percent(self, semitones: F64) -> F64 {
   100.0 * semitones / (F64(@last - @first) + white_key_width)
 }

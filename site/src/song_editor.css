@@ -1,5 +1,4 @@
-form { max-width: none }
-.part-row { flex: 1; min-width: 0; display: grid; grid-template-columns: 2fr 1fr 1fr auto; gap: .75rem; align-items: start }
+.part-row { flex: 1; min-width: 0; padding-block: .35rem .5rem; display: grid; grid-template-columns: 2fr 1fr 1fr auto; gap: .75rem; align-items: start }
 .part-row > button { margin-top: 1.6rem }
 
 @media (max-width: 40rem) {

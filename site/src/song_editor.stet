@@ -112,6 +112,7 @@ view PartList(edit parts: Draft<List<Part>>) {
       name={it => it.name}
       label="Parts"
       by_handle_only={true}
+      hidden={@parts.is_empty()}
       on.move={
         moved = @parts.remove(value.from.index)
         @parts.insert(value.to.index, moved)

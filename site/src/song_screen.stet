@@ -28,7 +28,9 @@ view SongScreen(id: Text, edit shift: Shift? = none) at "/songs/{id}" in Shell {
     <div class="stack">
       <hgroup>
         <h2>"Try a shift"</h2>
-        <p>"Each step is a semitone. Pick one to see who would be out of range."</p>
+        <p>
+          "Each step is a semitone, and a star marks the suggestion. Pick one to see who would be out of range."
+        </p>
       </hgroup>
       <ShiftStrip song={@song} shown={@shown} on.pick={@shift = value}/>
     </div>

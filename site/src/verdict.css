@@ -2,7 +2,7 @@
 .verdict[data-status=ready] { background: var(--success-soft) }
 .verdict[data-status=no_key] { background: var(--destructive-soft) }
 .verdict :global(.badge) { background: var(--card) }
-h2, p { margin: 0 }
+h2, p { max-width: none; margin: 0 }
 h2 { font-size: clamp(1.4rem, 4vw, 1.9rem) }
 
 .pulls { display: grid; grid-template-columns: repeat(auto-fit, minmax(min(17rem, 100%), 1fr)); gap: .75rem; width: 100%; margin: .25rem 0; padding: 0; list-style: none }

@@ -1,4 +1,4 @@
-form { max-width: none; grid-template-columns: minmax(0, 1fr) }
+form { grid-template-columns: minmax(0, 1fr) }
 .big-piano { --keyboard-height: 8.5rem; overflow-x: auto }
 .big-piano :global(.keyboard) { min-width: 54rem }
 .big-piano :global(.piano-key) { padding-bottom: .4rem; font-size: .75rem }

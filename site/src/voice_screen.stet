@@ -1,4 +1,5 @@
 // Where a singer keeps her own range up to date, and sees how her parts sit in it.
+import browser
 import editing { Draft }
 import widgets/toasts
 import ../../share/pitch { Note, Range }
@@ -47,13 +48,7 @@ view RangeForm(saved: Range?) {
       toasts.show("Your range is saved.", kind: :success)
     }
   >
-    <div class="big-piano">
-      <Keyboard
-        scale={Scale.covering(piano.ends(saved))}
-        marked={@draft.value()}
-        on.press={@tried = Note.of(value)}
-      />
-    </div>
+    <BigPiano saved={saved} marked={@draft.value()} on.press={@tried = Note.of(value)}/>
     <div class="row trying">
       if @tried is some(note) {
         <strong>{pitch.both_names(note)}</strong>
@@ -64,7 +59,10 @@ view RangeForm(saved: Range?) {
           "That's my highest"
         </button>
       } else {
-        <span class="muted">"Press a key and sing along. Middle C is C4."</span>
+        <span class="muted">
+          "Press a key and sing along. Middle C is C4."
+          <span class="narrow-only">" Swipe for more keys."</span>
+        </span>
       }
     </div>
     <div class="ends">
@@ -73,6 +71,22 @@ view RangeForm(saved: Range?) {
     </div>
     <button class="primary">"Save my range"</button>
   </form>
+}
+
+// On a phone it scrolls sideways, and starts at the middle of the singer's voice.
+view BigPiano(saved: Range?, marked: Range?, on.press: Int) {
+  live scale = Scale.covering(piano.ends(saved) + piano.ends(marked))
+  live middle = saved.map(voice => (voice.low + voice.high) / 2) else pitch.middle_c
+
+  <div
+    class="big-piano"
+    on.mount={
+      element.scroll_left =
+        F64(element.scroll_width) * @scale.fraction(@middle) - F64(element.client_width) / 2.0
+    }
+  >
+    <Keyboard scale={@scale} marked={marked} on.press={on.press(value)}/>
+  </div>
 }
 
 view MyParts(parts: [MyPart], voice: Range?) {
@@ -94,7 +108,12 @@ view MyParts(parts: [MyPart], voice: Range?) {
             <StrainBadge part={part.range} voice={voice} shift={shift}/>
           </p>
           <small class="status {wording.tone(part.status)}">
-            "{wording.status_name(part.status)} · {wording.in_key(part.written_key, shift)}"
+            "{wording.status_name(part.status)} · "
+            if part.shift is none {
+              "shown as written"
+            } else {
+              {wording.in_key(part.written_key, shift)}
+            }
           </small>
         </div>
         <PartOverVoice scale={@scale} part={part.range} voice={voice} shift={shift}/>
