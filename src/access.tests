@@ -52,6 +52,7 @@ test "only she can tell the range of someone who isn't singing this year" with s
       outsiders: [director, bo, anonymous()],
       () => ann.post_call(Server.voices.save(Edit.of(none, notes("G3-D5")))),
     )
+    director.send(Server.people.withdraw(id_of(director, "cy")))
   })
 }
 

@@ -1,6 +1,6 @@
 // What the screens say about keys, against answers that were worked out by hand from `Group.new`.
 import test_tabs { BrowserTab, css }
-import server/scenarios { becomes_true }
+import server/scenarios { anonymous, becomes_true }
 import ../share/arrangement { Arrangement }
 import ../share/examples { notes }
 import ./group { Group, alto, bass, new_singer, shenandoah, soprano }
@@ -177,5 +177,14 @@ test "a newcomer finds an empty book, and is asked for her range" with test_tabs
       and not tab.is_visible("Add a song")
     tab.click("Set your range")
     expect tab.address() == "/voice"
+  })
+}
+
+test "a visitor sees nothing of the group" {
+  play(() => {
+    id = Group().song_id
+    expect anonymous().send(Server.book.contents()) fails e and e.kind is :signed_out
+    expect anonymous().send(Server.book.song(id)) fails e and e.kind is :signed_out
+    expect anonymous().send(Server.roster.everyone()) fails e and e.kind is :signed_out
   })
 }

@@ -1,7 +1,10 @@
+import calls { Seen }
 import test_tabs { css }
-import server/scenarios
-import ./group { Group, new_singer }
+import server/scenarios { becomes_true, wait }
+import ./group { Group, alto, new_singer }
 import ./main { play }
+import ./people { id_of }
+import ./casting
 
 with scenarios
 
@@ -28,5 +31,28 @@ test "a singer who comes back has her range, but not her parts" with test_tabs {
     expect tab.texts(css(".list li div")) == ["Director", "sue"]
     tab.click("Add sue to this year's list")
     expect tab.is_visible("sue G3–F5") and choir.cast()[0] == "Soprano: "
+  })
+}
+
+test "a range shows its age, until the singer says that it's still right" with test_tabs {
+  play(() => {
+    choir = Group()
+    wait(72h)
+    tab = choir.director.open_tab("/singers")
+    expect tab.texts(css(".member small"))[0] == "1 song · checked 3 days ago"
+    choir.sue.set_range("G3-F5")
+    expect becomes_true(15s, () => tab.texts(css(".member small"))[0] == "1 song · checked now")
+  })
+}
+
+test "withdrawing an invitation frees the parts that were kept for her" {
+  play(() => {
+    choir = Group()
+    choir.director.send(Server.people.invite("una", "una@example.com", :singer))
+    una = id_of(choir.director, "una")
+    choir.director.send(Server.casting.place(choir.song_id, una, Seen.of(none), alto))
+    expect choir.song().status is :needs_ranges
+    choir.director.send(Server.people.withdraw(una))
+    expect choir.song().status is :ready and choir.cast()[1] == "Alto: ali"
   })
 }

@@ -57,3 +57,12 @@ test "a singer sees her part in its suggested key, which follows her range" with
       == ["Shenandoah", "Soprano D4–G5 5 too high", "No key fits · shown as written"]
   })
 }
+
+test "a range from an old screen doesn't undo one saved on another device" {
+  play(() => {
+    sue = Group().sue
+    late = Edit.of(sue.client.send(Server.voices.mine()), Range { low: 50, high: 70 })
+    sue.set_range("C4-C6")
+    expect sue.client.send(Server.voices.save(late)) fails e and e.code == "changed_elsewhere"
+  })
+}
