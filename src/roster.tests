@@ -45,14 +45,15 @@ test "a range shows its age, until the singer says that it's still right" with t
   })
 }
 
-test "withdrawing an invitation frees the parts that were kept for her" {
+test "withdrawing an invitation frees the parts that were kept for her" with test_tabs {
   play(() => {
     choir = Group()
     choir.director.send(Server.people.invite("una", "una@example.com", :singer))
     una = id_of(choir.director, "una")
     choir.director.send(Server.casting.place(choir.song_id, una, Seen.of(none), alto))
     expect choir.song().status is :needs_ranges
-    choir.director.send(Server.people.withdraw(una))
+    tab = choir.director.open_tab("/people")
+    for label in ["Change una@example.com", "Withdraw invitation", "Withdraw"] { tab.click(label) }
     expect choir.song().status is :ready and choir.cast()[1] == "Alto: ali"
   })
 }

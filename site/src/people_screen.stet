@@ -84,6 +84,16 @@ view AccountMenu(person: Person) {
     if is_sure { await Server.people.set_disabled(person.id, true) }
   }
 
+  fn withdraw() {
+    is_sure = await dialog.confirm(
+      "Withdraw {person.name}'s invitation?",
+      detail: "Their link will stop working, and they'll be taken off all their parts.",
+      accept: "Withdraw",
+      is_destructive: true,
+    )
+    if is_sure { await Server.people.withdraw(person.id) }
+  }
+
   <Menu class="ghost icon small" aria-label="Change {person.email}">
     view label() { <Icon name={icons.ellipsis}/> }
     for role in Role.all if role != person.role {
@@ -96,7 +106,7 @@ view AccountMenu(person: Person) {
         "Enable account"
       </MenuItem>
     } else if person.is_invited {
-      <MenuItem on.click={await Server.people.withdraw(person.id)}>"Withdraw invitation"</MenuItem>
+      <MenuItem on.click={await withdraw()}>"Withdraw invitation"</MenuItem>
     } else {
       <MenuItem on.click={await disable()}>"Disable account"</MenuItem>
     }
