@@ -24,3 +24,8 @@ test "no advice empties a part, or changes a song that's ready" {
   expect advise([sung_by("C4-C5", ["C4-G4"], id: 1), sung_by("C4-E4", [], id: 2)], []).is_empty()
   expect advise([sung_by("C4-C5", ["G3-B4"], id: 1)], ["C4-C5"]).is_empty()
 }
+
+test "moving a singer is advised before dropping her" {
+  sections = [sung_by("C4-C5", ["C4-C5", "A2-E4"], id: 1), sung_by("C3-C4", ["C3-C4"], id: 2)]
+  expect advise(sections, []) == ["A2-E4 to 2: 0", "A2-E4 to 0: 0"]
+}

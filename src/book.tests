@@ -79,6 +79,16 @@ test "a part that's too wide for its singer pulls both ways" with test_tabs {
   })
 }
 
+test "a song with no key is drawn at its nearest miss" with test_tabs {
+  play(() => {
+    choir = Group()
+    choir.sue.set_range("F3-C5")
+    tab = choir.ali.client.open_tab(choir.song_address())
+    expect tab.is_visible("Parts in A major, down 5 semitones")
+    expect tab.texts(css(".singer-label .badge")) == ["2 too high", "1 too low", "2 too low"]
+  })
+}
+
 test "the strip reaches shifts of over half an octave" with test_tabs {
   play(() => {
     choir = Group()
@@ -123,11 +133,23 @@ test "each bar is drawn under the keys of its notes" with test_tabs {
       expect (right_edge(bars[i]) - right_edge(tab.bounding_box("Play {high}"))).abs() < 1.0
     }
 
+    heading_bar = tab.bounding_boxes(css("[aria-label=Soprano] .bar"))[0]
+    expect heading_bar.x == bars[1].x and heading_bar.width == bars[1].width
+
     // The strains fill just what the part has beyond the voice.
     [voice, part, below, above] = bars else panic("there are four")
     expect (below.x - part.x).abs() < 1.0 and (right_edge(below) - voice.x).abs() < 1.0
     expect (above.x - right_edge(voice)).abs() < 1.0
       and (right_edge(above) - right_edge(part)).abs() < 1.0
+  })
+}
+
+test "the list of singers draws a voice under its keys too" with test_tabs {
+  play(() => {
+    tab = new_singer("sue", "F♯3-E♭5").client.open_tab("/singers")
+    bar = tab.bounding_box(css(".bar"))
+    expect (bar.x - tab.bounding_box("Play F♯3").x).abs() < 1.0
+    expect (right_edge(bar) - right_edge(tab.bounding_box("Play E♭5"))).abs() < 1.0
   })
 }
 
@@ -167,6 +189,15 @@ test "the book gives each song's status and key, and the reader's own part" with
     expect becomes_true(2s, () => tab.texts(css(".row-link")) == ["Shenandoah"])
     tab.visit("/?filter=status:no_key")
     expect tab.texts(css(".row-link")) == ["Deep River"]
+  })
+}
+
+test "the book says whose range a song is waiting for" with test_tabs {
+  play(() => {
+    choir = Group()
+    choir.place(new_singer("una", "?"), none, alto)
+    expect row(choir.bob.client.open_tab("/"), 1)
+      == "Shenandoah | Traditional | Needs ranges | una | C major | down 2 semitones, so far | Bass"
   })
 }
 
