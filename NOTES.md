@@ -7,7 +7,7 @@
 - **May a singer take two parts of one song?** No, since she can't sing both at once. Giving her another part moves her.
 
 ## Rules that must always hold
-Who may do what. Each role may also do all that those above it in this table may.
+Who may do what. Each row also includes the rows above it.
 
 | Who | May see | May do |
 |-|-|-|
@@ -38,3 +38,13 @@ Secrets
 ## Other rules that a user would notice
 - Notes run from C1 to C7, and C4 is middle C. A range includes both of its ends.
 - Nobody joins without a director's invitation.
+- Whoever is invited counts as one of this year's singers, and can be cast before she accepts. The first director doesn't, until she adds herself under Singers.
+- Taking someone off this year's list, or disabling her account, takes her off all her parts. If she's put back, the group sees her range again, but her parts don't return.
+- A song has from 1 to 24 parts, with different names. A part can have several singers, and keeps them when it's renamed, moved or corrected.
+- A song that has no key says so even while a part is empty, since more singers can't mend that. One that only lacks singers or ranges shows its key "so far".
+- A part "pulls both ways" if no shift suits its own singers. It's "caught in between" if it's too low for one part's keys and too high for another's.
+- The nearest miss is the shift that asks least of the singer who is worst off, and of two such, the one nearer the written key. It's never called a suggestion.
+- Advice is one move or one swap. It never empties a part, or moves a singer with no range. Only directors are offered it.
+- The written key is optional. Without it, shifts are given only in semitones, and there's no pitch pipe.
+- Notes are spelled C♯, E♭, F♯, A♭ and B♭ in every key, and a field for a note offers both spellings.
+- Saving a range unchanged records that it's still right. An old range still counts.
