@@ -20,10 +20,21 @@ pub fn section_of(sections: [Section], singer_id: Str) -> Section? {
 }
 
 pub fn empty_parts(sections: [Section]) -> List<Text> {
+  claim every name: Text {
+    result.has(name)
+      == any section in sections { section.name == name and section.singers.size == 0 }
+  }
+
   sections.filter(it => it.singers.is_empty()).map(it => it.name)
 }
 
 pub fn singers_with_no_range(sections: [Section]) -> List<Text> {
+  claim every name: Text {
+    result.has(name) == any section in sections {
+      any singer in section.singers { singer.name == name and singer.range is none }
+    }
+  }
+
   sections.flat_map(it => it.singers).filter(it => it.range is none).map(it => it.name)
 }
 
@@ -42,6 +53,10 @@ pub spec fn suits(section: Section, shift: Int) -> Bool {
 
 pub spec fn suits_everyone(sections: [Section], shift: Int) -> Bool {
   every section in sections { suits(section, shift) }
+}
+
+spec fn is_fully_cast(sections: [Section]) -> Bool {
+  sections.size >= 1 and every section in sections { section.singers.size >= 1 }
 }
 
 // ## Windows
@@ -83,6 +98,9 @@ pub fn song_window(sections: [Section]) -> Window {
 
 pub fn count_out_of_range(sections: [Section], shift: Shift) -> Int {
   claim (result == 0) == suits_everyone(sections, shift)
+  claim result == sections.sum(section => section.singers.count(singer => {
+    singer.range is some(voice) and not is_in_range(section.range, voice, shift)
+  }))
 
   sections.sum(section => section.singers.count(singer => {
     singer.range is some(voice) and not voice_window(section.range, voice).has(shift)
@@ -126,6 +144,14 @@ pub fn status(sections: [Section]) -> Status {
       })
 
   claim (result is :no_key) == (suggested_shift(sections) is none)
+  claim (result is :needs_singers)
+    == (suggested_shift(sections) is not none and not is_fully_cast(sections))
+  claim (result is :needs_ranges)
+    == (suggested_shift(sections) is not none
+      and is_fully_cast(sections)
+      and any section in sections {
+        any singer in section.singers { singer.range is none }
+      })
 
   if suggested_shift(sections) is none { return :no_key }
   if sections.is_empty() or sections.any(section => section.singers.is_empty()) {

@@ -21,6 +21,15 @@ test "a song isn't ready with an empty part, an unknown range or no parts" {
   expect status([]) is :needs_singers
 }
 
+test "an empty part is reported before an unknown range" {
+  expect status([sung_by("C4-C5", ["?"]), sung_by("C3-C4", [])]) is :needs_singers
+}
+
+test "each singer who is out of range counts once, even if she's out at both ends" {
+  sections = [sung_by("C4-C5", ["D4-B4", "D4-C5", "C4-C5", "?"]), sung_by("C3-C4", ["C3-B3"])]
+  expect count_out_of_range(sections, 0) == 3
+}
+
 test "a song that has no key says so, even while a part is empty" {
   expect status([sung_by("C4-C5", ["C4-B4"]), sung_by("C3-C4", [])]) is :no_key
 }
