@@ -1,5 +1,5 @@
 // Why a song has no key, and how near it comes to one.
-import ./fit { Section, Shift, Window, suits }
+import ./fit { Section, Shift, Window, nearly_suits_everyone, suits }
 
 pub type Pull =
   | up       // It needs a higher key than some other part can take.
@@ -71,8 +71,34 @@ pub fn stretch(window: Window, shift: Shift) -> Int {
 }
 
 // For a song with no key, gives the shift that asks the least of that singer.
-pub fn closest_shift(window: Window) -> Shift {
+fn closest_shift(window: Window) -> Shift {
   claim every other: Shift { stretch(window, result) <= stretch(window, other) }
 
   (window.lowest + window.highest) / 2  // This rounds toward the written key.
+}
+
+pub data Miss { shift: Shift, stretch: Int }
+
+// What a song with no key shows in place of a suggestion.
+pub fn nearest_miss(sections: [Section]) -> Miss {
+  claim (result.stretch > 0) == (fit.suggested_shift(sections) is none)
+
+  // Nobody is out by more than it says, and no shift would ask less.
+  claim nearly_suits_everyone(sections, result.shift, result.stretch)
+  claim every other: Shift {
+    every margin: Size {
+      if nearly_suits_everyone(sections, other, margin) { result.stretch <= margin }
+    }
+  }
+
+  // Any other shift that asks as little is further from the written key.
+  claim every other: Shift {
+    if result.stretch > 0 and nearly_suits_everyone(sections, other, result.stretch) {
+      other == result.shift or other.abs() > result.shift.abs()
+    }
+  }
+
+  window = fit.song_window(sections)
+  shift = closest_shift(window)
+  Miss { shift, stretch: stretch(window, shift) }
 }

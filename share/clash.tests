@@ -27,3 +27,11 @@ test "the closest shift shares out the strain, and leans toward the written key"
   expect closest_shift(Window { lowest: -1, highest: -4 }) == -2
   expect stretch(Window { lowest: -1, highest: -4 }, -2) == 2
 }
+
+test "of two misses that ask as much, the nearest is the one closer to the written key" {
+  // Up 1 and up 2 both leave one of them 2 out. So do down 1 and down 2 in the second song.
+  expect nearest_miss([sung_by("C4-C5", ["E♭4-C6"]), sung_by("C3-C4", ["C2-C4"])])
+    == Miss { shift: 1, stretch: 2 }
+  expect nearest_miss([sung_by("C4-C5", ["C4-C6"]), sung_by("C3-C4", ["C2-A3"])])
+    == Miss { shift: -1, stretch: 2 }
+}

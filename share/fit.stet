@@ -55,6 +55,20 @@ pub spec fn suits_everyone(sections: [Section], shift: Int) -> Bool {
   every section in sections { suits(section, shift) }
 }
 
+// She doesn't have to go more than `margin` semitones beyond her range.
+spec fn nearly_sings(singer: Singer, part: Range, shift: Int, margin: Int) -> Bool {
+  voice = singer.range else return true
+  voice.low - margin <= part.low + shift and part.high + shift <= voice.high + margin
+}
+
+spec fn nearly_suits(section: Section, shift: Int, margin: Int) -> Bool {
+  every singer in section.singers { nearly_sings(singer, section.range, shift, margin) }
+}
+
+pub spec fn nearly_suits_everyone(sections: [Section], shift: Int, margin: Int) -> Bool {
+  every section in sections { nearly_suits(section, shift, margin) }
+}
+
 spec fn is_fully_cast(sections: [Section]) -> Bool {
   sections.size >= 1 and every section in sections { section.singers.size >= 1 }
 }
@@ -66,6 +80,10 @@ pub data Window { lowest: Shift = -furthest_shift, highest: Shift = furthest_shi
 
 pub fn Window.has(self, shift: Int) -> Bool { @lowest <= shift <= @highest }
 pub fn Window.is_empty(self) -> Bool { @lowest > @highest }
+
+spec fn Window.nearly_has(self, shift: Int, margin: Int) -> Bool {
+  @lowest - margin <= shift <= @highest + margin
+}
 
 fn Window.overlap(self, other: Window) -> Window {
   Window { lowest: max(@lowest, other.lowest), highest: min(@highest, other.highest) }
@@ -79,9 +97,21 @@ pub fn voice_window(part: Range, voice: Range) -> Window {
 
 pub fn Section.window(self) -> Window {
   claim every shift: Shift { result.has(shift) == suits(self, shift) }
+  claim every shift: Shift {
+    every margin: Size {
+      result.nearly_has(shift, margin) == nearly_suits(self, shift, margin)
+    }
+  }
 
   var shared = Window {}
-  for singer in @singers {
+  for done, singer in @singers {
+    invariant every shift: Shift {
+      every margin: Size {
+        shared.nearly_has(shift, margin)
+          == every earlier in @singers[..done] { nearly_sings(earlier, @range, shift, margin) }
+      }
+    }
+
     if singer.range is some(voice) { shared = shared.overlap(voice_window(@range, voice)) }
   }
 
@@ -90,6 +120,11 @@ pub fn Section.window(self) -> Window {
 
 pub fn song_window(sections: [Section]) -> Window {
   claim every shift: Shift { result.has(shift) == suits_everyone(sections, shift) }
+  claim every shift: Shift {
+    every margin: Size {
+      result.nearly_has(shift, margin) == nearly_suits_everyone(sections, shift, margin)
+    }
+  }
 
   var shared = Window {}
   for section in sections { shared = shared.overlap(section.window()) }

@@ -17,8 +17,7 @@ import ./verdict { Verdict }
 // `shift` is one that's being tried out. It's in the address, so a link shows others the same.
 view SongScreen(id: Text, edit shift: Shift? = none) at "/songs/{id}" in Shell {
   live song = await Server.book.song(id)
-  live shown =
-    @shift else @song.suggested_shift else clash.closest_shift(fit.song_window(@song.sections))
+  live shown = @shift else @song.suggested_shift else clash.nearest_miss(@song.sections).shift
 
   <title>{@song.arrangement.title}</title>
   <SongHeader song={@song}/>

@@ -46,8 +46,7 @@ view WhatsMissing(sections: [Section]) {
 }
 
 view Clash(song: Song) {
-  live window = fit.song_window(song.sections)
-  live closest = clash.closest_shift(@window)
+  live miss = clash.nearest_miss(song.sections)
 
   <h2>"No key suits everyone"</h2>
   <ul class="pulls">
@@ -57,8 +56,8 @@ view Clash(song: Song) {
     }
   </ul>
   <p>
-    "The nearest miss is to sing it {in_key(song.arrangement.written_key, @closest)}, "
-    "where nobody is out by more than {wording.semitones(clash.stretch(@window, @closest))}."
+    "The nearest miss is to sing it {in_key(song.arrangement.written_key, @miss.shift)}, "
+    "where nobody is out by more than {wording.semitones(@miss.stretch)}."
   </p>
 }
 
