@@ -29,3 +29,8 @@ test "moving a singer is advised before dropping her" {
   sections = [sung_by("C4-C5", ["C4-C5", "A2-E4"], id: 1), sung_by("C3-C4", ["C3-C4"], id: 2)]
   expect advise(sections, []) == ["A2-E4 to 2: 0", "A2-E4 to 0: 0"]
 }
+
+test "a part isn't emptied to fill another that has the same name" {
+  sections = [sung_by("C4-C5", ["C4-G4"], id: 1), sung_by("C4-C5", [], id: 2)]
+  expect advise(sections, []).is_empty()
+}

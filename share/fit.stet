@@ -211,3 +211,16 @@ pub proof fn a_ready_song_can_be_sung(sections: [Section], section: Section, not
     singer.range is some(voice) and voice.low <= note + shift <= voice.high
   }
 }
+
+spec fn are_alike(a: Section, b: Section) -> Bool {
+  a.range == b.range and every singer: Singer { a.singers.has(singer) == b.singers.has(singer) }
+}
+
+pub proof fn order_of_singers_makes_no_difference(a: [Section], b: [Section]) {
+  require a.size == b.size and every i in 0..a.size { are_alike(a[i], b[i]) }
+
+  claim suggested_shift(a) == suggested_shift(b) and status(a) == status(b)
+
+  prove every shift: Int { suits_everyone(a, shift) == suits_everyone(b, shift) }
+  prove suggested_shift(a) == suggested_shift(b)
+}
