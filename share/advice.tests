@@ -31,6 +31,13 @@ test "moving a singer is advised before dropping her" {
   expect advise(sections, []) == ["A2-E4 to 2: 0", "A2-E4 to 0: 0"]
 }
 
+test "advice that gets a song ready comes before a smaller shift that doesn't" {
+  sections = [sung_by("C4-C5", ["G3-G5", "D3-E4"], id: 1), sung_by("C3-C4", [], id: 2)]
+  expect advise(sections, []) == ["D3-E4 to 2: 2", "D3-E4 to 0: 0", "G3-G5 to 0: -8"]
+  expect advise(sections + [sung_by("D3-D4", ["C3-G4"], id: 3)], [])
+    == ["D3-E4 to 2: 2", "D3-E4 to 3: 0", "D3-E4 to 0: 0"]
+}
+
 test "a part isn't emptied to fill another that has the same name" {
   sections = [sung_by("C4-C5", ["C4-G4"], id: 1), sung_by("C4-C5", [], id: 2)]
   expect advise(sections, []).is_empty()
