@@ -56,7 +56,23 @@ fn assign(edit db: State, song_id: Str, singer_id: Str, to: PartId?) {
 
 // Call this after correcting or deleting a song.
 pub fn release_removed_parts(edit db: State, song_id: Str) {
-  for key in db.assignments.all().under(song_id).keys() {
+  claim every singer_id: Text {
+    if db.assignments.row((song_id, singer_id)) is some(part_id) { db.has_part(song_id, part_id) }
+  }
+
+  // Everyone whose part is still there keeps it.
+  claim every key: (Text, Text) {
+    if (old db).assignments.row(key) is some(part_id) and db.has_part(key.0, part_id) {
+      db.assignments.row(key) == part_id
+    }
+  }
+
+  keys = db.assignments.all().under(song_id).keys()
+  for done, key in keys {
+    invariant every i in 0..done {
+      if db.assignments.row(keys[i]) is some(kept) { db.has_part(song_id, kept) }
+    }
+
     if db.assignments.get(key) is some(part_id) and not db.has_part(key.0, part_id) {
       db.assignments.remove(key)
     }

@@ -58,7 +58,16 @@ export mutation set_singing(_: Staff, edit db: State, edit tx: Tx, id: Text, is_
 // She gives up her parts too, so that no song is called ready on the strength of someone who's
 // gone.
 pub fn leave(edit db: State, singer_id: Str) {
-  for key in db.assignments.all_with_key(it => it.singer, singer_id).keys() {
+  claim every song_id: Text { db.assignments.row((song_id, singer_id)) is none }
+  claim db.assignments.count_by(it => it.singer, singer_id) == 0
+  claim every key: (Text, Text) {
+    if key.1 != singer_id { db.assignments.row(key) == (old db).assignments.row(key) }
+  }
+
+  keys = db.assignments.all_with_key(it => it.singer, singer_id).keys()
+  for done, key in keys {
+    invariant every i in 0..done { db.assignments.row(keys[i]) is none }
+
     db.assignments.remove(key)
   }
 

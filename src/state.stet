@@ -41,6 +41,28 @@ pub fn State.has_part(self, song_id: Str, part_id: PartId) -> Bool {
   @songs.get(song_id) is some(song) and song.arrangement.has_part(part_id)
 }
 
+fn State.has_each_assigned_part(self, song_id: Str) -> Bool {
+  claim result == every singer_id: Text {
+    if @assignments.row((song_id, singer_id)) is some(part_id) { @has_part(song_id, part_id) }
+  }
+
+  for (key, part_id) in @assignments.all().under(song_id).to_list() {
+    prove @assignments.row((song_id, key.1)) == part_id
+    if not @has_part(key.0, part_id) { return false }
+  }
+
+  true
+}
+
+// Every assignment is of one of this year's singers, to a part that exists.
+pub spec fn State.is_valid(self) -> Bool {
+  every key: (Text, Text) {
+    if @assignments.row(key) is some(part_id) { @has_part(key.0, part_id) and @roster.has(key.1) }
+  }
+}
+
+pub proof fn new_state_is_valid() { claim State {}.is_valid() }
+
 pub const database = saved_state.Database<State>.new()
 
 // Users sign in with an email address that they've shown is theirs. Their session is in a cookie.
@@ -112,16 +134,21 @@ pub State is saved_state.Stored {
       checks.keeps_rule("only this year's singers are assigned, to parts that exist", are_real)
     proved require kept_real
 
-    parts_are_kept = songs.all_changes(before.songs, (id, _, _) => {
-      assignments.all().under(id).values().all(part_id => after.has_part(id, part_id))
+    // A new song has had no part removed, and `are_real` covers whoever is assigned to it.
+    parts_are_kept = songs.all_changes(before.songs, (id, old_song, _) => {
+      old_song is none or after.has_each_assigned_part(id)
     })
 
-    checks.guard_rule("nobody is left on a part that's removed", parts_are_kept)
+    kept_parts = checks.keeps_rule("nobody is left on a part that's removed", parts_are_kept)
+    proved require kept_parts
 
     leavers_are_released = roster.all_changes(before.roster, (id, _, _) => {
       roster.has(id) or assignments.count_by(it => it.singer, id) == 0
     })
 
-    checks.guard_rule("a singer who leaves keeps no parts", leavers_are_released)
+    kept_leavers = checks.keeps_rule("a singer who leaves keeps no parts", leavers_are_released)
+    proved require kept_leavers
+
+    proved require if before.is_valid() and checks.have_passed() { after.is_valid() }
   }
 }
