@@ -26,7 +26,7 @@ Saved data
 4. Only a singer can change her own range. Not even a director can.
 5. Only arrangers and directors change songs. Only a director, or the arranger who added a song, deletes it.
 6. Only a director assigns singers. When a part or a song is removed, its assignments go with it.
-7. Only a director says who is singing this year.
+7. Only a director says who is singing this year. An account that's disabled or withdrawn is never on that list.
 8. Every assignment is of one of this year's singers, to a part that exists. She has at most one part in a song.
 9. No range has its lowest note above its highest.
 

@@ -72,6 +72,8 @@ Invitation is backend.Change {
 
 // Removes someone who hasn't accepted, which ends their link and frees their address.
 export mutation withdraw(staff: Staff, edit db: State, edit tx: Tx, id: Text) {
+  claim if succeeds { not db.roster.has(id) }
+
   members.withdraw_invitation(edit tx, id, members.as_staff(staff), database)
   roster.leave(edit db, id)
   db.names.remove(id)
@@ -89,6 +91,8 @@ export mutation set_disabled(
   id: Text,
   is_disabled: Bool,
 ) {
+  claim if succeeds and is_disabled { not db.roster.has(id) }
+
   if is_disabled {
     members.disable(edit tx, id, members.as_staff(staff), database)
     roster.leave(edit db, id)

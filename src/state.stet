@@ -119,6 +119,11 @@ pub State is saved_state.Stored {
     only_directors = roster.all_changes(before.roster, (_, _, _) => is_director)
     kept_roster = tx.keeps_rule("only a director says who is singing this year", only_directors)
     proved require kept_roster
+
+    // An invariant can't see the accounts, and nothing says which of them a change has edited. So
+    // this looks at the whole list, which is only as long as the group is large.
+    are_enabled = roster.all().keys().all(id => tx.members.get(id)?.disabled == false)
+    tx.guard_rule("a disabled or withdrawn account is off this year's list", are_enabled)
   }
 
   // Each reference takes two rules, since a change at either end could break it.

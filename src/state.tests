@@ -2,34 +2,55 @@
 // would notice if a rule were weakened or removed.
 import ./group { alto, shenandoah, soprano }
 
-// Returns whether the rules let `user_id` make this edit, starting from a State in which Ann has
-// a range, and sings alto in a song that Ari added.
-fn is_allowed(user_id: Str, role: Int = 0, make_edit: fn(edit State)) -> Bool {
-  var before = State {}
-  before.voices.insert("ann", voice_of("ann", 55, 74))
-  before.songs.insert("song", song_by("ari"))
-  before.roster.insert("ann", ())
-  before.assignments.insert(("song", "ann"), alto)
-  var after = copy before, tx = saved_state.fake_tx(user_id, Moment.epoch(), role)
-  make_edit(edit after)
-  saved_state.run_rules(before, after, edit tx)
-  tx.broken_rule is none  // It's an Error, whose text() is the rule's message, or else its name.
+// Ann has a range, and sings alto in a song that Ari added. `ann` is her account's id, and
+// `resting` is that of someone who isn't singing this year.
+data Start { state: State, accounts: members.Members, ann: Text, resting: Text }
+
+fn Start.new() -> Start {
+  var state = State {}, tx = saved_state.fake_tx("dee", Moment.epoch())
+  ann = members.add_account(edit tx, "ann@example.com", members.no_password(), database).id
+  resting = members.add_account(edit tx, "rae@example.com", members.no_password(), database).id
+  state.voices.insert(ann, voice_of(ann, 55, 74))
+  state.songs.insert("song", song_by("ari"))
+  state.roster.insert(ann, ())
+  state.assignments.insert(("song", ann), alto)
+  Start { state, accounts: tx.members, ann, resting }
+}
+
+// Returns the name of the rule that `user_id` would break by making this change, if there is one.
+fn Start.broken_rule(
+  self,
+  user_id: Str,
+  role: Int,
+  make_change: fn(edit State, edit saved_state.Tx),
+) -> Text? {
+  var after = copy @state, tx = saved_state.fake_tx(user_id, Moment.epoch(), role)
+  tx.members = copy @accounts
+  make_change(edit after, edit tx)
+  saved_state.run_rules(@state, after, edit tx)
+  tx.broken_rule.map(it => Text(it.text()))
+}
+
+fn Start.allows(self, user_id: Str, role: Int = 0, make_edit: fn(edit State)) -> Bool {
+  @broken_rule(user_id, role, (current, _) => make_edit(edit current)) is none
 }
 
 test "only a director can set someone else's name" {
-  expect is_allowed("ann", current => current.names.put("ann", "Ann"))
-  expect not is_allowed("bo", current => current.names.put("ann", "Ann"))
-  expect is_allowed("bo", Role.director.rank(), current => current.names.put("ann", "Ann"))
+  start = Start()
+  expect start.allows(start.ann, current => current.names.put(start.ann, "Ann"))
+  expect not start.allows("bo", current => current.names.put(start.ann, "Ann"))
+  expect start.allows("bo", Role.director.rank(), current => current.names.put(start.ann, "Ann"))
 }
 
 test "only a singer can change her own range" {
-  wider = voice_of("ann", 50, 80)
-  expect is_allowed("ann", current => current.voices.put("ann", wider))
+  start = Start()
+  wider = voice_of(start.ann, 50, 80)
+  expect start.allows(start.ann, current => current.voices.put(start.ann, wider))
 
   (other, rank) = (each("bo", ""), Role.all[each(0..3)].rank())
-  expect not is_allowed(other, rank, current => current.voices.put("ann", wider))
-  expect not is_allowed(other, rank, current => current.voices.remove("ann"))
-  expect not is_allowed(other, rank, current => current.voices.put("cy", voice_of("cy", 50, 80)))
+  expect not start.allows(other, rank, current => current.voices.put(start.ann, wider))
+  expect not start.allows(other, rank, current => current.voices.remove(start.ann))
+  expect not start.allows(other, rank, current => current.voices.put("cy", voice_of("cy", 50, 80)))
 }
 
 fn voice_of(id: Str, low: Int, high: Int) -> Private<Voice> {
@@ -37,19 +58,22 @@ fn voice_of(id: Str, low: Int, high: Int) -> Private<Voice> {
 }
 
 test "only arrangers and directors change songs" {
+  start = Start()
   (singer, arranger) = (Role.singer.rank(), Role.arranger.rank())
   corrected = Song { ..song_by("ari"), changed_by: "bo" }
-  expect is_allowed("bo", arranger, current => current.songs.put("song", corrected))
-  expect not is_allowed("bo", singer, current => current.songs.put("song", corrected))
-  expect not is_allowed("bo", singer, current => current.songs.put("new", song_by("bo")))
+  expect start.allows("bo", arranger, current => current.songs.put("song", corrected))
+  expect not start.allows("bo", singer, current => current.songs.put("song", corrected))
+  expect not start.allows("bo", singer, current => current.songs.put("new", song_by("bo")))
 }
 
 test "only a director or whoever added a song deletes it" {
+  start = Start()
   (arranger, director) = (Role.arranger.rank(), Role.director.rank())
-  expect is_allowed("ari", arranger, delete_song)
-  expect is_allowed("dee", director, delete_song)
-  expect not is_allowed("bo", arranger, delete_song)
-  expect not is_allowed("bo", arranger, current => current.songs.put("song", song_by("bo")))
+  expect start.allows("ari", arranger, delete_song)
+  expect start.allows("dee", director, delete_song)
+  expect not start.allows("bo", arranger, delete_song)
+  expect not start.allows("bo", arranger, current => current.songs.put("song", song_by("bo")))
+  expect not start.allows("bo", arranger, current => current.songs.put("new", song_by("ari")))
 }
 
 fn song_by(id: Str) -> Song {
@@ -58,26 +82,58 @@ fn song_by(id: Str) -> Song {
 
 fn delete_song(edit current: State) {
   current.songs.remove("song")
-  current.assignments.remove(("song", "ann"))
+  current.assignments.clear()
 }
 
 test "only a director assigns singers, or says who is singing this year" (role: Role) {
+  start = Start()
   (rank, is_director) = (role.rank(), role is :director)
-  expect is_allowed("ann", rank, current => current.assignments.put(("song", "ann"), soprano))
+  expect start.allows(
+    start.ann,
+    rank,
+    current => current.assignments.put(("song", start.ann), soprano),
+  ) == is_director
+  expect start.allows(start.ann, rank, current => current.assignments.remove(("song", start.ann)))
     == is_director
-  expect is_allowed("ann", rank, current => current.assignments.remove(("song", "ann")))
+  expect start.allows(start.resting, rank, current => current.roster.put(start.resting, ()))
     == is_director
-  expect is_allowed("bo", rank, current => current.roster.put("bo", ())) == is_director
 }
 
 test "every assignment is of one of this year's singers, to a part that exists" {
+  start = Start()
   rank = Role.director.rank()
-  expect not is_allowed("dee", rank, current => current.assignments.put(("song", "bo"), alto))
-  expect not is_allowed("dee", rank, current => current.assignments.put(("song", "ann"), 99))
-  expect not is_allowed("dee", rank, current => current.roster.remove("ann"))
-  expect not is_allowed("dee", rank, current => current.songs.remove("song"))
+  expect not start.allows("dee", rank, current => current.assignments.put(("song", "bo"), alto))
+  expect not start.allows("dee", rank, current => current.assignments.put(("song", start.ann), 99))
+  expect not start.allows("dee", rank, current => current.roster.remove(start.ann))
+  expect not start.allows("dee", rank, current => current.songs.remove("song"))
 
   var without_alto = song_by("ari")
   _ = without_alto.arrangement.parts.remove(1)
-  expect not is_allowed("dee", rank, current => current.songs.put("song", without_alto))
+  expect not start.allows("dee", rank, current => current.songs.put("song", without_alto))
+}
+
+const only_enabled = "a disabled or withdrawn account is off this year's list"
+
+test "an account can't be disabled or withdrawn while it stays on this year's list" {
+  (start, is_withdrawn, is_taken_off) = (Start(), each(false, true), each(false, true))
+  broken = start.broken_rule("dee", Role.director.rank(), (current, tx) => {
+    if is_withdrawn {
+      members.withdraw_invitation(edit tx, start.ann, members.allowed_by_app(), database)
+    } else {
+      members.disable(edit tx, start.ann, members.allowed_by_app(), database)
+    }
+
+    if is_taken_off {
+      current.roster.remove(start.ann)
+      current.assignments.clear()
+    }
+  })
+
+  if is_taken_off { expect broken is none } else { expect broken == only_enabled }
+}
+
+test "nobody is put on this year's list without an account" {
+  rank = Role.director.rank()
+  expect Start().broken_rule("dee", rank, (current, _) => current.roster.put("bo", ()))
+    == only_enabled
 }
