@@ -3,13 +3,14 @@
 import fields
 import extra/text_order
 import server/backend { User }
-import ../share/arrangement { Arrangement }
+import ../share/arrangement { Arrangement, Part, PartId }
 import ../share/clash
 import ../share/fit { Section, Shift, Singer, Status }
 import ../share/keys { SongKey }
 import ../share/pitch { Range }
 import ./access
 import ./account
+import ./book_spec { are_gathered }
 import ./roster
 import ./state { State }
 
@@ -123,14 +124,43 @@ fn my_part(db: State, user: User, song_id: Str) -> MyPart {
 }
 
 pub fn sections_of(db: State, user: User, song_id: Str, written: Arrangement) -> List<Section> {
-  var cast = db.assignments.all()
-    .under(song_id)
-    .map(row => (row.value(), roster.singer(db, user, row.key().1)))
-  text_order.sort_by(edit cast, ((_, assigned)) => assigned.name)
+  claim if db.is_valid() { are_gathered(result, db, song_id, written.parts) }
+
+  cast = cast_of(db, user, song_id)
   written.parts.map(part => Section {
     id: part.id,
     name: part.name,
     range: part.range,
-    singers: cast.filter(((part_id, _)) => part_id == part.id).map(((_, assigned)) => assigned),
+    singers: cast.filter(it => it.part_id == part.id).map(it => it.singer),
   })
+}
+
+data Assigned { singer: Singer, part_id: PartId, sort_key: Text }
+
+// Everyone who has a part in the song, in the order of their names.
+fn cast_of(db: State, user: User, song_id: Str) -> List<Assigned> {
+  claim result.all_distinct(it => it.singer.id)
+  claim every assigned in result {
+    db.assignments.row((song_id, assigned.singer.id)) == assigned.part_id
+      and if db.is_valid() { assigned.singer.range == db.saved_range(assigned.singer.id) }
+  }
+
+  claim every singer_id: Text {
+    if db.assignments.row((song_id, singer_id)) is not none {
+      any assigned in result { assigned.singer.id == singer_id }
+    }
+  }
+
+  rows = db.assignments.all().under(song_id).to_list()
+  var cast = rows.map(((key, part_id)) => {
+    singer = roster.singer(db, user, key.1)
+    Assigned { sort_key: text_order.sort_key(singer.name), singer, part_id }
+  })
+
+  prove rows.all_distinct(((key, _)) => key)
+  prove cast.all_distinct(it => it.singer.id)
+
+  // A proof knows that this sort only reorders the list, and can't tell that of text_order's.
+  cast.sort_by(it => it.sort_key[..])
+  cast
 }

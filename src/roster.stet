@@ -42,6 +42,9 @@ fn resting(db: State, ids: [Text]) -> List<RestingMember> {
 }
 
 pub fn singer(db: State, user: User, id: Str) -> Singer {
+  claim result.id == id
+  claim if db.roster.has(id) { result.range == db.saved_range(id) }
+
   Singer { id, name: account.name_of(db, id), range: access.voice(db, user, id)?.range }
 }
 

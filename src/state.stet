@@ -54,6 +54,12 @@ fn State.has_each_assigned_part(self, song_id: Str) -> Bool {
   true
 }
 
+// The range that a singer has saved, for claims to speak of. Code has to ask access.voice.
+pub spec fn State.saved_range(self, singer_id: Str) -> Range? {
+  stored = try @voices.row(singer_id)
+  stored.read(private_rows.read_as(singer_id))?.range
+}
+
 // Every assignment is of one of this year's singers, to a part that exists.
 pub spec fn State.is_valid(self) -> Bool {
   every key: (Text, Text) {
