@@ -10,7 +10,7 @@ import ../share/keys { SongKey }
 import ../share/pitch { Range }
 import ./access
 import ./account
-import ./book_spec { are_gathered }
+import ./book_spec { are_gathered, is_her_part, is_listed_verdict, is_verdict }
 import ./roster
 import ./state { State }
 
@@ -29,6 +29,13 @@ pub data Song {
 }
 
 export query song(user: User, db: State, id: Text) -> Song {
+  claim succeeds == db.songs.has(id)
+  claim if succeeds and db.is_valid() {
+    is_verdict(db, id, result.status, result.suggested_shift)
+      and db.songs.row(id)?.arrangement == result.arrangement
+      and are_gathered(result.sections, db, id, result.arrangement.parts)
+  }
+
   saved = access.song(db, user, id, :read)
   sections = sections_of(db, user, id, saved.arrangement)
   Song {
@@ -60,13 +67,33 @@ pub data Entry {
 
 pub Entry is fields.Fields
 
+spec fn Entry.is_right(self, db: State) -> Bool { is_listed_verdict(db, @id, @status, @shift) }
+
 export query contents(user: User, db: State) -> List<Entry> {
+  claim succeeds and every id: Text {
+    db.songs.has(id) == any listed in result { listed.id == id }
+  }
+
+  claim if succeeds and db.is_valid() {
+    every listed in result { listed.is_right(db) }
+  }
+
   var entries = db.songs.all().keys().map(id => entry(db, user, id))
+  spec unsorted = entries
   text_order.sort_by(edit entries, it => it.title)
+  prove every listed in entries { unsorted.has(listed) }
+  prove every listed in unsorted {
+    if db.is_valid() { listed.is_right(db) }
+  }
+
   entries
 }
 
 fn entry(db: State, user: User, id: Str) -> Entry {
+  claim succeeds == db.songs.has(id)
+  claim if succeeds { result.id == id }
+  claim if succeeds and db.is_valid() { result.is_right(db) }
+
   written = access.song(db, user, id, :read).arrangement
   sections = sections_of(db, user, id, written)
   Entry {
@@ -100,7 +127,21 @@ pub data MyPart {
   range: Range,  // as written
 }
 
+spec fn MyPart.is_right(self, db: State, user: User) -> Bool {
+  is_verdict(db, @song_id, @status, @shift) and is_her_part(db, @song_id, user.id, @name, @range)
+}
+
 export query my_parts(user: User, db: State) -> List<MyPart> {
+  claim if db.is_valid() {
+    succeeds and every part in result { part.is_right(db, user) }
+  }
+
+  claim every id: Text {
+    if succeeds and db.assignments.has((id, user.id)) {
+      any part in result { part.song_id == id }
+    }
+  }
+
   mine = db.assignments.all_with_key(it => it.singer, user.id).keys()
   var parts = mine.map(((song_id, _)) => my_part(db, user, song_id))
   text_order.sort_by(edit parts, it => it.title)
@@ -108,6 +149,10 @@ export query my_parts(user: User, db: State) -> List<MyPart> {
 }
 
 fn my_part(db: State, user: User, song_id: Str) -> MyPart {
+  claim succeeds == db.songs.has(song_id)
+  claim if succeeds { result.song_id == song_id }
+  claim if succeeds and db.is_valid() { result.is_right(db, user) }
+
   written = access.song(db, user, song_id, :read).arrangement
   sections = sections_of(db, user, song_id, written)
   section =
@@ -125,14 +170,18 @@ fn my_part(db: State, user: User, song_id: Str) -> MyPart {
 
 pub fn sections_of(db: State, user: User, song_id: Str, written: Arrangement) -> List<Section> {
   claim if db.is_valid() { are_gathered(result, db, song_id, written.parts) }
+  claim if db.is_valid() { book_spec.stand_for_rows(result, db, song_id, written.parts) }
 
   cast = cast_of(db, user, song_id)
-  written.parts.map(part => Section {
+  sections = written.parts.map(part => Section {
     id: part.id,
     name: part.name,
     range: part.range,
     singers: cast.filter(it => it.part_id == part.id).map(it => it.singer),
   })
+
+  proof book_spec.gathered_sections_stand_for_rows(sections, db, song_id, written.parts)
+  sections
 }
 
 data Assigned { singer: Singer, part_id: PartId, sort_key: Text }
