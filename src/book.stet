@@ -142,8 +142,7 @@ export query my_parts(user: User, db: State) -> List<MyPart> {
     }
   }
 
-  mine = db.assignments.all_with_key(it => it.singer, user.id).keys()
-  var parts = mine.map(((song_id, _)) => my_part(db, user, song_id))
+  var parts = db.songs_sung_by(user.id).map(song_id => my_part(db, user, song_id))
   text_order.sort_by(edit parts, it => it.title)
   parts
 }
@@ -186,6 +185,10 @@ pub fn sections_of(db: State, user: User, song_id: Str, written: Arrangement) ->
 
 data Assigned { singer: Singer, part_id: PartId, sort_key: Text }
 
+fn Assigned.new(take singer: Singer, part_id: PartId) -> Assigned {
+  Assigned { sort_key: text_order.sort_key(singer.name), singer, part_id }
+}
+
 // Everyone who has a part in the song, in the order of their names.
 fn cast_of(db: State, user: User, song_id: Str) -> List<Assigned> {
   claim result.all_distinct(it => it.singer.id)
@@ -200,16 +203,17 @@ fn cast_of(db: State, user: User, song_id: Str) -> List<Assigned> {
     }
   }
 
-  rows = db.assignments.all().under(song_id).to_list()
-  var cast = rows.map(((key, part_id)) => {
-    singer = roster.singer(db, user, key.1)
-    Assigned { sort_key: text_order.sort_key(singer.name), singer, part_id }
-  })
-
+  rows = db.assignments_in(song_id)
+  cast = rows.map(((key, part_id)) => Assigned(roster.singer(db, user, key.1), part_id))
   prove rows.all_distinct(((key, _)) => key)
   prove cast.all_distinct(it => it.singer.id)
+  by_name(cast)
+}
 
-  // A proof knows that this sort only reorders the list, and can't tell that of text_order's.
+// A proof knows that this sort only reorders the list, and can't tell that of text_order's.
+fn by_name(take cast: List<Assigned>) -> List<Assigned> {
+  claim is_permutation(result, old cast)
+
   cast.sort_by(it => it.sort_key[..])
   cast
 }

@@ -41,12 +41,22 @@ pub fn State.has_part(self, song_id: Str, part_id: PartId) -> Bool {
   @songs.get(song_id) is some(song) and song.arrangement.has_part(part_id)
 }
 
+pub fn State.assignments_in(self, song_id: Str) -> List<((Text, Text), PartId)> {
+  @assignments.all().under(song_id).to_list()
+}
+
+pub fn State.songs_sung_by(self, singer_id: Str) -> List<Text> {
+  claim every song_id: Text { result.has(song_id) == @assignments.has((song_id, singer_id)) }
+
+  @assignments.all_with_key(it => it.singer, singer_id).keys().map(key => key.0)
+}
+
 fn State.has_each_assigned_part(self, song_id: Str) -> Bool {
   claim result == every singer_id: Text {
     if @assignments.row((song_id, singer_id)) is some(part_id) { @has_part(song_id, part_id) }
   }
 
-  for (key, part_id) in @assignments.all().under(song_id).to_list() {
+  for (key, part_id) in @assignments_in(song_id) {
     prove @assignments.row((song_id, key.1)) == part_id
     if not @has_part(key.0, part_id) { return false }
   }
