@@ -3,6 +3,7 @@ import calls { Seen }
 import server/backend { User }
 import ../share/arrangement { Arrangement, PartId }
 import ../share/fit { Section }
+import ../share/roles { Role }
 import ./access
 import ./book
 import ./state { State }
@@ -17,6 +18,15 @@ export mutation place(
   from: Seen<PartId?>,
   to: PartId?,
 ) {
+  claim succeeds
+    == (user.role >= Role.director.rank()
+      and (old db).songs.has(id)
+      and (old db).roster.has(singer_id)
+      and from.value == (old db).assignments.row((id, singer_id))
+      and if to is some(part_id) { (old db).has_part(id, part_id) })
+  claim if succeeds { db.assignments.row((id, singer_id)) == to }
+  claim db.assignments.differs_only_at((old db).assignments, (id, singer_id))
+
   _ = access.song(db, user, id, :cast)
   from.check_unchanged(
     db.assignments.get((id, singer_id)),
