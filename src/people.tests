@@ -9,14 +9,15 @@ import ../share/roles { Role }
 // Returns someone whom the director has invited, and their account's id.
 pub fn invited(name: Str, role: Role = :singer) -> (TestClient, Text) {
   (director, since) = (signed_in("director"), checkpoint())
-  director.send(Server.people.invite(name, "{name}@example.com", role))
+  director.send(Server.people.invite(name, "{name.lower_ascii()}@example.com", role))
   anonymous().send(Server.reset.set_password(mailed_code(name, since), "a-password"))
   (signed_in(name), id_of(director, name))
 }
 
 pub fn id_of(director: TestClient, name: Str) -> Text {
   everyone = director.send(Server.people.list())
-  copy (everyone.first_where(it => it.email == "{name}@example.com") else panic("not listed")).id
+  email = "{name.lower_ascii()}@example.com"
+  copy (everyone.first_where(it => it.email == email) else panic("not listed")).id
 }
 
 test "a director invites another, demotes her, and disables her" with scenarios, test_tabs {

@@ -1,106 +1,300 @@
-// Plays a season of random changes, and compares the server's answers with a plain model that tries
-// each shift in turn. The proofs don't cover how a song's singers are gathered from the store.
-import calls { Edit }
+// Plays a season of random changes, and after each one compares the server's answers with those of
+// the plain model in model.tests.
+import calls { Edit, ExportCall, Seen }
 import random
-import server/scenarios
-import ../share/arrangement { Arrangement, PartId }
-import ../share/examples { notes }
+import server/scenarios { TestClient }
+import ../share/advice
+import ../share/arrangement { Arrangement, Part }
 import ../share/fit { Status }
+import ../share/keys { SongKey }
 import ../share/pitch { Range }
-import ./group { Group, Member, alto, bass, new_singer, shenandoah, soprano }
+import ./account { signed_in }
+import ./book
+import ./casting { Placement }
 import ./main { play }
+import ./model { Model, Person, Song }
+import ./people { id_of, invited }
 import ./roster
 import ./songs
 import ./voices
 
-data ModelSinger { member: Member, range: Range?, part: PartId? }
-data Model { written: Arrangement, singers: List<ModelSinger> }
+with scenarios
 
-fn Model.works(self, shift: Int) -> Bool {
-  for singer in @singers {
-    voice = singer.range else continue
-    part = @written.parts.first_where(it => it.id == singer.part) else continue
-    if part.range.low + shift < voice.low or part.range.high + shift > voice.high { return false }
+// `weight` is how often a change is drawn. Casting has to outweigh all that undoes it, or no song
+// would ever be ready.
+table Change    | weight: Int {
+  join          | 2
+  invite        | 1
+  withdraw      | 1
+  disable       | 1
+  enable        | 3
+  rest          | 1
+  come_back     | 4
+  set_range     | 6
+  add_song      | 2
+  delete_song   | 1
+  add_part      | 2
+  remove_part   | 2
+  correct_part  | 3
+  reverse_parts | 1
+  place         | 18
+  take_off      | 1
+  follow_advice | 3
+}
+
+type Season {
+  rng: random.Rng,
+  director: TestClient,
+  arranger: TestClient,
+  clients: Map<Text, TestClient> = Map(),  // of the singers who have joined, by id
+  model: Model = Model {},
+  turn: Int = 0,
+  // the names of the changes that were made, and the statuses that came up
+  seen: Set<Text> = Set(),
+}
+
+fn Season.new(seed: Int) -> Season {
+  (director, (arranger, arranger_id)) = (signed_in("director"), invited("ari", :arranger))
+  director.send(Server.roster.set_singing(arranger_id, false))
+  Season { rng: random.new(seed), director, arranger }
+}
+
+fn Season.play_turns(edit self, count: Int) {
+  changes = Change.all.flat_map(change => List.filled(change.weight, change))
+  for turn in 0..count {
+    @turn = turn
+    change = match turn {
+      0..=2 => Change.join
+      3 => :add_song
+      else => changes[@rng.below(changes.size)]
+    }
+
+    if not @make(change) { continue }
+    @seen.add(change.name)
+    @model.tidy_casts()
+    @compare()
+  }
+}
+
+// ## Making a change, both on the server and in the model
+// Each of these returns false if the change has nothing to apply to.
+
+fn Season.make(edit self, change: Change) -> Bool {
+  match change {
+    :join | :invite => @add_person(has_accepted: change is :join)
+    :withdraw | :disable | :enable | :rest | :come_back | :set_range => @change_person(change)
+    :add_song => @add_song()
+    :delete_song => @delete_song()
+    :add_part | :remove_part | :correct_part | :reverse_parts => @correct_song(change)
+    :place | :take_off => @place(is_taken_off: change is :take_off)
+    :follow_advice => @follow_advice()
+  }
+}
+
+// Names sort in another order than they're made in, and differ in case.
+fn Season.new_name(edit self) -> Text { "{["a", "B", "c", "D"][@rng.below(4)]}{@turn.zero_pad(4)}" }
+
+fn Season.add_person(edit self, has_accepted: Bool) -> Bool {
+  name = @new_name()
+  if has_accepted {
+    if @clients.size >= 5 + @turn / 200 { return false }
+    (client, id) = invited(name)
+    @clients[id] = client
+  } else {
+    if @model.people.size > @clients.size { return false }
+    @director.send(Server.people.invite(name, "{name.lower_ascii()}@example.com", :singer))
+  }
+
+  @model.people.push(Person { id: id_of(@director, name), name })
+  true
+}
+
+fn Season.change_person(edit self, change: Change) -> Bool {
+  if change is :withdraw {
+    at = @model.people.find_where(it => not @clients.has(it.id)) else return false
+    @director.send(Server.people.withdraw(@model.people.remove(at).id))
+    return true
+  }
+
+  edit person = @model.people[@rng.below(@model.people.size)]
+  match change {
+    :disable => {
+      @director.send(Server.people.set_disabled(person.id, true))
+      person.is_disabled = true
+      person.is_singing = false
+    }
+    :enable => {
+      @director.send(Server.people.set_disabled(person.id, false))
+      if person.is_disabled and @clients.has(person.id) {
+        @clients[person.id] = signed_in(person.name)
+      }
+
+      person.is_disabled = false
+    }
+    :rest => {
+      @director.send(Server.roster.set_singing(person.id, false))
+      person.is_singing = false
+    }
+    :come_back => {
+      person.is_singing = not person.is_disabled
+      expect is_accepted(@director, Server.roster.set_singing(person.id, true)) == person.is_singing
+    }
+    else => {
+      client = @clients.get(person.id) else return false
+      if person.is_disabled { return false }
+      low = 48 + @rng.below(8)
+      range = Range { low, high: low + 11 + @rng.below(12) }
+      _ = client.send(Server.voices.save(Edit.of(person.range, range)))
+      person.range = range
+    }
   }
 
   true
 }
 
-fn Model.shift(self) -> Int? {
-  for size in 0..100 {
-    if @works(-size) { return -size }
-    if @works(size) { return size }
+// The only refusal that's allowed is one that gives its reason, so a broken rule fails the test.
+fn is_accepted(client: TestClient, call: ExportCall<()>) -> Bool {
+  client.send(call) catch refusal {
+    expect refusal.kind is :invalid
+    return false
   }
 
-  none
+  true
 }
 
-fn Model.status(self) -> Status {
-  if @shift() is none { return :no_key }
-  if @written.parts.any(part => @singers.all(it => it.part != part.id)) { return :needs_singers }
-  if @singers.any(it => it.part is not none and it.range is none) { :needs_ranges } else { :ready }
-}
-
-// Makes one change, both on the server and in the model.
-fn Model.step(edit self, choir: Group, seed: Int) {
-  var rng = random.new(seed)
-  edit singer = @singers[rng.below(@singers.size)]
-  low = 52 + rng.below(8)
-  match rng.below(8) {
-    0 | 1 => {
-      range = Range { low: low - 4, high: low + 12 + rng.below(8) }
-      singer.range = singer.member.client.send(Server.voices.save(Edit.of(singer.range, range)))
-    }
-    2 | 3 => {
-      var corrected = copy @written
-      corrected.parts[rng.below(3)].range = Range { low, high: low + 8 + rng.below(5) }
-      @written =
-        choir.arranger.send(Server.songs.correct(choir.song_id, Edit.of(@written, corrected)))
-    }
-    4 => {
-      for is_singing in [false, true] {
-        choir.director.send(Server.roster.set_singing(singer.member.id, is_singing))
-      }
-
-      singer.part = none
-    }
-    else => {
-      to = [soprano, alto, bass][rng.below(3)]
-      choir.place(singer.member, singer.part, to)
-      singer.part = to
-    }
+fn Season.new_part(edit self, id: Int) -> Part {
+  low = 52 + @rng.below(8)
+  Part {
+    id,
+    name: "Part {id} of turn {@turn}",
+    range: Range { low, high: low + 8 + @rng.below(5) },
   }
 }
 
-test "through a season of changes, the server agrees with trying every shift" with scenarios {
-  set_time_limit(120s)
+fn Season.add_song(edit self) -> Bool {
+  if @model.songs.size >= 3 { return false }
+  written = Arrangement {
+    title: @new_name(),
+    credit: "Arranged in turn {@turn}",
+    written_key: SongKey.all.get(@rng.below(30)),
+    parts: [@new_part(0), @new_part(1)],
+  }
+
+  @model.songs.push(Song { id: @arranger.send(Server.songs.add(written)), written })
+  true
+}
+
+fn Season.pick_song(edit self) -> Int? {
+  if @model.songs.is_empty() { none } else { @rng.below(@model.songs.size) }
+}
+
+fn Season.pick_editor(edit self) -> TestClient {
+  if @rng.below(2) == 0 { @arranger } else { @director }
+}
+
+fn Season.delete_song(edit self) -> Bool {
+  song = @model.songs.remove(@pick_song() else return false)
+  @pick_editor().send(Server.songs.delete(song.id, Seen.of(song.written)))
+  expect @director.send(Server.book.song(song.id)) fails e and e.kind is :not_found
+  true
+}
+
+// Every song uses the same four part ids, so a removed part's id soon comes back.
+fn Season.correct_song(edit self, change: Change) -> Bool {
+  at = @pick_song() else return false
+  (part, editor) = (@new_part(@rng.below(4)), @pick_editor())
+  edit song = @model.songs[at]
+  var parts = copy song.written.parts
+  match (change, parts.find_where(it => it.id == part.id)) {
+    (:add_part, none) => parts.insert(@rng.below(parts.size + 1), part)
+    (:remove_part, some(i)) if parts.size > 1 => _ = parts.remove(i)
+    (:correct_part, some(i)) => parts[i] = part
+    (:reverse_parts, _) => parts.reverse()
+    else => return false
+  }
+
+  corrected = Arrangement { ..song.written, parts }
+  _ = editor.send(Server.songs.correct(song.id, Edit.of(song.written, corrected)))
+  song.written = corrected
+  true
+}
+
+fn Season.place(edit self, is_taken_off: Bool) -> Bool {
+  at = @pick_song() else return false
+  edit song = @model.songs[at]
+  person = @model.people[@rng.below(@model.people.size)]
+  to: arrangement.PartId? = if is_taken_off { none } else { @rng.below(4) }
+  is_valid = person.is_singing and (is_taken_off or song.written.parts.any(it => it.id == to))
+  placing = Server.casting.place(song.id, person.id, Seen.of(song.cast.get(person.id)), to)
+  expect is_accepted(@director, placing) == is_valid
+  if is_valid { recast(edit song, Placement { singer_id: person.id, to }) }
+  true
+}
+
+fn recast(edit song: Song, placement: Placement) {
+  _ = song.cast.swap_remove(placement.singer_id)
+  if placement.to is some(part_id) { song.cast[placement.singer_id] = part_id }
+}
+
+fn Season.follow_advice(edit self) -> Bool {
+  at = @pick_song() else return false
+  edit song = @model.songs[at]
+  shown = @director.send(Server.book.song(song.id))
+  ideas = advice.for_song(shown.sections, shown.available)
+  if ideas.is_empty() { return false }
+  idea = ideas[@rng.below(ideas.size)]
+  placements = idea.moves.map(move => Placement { singer_id: move.singer.id, to: move.to })
+  @director.send(Server.casting.recast(song.id, Seen.of(shown.sections), placements))
+  for placement in placements { recast(edit song, placement) }
+
+  after = @director.send(Server.book.song(song.id))
+  expect after.status == idea.status and after.suggested_shift == idea.shift
+  true
+}
+
+// ## Comparing
+
+fn Season.compare(edit self) {
+  singing = @model.people.filter(it => it.is_singing)
+  for song in @model.songs {
+    shown = @director.send(Server.book.song(song.id))
+    expect shown.arrangement == song.written and shown.sections == @model.sections(song)
+    expect shown.suggested_shift == @model.shift(song) and shown.status == @model.standing(song).0
+    expect shown.available.size == singing.size
+      and singing.all(it => shown.available.has(it.as_singer()))
+    @seen.add(shown.status.name)
+  }
+
+  listed = @arranger.send(Server.roster.everyone()).singing
+  expect Map.of(listed, it => (it.singer.id, it.song_count))
+    == Map.of(singing, person => (person.id, @model.songs.count(it => it.cast.has(person.id))))
+
+  for person in @model.people {
+    client = @clients.get(person.id) else continue
+    if person.is_disabled {
+      expect client.send(Server.book.contents()) fails e and e.kind is :signed_out
+    } else {
+      expect client.send(Server.book.contents()) == @model.contents(person.id)
+      expect client.send(Server.book.my_parts()) == @model.my_parts(person.id)
+    }
+  }
+}
+
+test "through a season of changes, the server agrees with trying every shift" {
+  set_time_limit(5m)
   play(() => {
-    choir = Group()
-    var model = Model {
-      written: shenandoah(),
-      singers: [
-        ModelSinger { member: choir.sue, range: notes("G3-F5"), part: soprano },
-        ModelSinger { member: choir.ali, range: notes("F3-D5"), part: alto },
-        ModelSinger { member: choir.bob, range: notes("E2-E4"), part: bass },
-      ],
-    }
+    var season = Season(1)
+    season.play_turns(900)
+    for change in Change.all { expect season.seen.has(change.name) }
+    for status in Status.all { expect season.seen.has(status.name) }
+  })
+}
 
-    var statuses_seen = Set<Text>()
-    for turn in 0..600 {
-      if turn % 150 == 75 {
-        model.singers.push(ModelSinger {
-          member: new_singer("new{turn}", "?"),
-          range: none,
-          part: none,
-        })
-      }
-
-      model.step(choir, turn)
-      song = choir.song()
-      expect song.suggested_shift == model.shift() and song.status == model.status()
-      statuses_seen.add(song.status.name)
-    }
-
-    expect statuses_seen.size == Status.all.size
+// `stet test --for` keeps drawing new ones.
+test "the server agrees with the model through any short season" (seed: u32) {
+  set_time_limit(5m)
+  play(() => {
+    var season = Season(seed)
+    season.play_turns(40)
   })
 }
