@@ -60,6 +60,17 @@ test "a caller who skips the page can't save parts that make no sense" {
   })
 }
 
+test "a correction can't give two parts the same name" {
+  play(() => {
+    ari = new_arranger()
+    id = ari.send(Server.songs.add(shenandoah()))
+    var muddled = shenandoah()
+    muddled.parts[2].name = "ALTO"
+    expect ari.send(Server.songs.correct(id, Edit.of(shenandoah(), muddled))) fails e
+      and e.field == "parts[2].name"
+  })
+}
+
 // ## Through the page
 
 fn fill_part(tab: BrowserTab, number: Int, low: Str, high: Str) {
