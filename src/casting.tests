@@ -77,29 +77,6 @@ test "someone whose account is disabled can't be one of this year's singers" {
   })
 }
 
-test "of two directors who move a singer at once, one is told that she has moved" {
-  play(() => {
-    (choir, (dee, _)) = (Group(), invited("dee", :director))
-    (directors, parts) = ([copy choir.director, dee], [alto, bass])
-    replies = simulate(only: [], () => {
-      tasks.map_index(2, i => directors[i].post_call(choir.placing(choir.sue, soprano, parts[i])))
-    })
-
-    expect replies.count(reply => reply.status() == 200) == 1
-    expect replies.count(reply => reply.contains("has just been changed")) == 1
-    expect choir.cast().count(line => line.contains("sue")) == 1
-  })
-}
-
-test "a singer who is assigned just as she leaves ends up with no part" {
-  play(() => {
-    (choir, tom) = (Group(), new_singer("tom", "C3-A4"))
-    both = [choir.placing(tom, none, bass), Server.roster.set_singing(tom.id, false)]
-    _ = simulate(only: [], () => tasks.map_index(2, i => choir.director.post_call(both[i])))
-    expect choir.cast()[2] == "Bass: bob"
-  })
-}
-
 // ## Through the page
 
 test "a director sees how well each singer suits a part, and recasts it" with test_tabs {

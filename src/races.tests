@@ -1,0 +1,141 @@
+// People who act at the same moment. A scene is long, so `simulate` alone tries it in few orders.
+// But each generated input runs in an order of its own, which is what `_order` is for.
+import calls { Edit, ExportCall, Seen }
+import tasks
+import server/scenarios { Reply }
+import ../share/examples { notes }
+import ./book
+import ./casting { Placement }
+import ./group { Group, alto, bass, new_singer, shenandoah, soprano }
+import ./main { play }
+import ./people { invited }
+import ./roster
+import ./songs
+import ./voices
+
+with scenarios
+
+fn at_once(first: concurrent fn() -> Reply, second: concurrent fn() -> Reply) -> (Reply, Reply) {
+  simulate(only: [], () => tasks.all(() => first(), () => second()))
+}
+
+test "of two directors who move a singer at once, one is told that she has moved" (_order: u32) {
+  play(() => {
+    (choir, (dee, _)) = (Group(), invited("dee", :director))
+    (to_alto, to_bass) = at_once(
+      () => choir.director.post_call(choir.placing(choir.sue, soprano, alto)),
+      () => dee.post_call(choir.placing(choir.sue, soprano, bass)),
+    )
+    if to_alto.status() == 200 {
+      expect to_bass.status() != 200 and to_bass.contains("has just been changed")
+      expect choir.cast() == ["Soprano: ", "Alto: ali sue", "Bass: bob"]
+    } else {
+      expect to_bass.status() == 200 and to_alto.contains("has just been changed")
+      expect choir.cast() == ["Soprano: ", "Alto: ali", "Bass: bob sue"]
+    }
+  })
+}
+
+test "a singer who is assigned just as she leaves ends up with no part" (
+  is_disabled: Bool,
+  _order: u32,
+) {
+  play(() => {
+    (choir, tom) = (Group(), new_singer("tom", "C3-A4"))
+    leaving = if is_disabled {
+      Server.people.set_disabled(tom.id, true)
+    } else {
+      Server.roster.set_singing(tom.id, false)
+    }
+
+    (placed, left) = at_once(
+      () => choir.director.post_call(choir.placing(tom, none, bass)),
+      () => choir.director.post_call(leaving),
+    )
+    expect placed.status() == 200 or placed.contains("isn't singing this year")
+    expect left.status() == 200 and choir.cast()[2] == "Bass: bob"
+  })
+}
+
+test "a singer who is assigned just as the part or its song goes ends up with no part" (
+  is_deleted: Bool,
+  _order: u32,
+) {
+  play(() => {
+    (choir, tom) = (Group(), new_singer("tom", "C3-A4"))
+    var duet = shenandoah()
+    _ = duet.parts.remove(2)
+    (placed, removed) = at_once(
+      () => choir.director.post_call(choir.placing(tom, none, bass)),
+      () => if is_deleted {
+        choir.arranger.post_call(Server.songs.delete(choir.song_id, Seen.of(shenandoah())))
+      } else {
+        choir.arranger.post_call(Server.songs.correct(choir.song_id, Edit.of(shenandoah(), duet)))
+      },
+    )
+    refusal = if is_deleted { "isn't in the book any more" } else { "has been removed" }
+    expect placed.status() == 200 or placed.contains(refusal)
+    expect removed.status() == 200 and tom.client.send(Server.book.my_parts()).is_empty()
+  })
+}
+
+test "a singer who is put back on the list just as she's disabled stays off it" (_order: u32) {
+  play(() => {
+    choir = Group()
+    choir.director.send(Server.roster.set_singing(choir.bob.id, false))
+    (put_back, disabled) = at_once(
+      () => choir.director.post_call(Server.roster.set_singing(choir.bob.id, true)),
+      () => choir.director.post_call(Server.people.set_disabled(choir.bob.id, true)),
+    )
+    expect put_back.status() == 200 or put_back.contains("Their account is disabled.")
+    expect disabled.status() == 200 and choir.song().available.all(it => it.id != choir.bob.id)
+  })
+}
+
+test "advice that's followed just as its singer leaves is applied whole or not at all" (
+  _order: u32,
+) {
+  play(() => {
+    (choir, viv) = (Group(), new_singer("viv", "C4-A5"))
+    following = Server.casting.recast(choir.song_id, Seen.of(choir.song().sections), [
+      Placement { singer_id: choir.sue.id, to: alto },
+      Placement { singer_id: viv.id, to: soprano },
+    ])
+    (followed, left) = at_once(
+      () => choir.director.post_call(following),
+      () => choir.director.post_call(Server.roster.set_singing(viv.id, false)),
+    )
+    expect left.status() == 200
+    if followed.status() == 200 {
+      expect choir.cast() == ["Soprano: ", "Alto: ali sue", "Bass: bob"]
+    } else {
+      expect followed.contains("isn't singing this year")
+      expect choir.cast() == ["Soprano: sue", "Alto: ali", "Bass: bob"]
+    }
+  })
+}
+
+test "of two directors who remove each other at once, one is left" (
+  is_disabled: Bool,
+  _order: u32,
+) {
+  play(() => {
+    ((ann, ann_id), (dee, dee_id)) = (invited("ann", :director), invited("dee", :director))
+    (by_ann, by_dee) = at_once(
+      () => ann.post_call(removing(dee_id, is_disabled)),
+      () => dee.post_call(removing(ann_id, is_disabled)),
+    )
+    refusal = if is_disabled { 401 } else { 403 }
+    expect [by_ann.status(), by_dee.status()].sorted() == [200, refusal]
+    expect ann.post_call(Server.people.list()).status() == by_ann.status()
+    expect dee.post_call(Server.people.list()).status() == by_dee.status()
+  })
+}
+
+fn removing(id: Str, is_disabled: Bool) -> ExportCall<()> {
+  if is_disabled {
+    Server.people.set_disabled(id, true)
+  } else {
+    Server.people.set_role(id, :singer)
+  }
+}
