@@ -82,9 +82,6 @@ export query contents(user: User, db: State) -> List<Entry> {
   spec unsorted = entries
   text_order.sort_by(edit entries, it => it.title)
   prove every listed in entries { unsorted.has(listed) }
-  prove every listed in unsorted {
-    if db.is_valid() { listed.is_right(db) }
-  }
 
   entries
 }

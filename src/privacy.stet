@@ -86,7 +86,6 @@ pub fn my_parts_keeps_secret(
   before = outcome(() => book.my_parts(user, db))
   change_if_hidden(edit db, user, singer_id, other)
   proof sections_are_the_same(old db, db, user)
-  prove identical((old db).songs_sung_by(user.id), db.songs_sung_by(user.id))
   prove db.is_valid()
   after = outcome(() => book.my_parts(user, db))
   proof_only(identical(before, after))

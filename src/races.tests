@@ -3,7 +3,6 @@
 import calls { Edit, ExportCall, Seen }
 import tasks
 import server/scenarios { Reply }
-import ../share/examples { notes }
 import ./book
 import ./casting { Placement }
 import ./group { Group, alto, bass, new_singer, shenandoah, soprano }
@@ -11,7 +10,6 @@ import ./main { play }
 import ./people { invited }
 import ./roster
 import ./songs
-import ./voices
 
 with scenarios
 
