@@ -7,7 +7,9 @@ import ./state { State }
 
 // `section` is `part`, with each singer who is assigned to it, her saved range, and nobody else.
 spec fn is_gathered(section: Section, db: State, song_id: Str, part: Part) -> Bool {
-  section.id == part.id and section.name == part.name and section.range == part.range
+  section.id == part.id
+    and section.name == part.name
+    and section.range == part.range
     and section.singers.all_distinct(singer => singer.id)
     and (every singer in section.singers {
       db.assignments.row((song_id, singer.id)) == part.id
@@ -31,7 +33,8 @@ pub spec fn are_gathered(sections: [Section], db: State, song_id: Str, parts: [P
 spec fn works(db: State, song_id: Str, parts: [Part], shift: Int) -> Bool {
   every part in parts {
     every singer_id: Text {
-      if db.assignments.row((song_id, singer_id)) == part.id and db.saved_range(singer_id) is some(voice) {
+      if db.assignments.row((song_id, singer_id)) == part.id
+          and db.saved_range(singer_id) is some(voice) {
         voice.low <= part.range.low + shift and part.range.high + shift <= voice.high
       }
     }
@@ -39,13 +42,12 @@ spec fn works(db: State, song_id: Str, parts: [Part], shift: Int) -> Bool {
 }
 
 spec fn is_best_shift(db: State, song_id: Str, parts: [Part], suggested: Shift?) -> Bool {
-  (if suggested is some(shift) { works(db, song_id, parts, shift) })
-    and every other: Int {
-      if works(db, song_id, parts, other) {
-        suggested is some(shift)
-          and (shift.abs() < other.abs() or (shift.abs() == other.abs() and shift <= other))
-      }
+  (if suggested is some(shift) { works(db, song_id, parts, shift) }) and every other: Int {
+    if works(db, song_id, parts, other) {
+      suggested is some(shift)
+        and (shift.abs() < other.abs() or (shift.abs() == other.abs() and shift <= other))
     }
+  }
 }
 
 spec fn is_fully_cast(db: State, song_id: Str, parts: [Part]) -> Bool {
@@ -91,7 +93,9 @@ pub spec fn is_listed_verdict(db: State, song_id: Str, status: Status, shift: Sh
 pub spec fn is_her_part(db: State, song_id: Str, singer_id: Str, name: Str, range: Range) -> Bool {
   parts = db.songs.row(song_id)?.arrangement.parts else return false
   any part in parts {
-    db.assignments.row((song_id, singer_id)) == part.id and part.name == name and part.range == range
+    db.assignments.row((song_id, singer_id)) == part.id
+      and part.name == name
+      and part.range == range
   }
 }
 
@@ -102,20 +106,37 @@ pub spec fn stand_for_rows(sections: [Section], db: State, song_id: Str, parts: 
     and fit.has_known_range(sections) == has_a_range(db, song_id, parts)
 }
 
-pub proof fn gathered_sections_stand_for_rows(sections: [Section], db: State, song_id: Str, parts: [Part]) {
+pub proof fn gathered_sections_stand_for_rows(
+  sections: [Section],
+  db: State,
+  song_id: Str,
+  parts: [Part],
+) {
   require parts.size >= 1
 
-  claim if are_gathered(sections, db, song_id, parts) { stand_for_rows(sections, db, song_id, parts) }
+  claim if are_gathered(sections, db, song_id, parts) {
+    stand_for_rows(sections, db, song_id, parts)
+  }
 
   if not are_gathered(sections, db, song_id, parts) { return }
-  prove every shift: Int { fit.suits_everyone(sections, shift) == works(db, song_id, parts, shift) }
+  prove every shift: Int {
+    fit.suits_everyone(sections, shift) == works(db, song_id, parts, shift)
+  }
+
   prove is_fully_cast(db, song_id, parts) == every section in sections { section.singers.size >= 1 }
-  prove lacks_a_range(db, song_id, parts) == any section in sections { any singer in section.singers { singer.range is none } }
+  prove lacks_a_range(db, song_id, parts) == any section in sections {
+    any singer in section.singers { singer.range is none }
+  }
 }
 
 // The harm to rule out: a song is called ready on the strength of someone who has left, or in a key
 // that one of its singers can't sing.
-pub proof fn each_singer_can_sing_a_ready_song(db: State, song_id: Str, shift: Shift?, singer_id: Str) {
+pub proof fn each_singer_can_sing_a_ready_song(
+  db: State,
+  song_id: Str,
+  shift: Shift?,
+  singer_id: Str,
+) {
   require db.is_valid() and is_verdict(db, song_id, :ready, shift)
   require db.assignments.row((song_id, singer_id)) is not none
 
@@ -125,6 +146,8 @@ pub proof fn each_singer_can_sing_a_ready_song(db: State, song_id: Str, shift: S
     and db.songs.row(song_id) is some(song)
     and any part in song.arrangement.parts {
       db.assignments.row((song_id, singer_id)) == part.id
-        and every note in part.range.low..=part.range.high { voice.low <= note + steps <= voice.high }
+        and every note in part.range.low..=part.range.high {
+          voice.low <= note + steps <= voice.high
+        }
     }
 }

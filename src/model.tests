@@ -58,7 +58,8 @@ pub fn Model.shift(self, song: Song) -> fit.Shift? {
 fn Model.is_to_blame(self, song: Song, part: Part) -> Bool {
   own = @shifts_for(song, part)
   others = song.written.parts.map(other => @shifts_for(song, other))
-  own.is_empty() or others.any(shifts => not shifts.is_empty() and not shifts.any(it => own.has(it)))
+  own.is_empty()
+    or others.any(shifts => not shifts.is_empty() and not shifts.any(it => own.has(it)))
 }
 
 // Gives the status, and the names of the parts or the singers that it's about.
@@ -103,7 +104,11 @@ pub fn Model.contents(self, reader_id: Str) -> List<Entry> {
       credit: song.written.credit,
       written_key: song.written.written_key,
       status,
-      shift: if @people.any(it => song.cast.has(it.id) and it.range is not none) { @shift(song) } else { none },
+      shift: if @people.any(it => song.cast.has(it.id) and it.range is not none) {
+        @shift(song)
+      } else {
+        none
+      },
       holdups,
       my_part: song.part_of(reader_id)?.name,
     }

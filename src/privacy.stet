@@ -25,10 +25,9 @@ fn change_if_hidden(edit db: State, user: User, singer_id: Str, other: Voice?) {
 
 // The two differ in nothing but ranges that `user` may not see.
 spec fn look_alike(a: State, b: State, user: User) -> Bool {
-  identical(a, State { ..b, voices: a.voices })
-    and every id: Text {
-      if id == user.id or a.roster.has(id) { identical(a.voices.row(id), b.voices.row(id)) }
-    }
+  identical(a, State { ..b, voices: a.voices }) and every id: Text {
+    if id == user.id or a.roster.has(id) { identical(a.voices.row(id), b.voices.row(id)) }
+  }
 }
 
 proof fn sections_are_the_same(a: State, b: State, user: User) {
@@ -40,7 +39,9 @@ proof fn sections_are_the_same(a: State, b: State, user: User) {
     }
   }
 
-  prove every id: Text { identical(roster.singer(a, user, id), roster.singer(b, user, id)) }
+  prove every id: Text {
+    identical(roster.singer(a, user, id), roster.singer(b, user, id))
+  }
 }
 
 pub fn song_keeps_secret(

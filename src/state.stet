@@ -38,6 +38,11 @@ pub type State {
 pub State is store.Tables
 
 pub fn State.has_part(self, song_id: Str, part_id: PartId) -> Bool {
+  // Both the rules and the routes call this, so a slip here would fool them alike.
+  claim result
+    == (@songs.row(song_id) is some(saved)
+      and any part in saved.arrangement.parts { part.id == part_id })
+
   @songs.get(song_id) is some(song) and song.arrangement.has_part(part_id)
 }
 
@@ -46,7 +51,9 @@ pub fn State.assignments_in(self, song_id: Str) -> List<((Text, Text), PartId)> 
 }
 
 pub fn State.songs_sung_by(self, singer_id: Str) -> List<Text> {
-  claim every song_id: Text { result.has(song_id) == @assignments.has((song_id, singer_id)) }
+  claim every song_id: Text {
+    result.has(song_id) == @assignments.has((song_id, singer_id))
+  }
 
   @assignments.all_with_key(it => it.singer, singer_id).keys().map(key => key.0)
 }
