@@ -9,24 +9,40 @@ Open http://127.0.0.1:8081, sign in with those as the director, and invite the g
 `stet prove --thorough` and `stet test --thorough --scripts` check it. The tests and `--watch` need Node 22.15 or later, and some tests need Chromium.
 
 ## What's proved
-For any list of parts and singers (share/fit.stet and share/clash.stet):
-- The suggested shift keeps in range every assigned singer whose range is known. No smaller shift does, and nor does an equally small one that's lower. There's a suggestion whenever any shift works.
-- A song is ready exactly when it has parts, each has a singer, all their ranges are known, and some shift suits them all.
-- If there's no key, one part is found to pull up and another down, or else a part is found that no shift suits by itself. If there's a key, no part is blamed.
+The proofs take Stet's store at its word, and say nothing of a call that panics. They end at the server's answers and at the functions in share/, so putting those on the screen is only tested.
 
-Gathering that list from the saved data is only tested, and so is putting the answers on the screen.
+**Keys, from the saved data** (src/book.stet and src/book_spec.stet). These hold alike for a song's own screen, the table of contents and My parts:
+- The suggested shift keeps in range every assigned singer who has saved a range. No smaller shift does, and nor does an equally small one that's lower. There's a suggestion whenever any shift works, except that the contents give none until one of the song's singers has a range.
+- A song has no key exactly when no shift works. Otherwise it needs singers if a part is empty, or else needs ranges if a singer has none, or else is ready. So each singer of a ready song is singing this year, and can reach every note of her part.
+- A song comes with every part, and each part with just its assigned singers, once each, with their saved ranges. The contents have every song, and My parts has just the reader's parts.
 
-For every change that the server can make (src/state.stet):
+**What's said about a song's parts and singers** (share/):
+- The count of singers who are out of range at a shift is exact. The parts that are named as empty, and the singers who are named as having no range, are just the right ones.
+- If there's no key, one part is found to pull up and another down, or else a part is found that no shift suits by itself. If there's a key, no part is blamed. Listing those names in the contents is only tested.
+- At the nearest miss, no singer is out by more than it says, and no shift asks less. Any other that asks as little is further from the written key.
+- Advice never empties a part, and only moves available singers who have a range. It brings back a key or fills a part, and the song then has the status and the shift that it promised. That every helpful move is offered, in the right order, and that the server makes those moves, is only tested.
+
+**Every change that the server can make** (src/state.stet):
 - Only a singer changes her own range.
 - Only arrangers and directors change songs, and only a director or whoever added a song deletes it.
 - Only a director says who sings this year, or changes who sings a part, except that removing a part frees its singers.
-- A new assignment is of one of this year's singers, to a part that exists.
+- Every assignment is always of one of this year's singers, to a part that exists. So nobody is left on a part that's removed, and a singer who leaves keeps no parts. Rows that another release saved are checked when the server starts.
 
-That the right people's changes go through is only tested, and so is signing in.
+**Particular changes:**
+- Placing a singer is accepted exactly when a director asks, the singer is on this year's list, the song and the part exist, and she hasn't been moved since the director looked. It puts her there, and moves nobody else.
+- The range that a singer is told was saved is the one that the keys are worked out from.
+- Disabling an account, or withdrawing an invitation, takes her off this year's list.
+
+That the right people's other changes go through is only tested, and so are signing in and giving roles.
+
+**A secret** (src/privacy.stet): the range of someone who isn't singing this year makes no difference to what anyone else gets for a song, the contents, My parts, this year's list or their own range, refusals included. The other routes, and the list of those who are resting, are only tested for that.
 
 ## What isn't proved
-- **Checked on every change:** nobody is left on a part that's removed, a singer who leaves keeps no parts, and no range is upside down.
-- **Tested:** who can see ranges and email addresses, the advice on casting, the nearest miss, the names of keys, and the screens' words, figures and bars. So are old screens, two people acting at once, lost replies, restarts and crashes. src/season.tests compares 600 random changes with a model that tries every shift.
+- **Checked on every change:** no disabled or withdrawn account is on this year's list, and only a director sets someone else's name. A range that's upside down is refused as it comes in.
+- **Tested:** who can see email addresses, that a song's parts have different names, the order of lists, the names of keys, and the screens' words, figures and bars. So are old screens, lost replies, restarts and crashes.
+  - src/season.tests makes random changes to songs, parts, people and casts. After each, it compares every song, and each singer's contents and parts, with a model that tries every shift.
+  - share/advice.tests compares the advice for drawn casts with a model that tries every move and swap.
+  - src/races.tests has six pairs of changes that arrive at once. `--thorough` runs each in about 200 orders.
 - **Neither:** how the piano and the pitch pipe sound. Only the formula for a note's frequency is tested.
 
 ## Reading the code

@@ -1,5 +1,5 @@
-// Proves that no query about songs or singers depends on the range of someone who isn't singing
-// this year, unless she's the one who asks. Nothing calls this code.
+// Proves that no query that reads ranges depends on the range of someone who isn't singing this
+// year, unless she's the one who asks. Nothing calls this code.
 import server/backend { User }
 import server/private_rows { Private }
 import ../share/arrangement { Arrangement }
