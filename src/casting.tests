@@ -1,7 +1,7 @@
 import calls { Edit }
 import tasks
 import test_tabs { css }
-import server/scenarios { becomes_true }
+import server/scenarios { becomes_true, wait }
 import ./group { Group, alto, bass, new_singer, shenandoah, soprano }
 import ./main { play }
 import ./people { invited }
@@ -155,5 +155,20 @@ test "advice that's out of date moves nobody" {
     choir.bob.set_range("A2-E4")
     expect choir.director.send(following) fails e and e.code == "changed_elsewhere"
     expect choir.cast()[0] == "Soprano: sue"
+  })
+}
+
+test "advice moves nobody if the singer that it brings in has just narrowed her range"
+    with test_tabs {
+  play(() => {
+    (choir, viv) = (Group(), new_singer("viv", "C4-A5"))
+    choir.bob.set_range("A2-E4")
+    tab = choir.director.open_tab(choir.song_address())
+    tab.set_network(:late_request(2s))
+    tab.click("Apply: viv sings Soprano, and sue sits this one out")
+    viv.set_range("C4-C5")
+    wait(5s)
+    expect choir.cast()[0] == "Soprano: sue"
+    expect tab.has_text(css("body"), "This song or its singers have just changed.")
   })
 }
