@@ -1,11 +1,13 @@
 // Who sings which part.
 import calls { Seen }
 import server/backend { User }
+import ../share/advice { Advice }
 import ../share/arrangement { Arrangement, PartId }
 import ../share/fit { Section }
 import ../share/roles { Role }
 import ./access
 import ./book
+import ./book_spec { is_verdict }
 import ./state { State }
 
 // Puts a singer on a part, or takes her out of the song if `to` is none. `from` is the part that
@@ -35,23 +37,24 @@ export mutation place(
   assign(edit db, id, singer_id, to)
 }
 
-pub data Placement { singer_id: Text, to: PartId? }
-
-// Makes several moves, or none of them. Advice depends on every part and singer of the song, so
-// this is refused if any of those has changed.
+// Makes all of the advice's moves, or none of them. Advice depends on every part and singer of the
+// song, so this is refused if any of those has changed.
 export mutation recast(
   user: User,
   edit db: State,
   id: Text,
   seen: Seen<List<Section>>,
-  placements: List<Placement>,
+  idea: Advice,
 ) {
+  // The song stands as the director was told that it would, however old her screen was.
+  claim if succeeds and (old db).is_valid() { is_verdict(db, id, idea.status, idea.shift) }
+
   song = access.song(db, user, id, :cast)
   seen.check_unchanged(
     book.sections_of(db, user, id, song.arrangement),
     message: "This song or its singers have just changed. Have another look, and try again.",
   )
-  for placement in placements { assign(edit db, id, placement.singer_id, placement.to) }
+  for move in idea.moves { assign(edit db, id, move.singer.id, move.to) }
 }
 
 fn assign(edit db: State, song_id: Str, singer_id: Str, to: PartId?) {

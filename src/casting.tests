@@ -25,11 +25,12 @@ test "a singer who is given another part leaves the first, and the song is no lo
 test "only a director assigns singers, or says who sings this year" {
   play(() => {
     choir = Group()
+    no_change = Advice { moves: [], status: :ready, shift: -2 }
     for client in [copy choir.sue.client, copy choir.arranger] {
       for call in [
         choir.placing(choir.sue, soprano, alto),
         choir.placing(choir.sue, soprano, none),
-        Server.casting.recast(choir.song_id, Seen.of(choir.song().sections), []),
+        Server.casting.recast(choir.song_id, Seen.of(choir.song().sections), no_change),
         Server.roster.set_singing(choir.sue.id, false),
       ] {
         expect client.send(call) fails e and e.kind is :forbidden
@@ -144,15 +145,12 @@ test "a director follows advice, and the song stands as it promised" with test_t
 test "advice that's out of date moves nobody" {
   play(() => {
     (choir, viv) = (Group(), new_singer("viv", "C4-A5"))
-    swap = [
-      Placement { singer_id: choir.sue.id, to: none },
-      Placement { singer_id: viv.id, to: soprano },
-    ]
-    following = Server.casting.recast(choir.song_id, Seen.of(choir.song().sections), swap)
+    choir.bob.set_range("A2-E4")
+    following = choir.following_advice()  // Viv takes Sue's place.
     choir.director.send(Server.roster.set_singing(viv.id, false))
     expect choir.director.send(following) fails e
       and e.message == "That person isn't singing this year."
-    choir.bob.set_range("A2-E4")
+    choir.bob.set_range("A2-F4")
     expect choir.director.send(following) fails e and e.code == "changed_elsewhere"
     expect choir.cast()[0] == "Soprano: sue"
   })

@@ -1,6 +1,7 @@
 // The people and the song that the scenes share.
 import calls { Edit, ExportCall, Seen }
 import server/scenarios { TestClient }
+import ../share/advice
 import ../share/arrangement { Arrangement, Part, PartId }
 import ../share/examples { notes }
 import ./account { signed_in }
@@ -77,6 +78,13 @@ pub fn Group.placing(self, singer: Member, from: PartId?, to: PartId?) -> Export
 
 pub fn Group.place(self, singer: Member, from: PartId?, to: PartId?) {
   @director.send(@placing(singer, from, to))
+}
+
+// The call that applies the best advice for the song as it now stands.
+pub fn Group.following_advice(self) -> ExportCall<()> {
+  shown = @song()
+  ideas = advice.for_song(shown.sections, shown.available)
+  Server.casting.recast(@song_id, Seen.of(shown.sections), ideas[0])
 }
 
 pub fn Group.song(self) -> book.Song { @director.send(Server.book.song(@song_id)) }

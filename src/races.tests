@@ -3,8 +3,9 @@
 import calls { Edit, ExportCall, Seen }
 import tasks
 import server/scenarios { Reply }
+import ../share/advice { Advice, Move }
 import ./book
-import ./casting { Placement }
+import ./casting
 import ./group { Group, alto, bass, new_singer, shenandoah, soprano }
 import ./main { play }
 import ./people { invited }
@@ -95,10 +96,14 @@ test "advice that's followed just as its singer leaves is applied whole or not a
 ) {
   play(() => {
     (choir, viv) = (Group(), new_singer("viv", "C4-A5"))
-    following = Server.casting.recast(choir.song_id, Seen.of(choir.song().sections), [
-      Placement { singer_id: choir.sue.id, to: alto },
-      Placement { singer_id: viv.id, to: soprano },
-    ])
+    shown = choir.song()
+    singers = Map.of(shown.available, it => (it.name, it))
+    moves = [
+      Move { singer: singers["sue"], to: alto },
+      Move { singer: singers["viv"], to: soprano },
+    ]
+    idea = Advice { moves, status: :ready, shift: 0 }
+    following = Server.casting.recast(choir.song_id, Seen.of(shown.sections), idea)
     (followed, left) = at_once(
       () => choir.director.post_call(following),
       () => choir.director.post_call(Server.roster.set_singing(viv.id, false)),

@@ -10,7 +10,7 @@ import ../share/keys { SongKey }
 import ../share/pitch { Range }
 import ./account { signed_in }
 import ./book
-import ./casting { Placement }
+import ./casting
 import ./main { play }
 import ./model { Model, Person, Song }
 import ./people { id_of, invited }
@@ -227,13 +227,13 @@ fn Season.place(edit self, is_taken_off: Bool) -> Bool {
   is_valid = person.is_singing and (is_taken_off or song.written.parts.any(it => it.id == to))
   placing = Server.casting.place(song.id, person.id, Seen.of(song.cast.get(person.id)), to)
   expect is_accepted(@director, placing) == is_valid
-  if is_valid { recast(edit song, Placement { singer_id: person.id, to }) }
+  if is_valid { recast(edit song, person.id, to) }
   true
 }
 
-fn recast(edit song: Song, placement: Placement) {
-  _ = song.cast.swap_remove(placement.singer_id)
-  if placement.to is some(part_id) { song.cast[placement.singer_id] = part_id }
+fn recast(edit song: Song, singer_id: Str, to: arrangement.PartId?) {
+  _ = song.cast.swap_remove(singer_id)
+  if to is some(part_id) { song.cast[singer_id] = part_id }
 }
 
 fn Season.follow_advice(edit self) -> Bool {
@@ -243,9 +243,8 @@ fn Season.follow_advice(edit self) -> Bool {
   ideas = advice.for_song(shown.sections, shown.available)
   if ideas.is_empty() { return false }
   idea = ideas[@rng.below(ideas.size)]
-  placements = idea.moves.map(move => Placement { singer_id: move.singer.id, to: move.to })
-  @director.send(Server.casting.recast(song.id, Seen.of(shown.sections), placements))
-  for placement in placements { recast(edit song, placement) }
+  @director.send(Server.casting.recast(song.id, Seen.of(shown.sections), idea))
+  for move in idea.moves { recast(edit song, move.singer.id, move.to) }
 
   after = @director.send(Server.book.song(song.id))
   expect after.status == idea.status and after.suggested_shift == idea.shift

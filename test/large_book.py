@@ -32,21 +32,21 @@ def wait_for_server():
     raise SystemExit("the server didn't start")
 
 
-def add_cast_song(title, singer_ids):
+def add_cast_song(title, singers):
     parts = [{"id": i, "name": f"Part {i}", "range": {"low": 60, "high": 72}} for i in range(PARTS)]
     song_id = call("songs/add", written={"title": title, "remarks": "la" * 1000, "parts": parts})
-    placements = [{"singer_id": singer, "to": i % PARTS} for i, singer in enumerate(singer_ids)]
+    moves = [{"singer": singer, "to": i % PARTS} for i, singer in enumerate(singers)]
     seen = call("book/song", id=song_id)["sections"]
-    call("casting/recast", id=song_id, seen=seen, placements=placements)
+    call("casting/recast", id=song_id, seen=seen, idea={"moves": moves, "status": "needs_ranges", "shift": 0})
 
 
 def fill_and_read():
     call("account/sign_in", email="director@example.com", password="a-long-password")
     for i in range(SINGERS):
         call("people/invite", name=f"Singer {i}", email=f"singer{i}@example.com", role="singer")
-    singer_ids = [member["singer"]["id"] for member in call("roster/everyone")["singing"]]
+    singers = [member["singer"] for member in call("roster/everyone")["singing"]]
     for i in range(SONGS):
-        add_cast_song(f"Song {i}", singer_ids)
+        add_cast_song(f"Song {i}", singers)
 
     started = time.monotonic()
     entries = call("book/contents")

@@ -4,7 +4,7 @@ import icons { Icon }
 import ../../share/advice { Advice, Move }
 import ../../share/fit { Section }
 import ../../src/book { Song }
-import ../../src/casting { Placement }
+import ../../src/casting
 import ./wording
 
 const most_shown = 3
@@ -31,7 +31,6 @@ fn identity(idea: Advice) -> Text {
 
 view AdviceRow(song: Song, idea: Advice) {
   live words = describe(song.sections, idea)
-  live placements = idea.moves.map(move => Placement { singer_id: move.singer.id, to: move.to })
   live sung = wording.in_key(song.arrangement.written_key, idea.shift)
 
   <li>
@@ -50,7 +49,7 @@ view AdviceRow(song: Song, idea: Advice) {
       aria-label="Apply: {@words}"
       on.click={
         // allow(unchecked-edit): Advice is worked out again at each refresh, and goes if it's stale.
-        await Server.casting.recast(song.id, Seen.of(song.sections), @placements)
+        await Server.casting.recast(song.id, Seen.of(song.sections), idea)
       }
     >
       "Apply"
