@@ -37,8 +37,11 @@ export mutation place(
   assign(edit db, id, singer_id, to)
 }
 
-// Makes all of the advice's moves, or none of them. Advice depends on every part and singer of the
-// song, so this is refused if any of those has changed.
+const song_has_changed =
+  "This song or its singers have just changed. Have another look, and try again."
+
+// Makes all of the advice's moves, or none of them. It's refused if any part or singer of the song
+// has changed, or if the song wouldn't stand as promised.
 export mutation recast(
   user: User,
   edit db: State,
@@ -50,11 +53,18 @@ export mutation recast(
   claim if succeeds and (old db).is_valid() { is_verdict(db, id, idea.status, idea.shift) }
 
   song = access.song(db, user, id, :cast)
-  seen.check_unchanged(
-    book.sections_of(db, user, id, song.arrangement),
-    message: "This song or its singers have just changed. Have another look, and try again.",
-  )
-  for move in idea.moves { assign(edit db, id, move.singer.id, move.to) }
+  seen.check_unchanged(book.sections_of(db, user, id, song.arrangement), message: song_has_changed)
+  for move in idea.moves {
+    invariant if (old db).is_valid() { db.is_valid() }
+
+    assign(edit db, id, move.singer.id, move.to)
+  }
+
+  // `seen` doesn't have the range of a singer who is brought in, and that may have changed too.
+  sections = book.sections_of(db, user, id, song.arrangement)
+  if fit.status(sections) != idea.status or fit.suggested_shift(sections) != idea.shift {
+    fail calls.invalid(song_has_changed).with_code("changed_elsewhere")
+  }
 }
 
 fn assign(edit db: State, song_id: Str, singer_id: Str, to: PartId?) {
