@@ -62,6 +62,7 @@ pub fn for_song(sections: [Section], available: [Singer]) -> List<Advice> {
   claim every advice in result { advice.empties_no_part(sections) }
   claim every advice in result { advice.helps(sections) }
   claim every advice in result { advice.keeps_its_promise(sections) }
+  claim every advice in result { advice.moves.all_distinct(move => move.singer.id) }
   claim every advice in result {
     every move in advice.moves { available.has(move.singer) and move.singer.range is not none }
   }
@@ -80,6 +81,7 @@ pub fn for_song(sections: [Section], available: [Singer]) -> List<Advice> {
 
 fn single_moves(sections: [Section], singers: [Singer]) -> List<List<Move>> {
   claim every moves in result { only_moves(singers, moves) }
+  claim every moves in result { moves.all_distinct(move => move.singer.id) }
 
   var changes = List<List<Move>>()
   for singer in singers {
@@ -93,6 +95,7 @@ fn single_moves(sections: [Section], singers: [Singer]) -> List<List<Move>> {
 // If one of the two has no part, she takes the other's place.
 fn swaps(sections: [Section], singers: [Singer]) -> List<List<Move>> {
   claim every moves in result { only_moves(singers, moves) }
+  claim every moves in result { moves.all_distinct(move => move.singer.id) }
 
   parts = singers.map(singer => fit.section_of(sections, singer.id)?.id)
   var changes = List<List<Move>>()

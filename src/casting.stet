@@ -52,6 +52,16 @@ export mutation recast(
   // The song stands as the director was told that it would, however old her screen was.
   claim if succeeds and (old db).is_valid() { is_verdict(db, id, idea.status, idea.shift) }
 
+  // Each move is made, and nobody else is moved, in this song or another.
+  claim if succeeds and idea.moves.all_distinct(move => move.singer.id) {
+    every move in idea.moves { db.assignments.row((id, move.singer.id)) == move.to }
+  }
+
+  claim every key: (Text, Text) {
+    db.assignments.row(key) == (old db).assignments.row(key)
+      or (key.0 == id and any move in idea.moves { move.singer.id == key.1 })
+  }
+
   song = access.song(db, user, id, :cast)
   seen.check_unchanged(book.sections_of(db, user, id, song.arrangement), message: song_has_changed)
   for move in idea.moves {
