@@ -1,9 +1,12 @@
 // Work that's begun in a form, and interrupted before it's saved.
+import calls { Seen }
 import test_tabs { BrowserTab, css }
-import server/scenarios
+import server/scenarios { becomes_true }
 import ../share/examples { notes }
-import ./group { Group, new_arranger }
+import ./account { sign_in_by_form }
+import ./group { Group, new_arranger, shenandoah }
 import ./main { play }
+import ./songs
 import ./voices
 
 with scenarios
@@ -69,5 +72,47 @@ test "a range that was found on the piano lasts through an interruption" with te
     interrupt(tab)
     tab.click("Save my range")
     expect ari.send(Server.voices.mine()) == notes("A3-E5")
+  })
+}
+
+test "a draft doesn't come back once it's saved or canceled" with test_tabs {
+  play(() => {
+    choir = Group()
+    editor: Text = "{choir.song_address()}/edit"
+    for (address, button, rows_before, rows_after) in [
+      ("/songs/new", "Cancel", 0, 0),
+      ("/songs/new", "Add to the book", 0, 0),
+      (editor[..], "Cancel", 3, 3),
+      (editor[..], "Save changes", 3, 4),
+    ] {
+      tab = choir.arranger.open_tab(address)
+      tab.type("Title", "Solo")
+      add_part(tab, rows_before + 1, "Lead", "C4", "C5")
+      tab.click(button)
+      tab.visit(address)
+      expect tab.count(css(".part-row")) == rows_after
+    }
+  })
+}
+
+test "a draft can still be read if its song is deleted" with test_tabs {
+  play(() => {
+    choir = Group()
+    tab = choir.arranger.open_tab("{choir.song_address()}/edit")
+    tab.type("Remarks", "Breathe after the river.")
+    choir.director.send(Server.songs.delete(choir.song_id, Seen.of(shenandoah())))
+    expect becomes_true(15s, () => tab.is_visible("That song isn't in the book any more."))
+    expect tab.screen().contains("Breathe after the river.")
+  })
+}
+
+test "the next person to sign in on the device isn't given her unsaved range" with test_tabs {
+  play(() => {
+    (tab, _) = (new_arranger("ari").open_tab("/voice"), new_arranger("ash"))
+    tab.type("Lowest note", "A3")
+    tab.click("Sign out")
+    sign_in_by_form(tab, "ash", "a-password")
+    tab.click("My voice")
+    expect tab.value("Lowest note") == ""
   })
 }

@@ -1,4 +1,5 @@
 // Where an arranger adds a song or corrects one.
+import drafts
 import editing { Draft }
 import icons { Icon }
 import router
@@ -26,10 +27,19 @@ view NewSongScreen() at "/songs/new" in Shell {
         router.push("/songs/{id}")
       }
     >
+      <drafts.Autosave name="new song"/>
       <SongFields song={edit @draft}/>
       <footer>
         <button class="primary">"Add to the book"</button>
-        <button type="button" on.click={router.push("/")}>"Cancel"</button>
+        <button
+          type="button"
+          on.click={
+            form.reset()
+            router.push("/")
+          }
+        >
+          "Cancel"
+        </button>
       </footer>
     </form>
   } else {
@@ -51,13 +61,22 @@ view EditSongScreen(id: Text) at "/songs/{id}/edit" in Shell {
       router.push("/songs/{id}")
     }
   >
+    <drafts.Autosave name="correction"/>
     <SongFields song={edit @draft}/>
     <p class="muted">
       "A part keeps its singers when you rename or move it, but not if you remove it."
     </p>
     <footer>
       <button class="primary">"Save changes"</button>
-      <button type="button" on.click={router.push("/songs/{id}")}>"Cancel"</button>
+      <button
+        type="button"
+        on.click={
+          form.reset()
+          router.push("/songs/{id}")
+        }
+      >
+        "Cancel"
+      </button>
     </footer>
   </form>
 }

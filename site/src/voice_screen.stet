@@ -1,5 +1,6 @@
 // Where a singer keeps her own range up to date, and sees how her parts sit in it.
 import browser
+import drafts
 import editing { Draft }
 import widgets/toasts
 import ../../share/pitch { Note, Range }
@@ -48,6 +49,7 @@ view RangeForm(saved: Range?) {
       toasts.show("Your range is saved.", kind: :success)
     }
   >
+    <drafts.Autosave name="range"/>
     <BigPiano saved={saved} marked={@draft.value()} on.press={@tried = Note.of(value)}/>
     <div class="row trying">
       if @tried is some(note) {
