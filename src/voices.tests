@@ -1,4 +1,4 @@
-import test_tabs { css }
+import test_tabs { BrowserTab, css }
 import server/scenarios { TestClient }
 import ./account { joined }
 import ./group { Group }
@@ -64,5 +64,32 @@ test "a range from an old screen doesn't undo one saved on another device" {
     late = Edit.of(sue.client.send(Server.voices.mine()), Range { low: 50, high: 70 })
     sue.set_range("C4-C6")
     expect sue.client.send(Server.voices.save(late)) fails e and e.code == "changed_elsewhere"
+  })
+}
+
+// Presses Tab until `target` has the focus, and returns false if it never does.
+fn tab_to(tab: BrowserTab, target: Str) -> Bool {
+  for _ in 0..60 {
+    tab.press("tab")
+    if tab.is_focused(target) { return true }
+  }
+
+  false
+}
+
+test "a singer finds her range on the piano with no mouse" with test_tabs {
+  play(() => {
+    ann = joined("ann")
+    tab = ann.open_tab("/voice")
+    expect tab_to(tab, "Play C4")
+    for key in ["left", "left", "left", "enter"] { tab.press(key) }
+    expect tab_to(tab, "That's my lowest")
+    for key in ["enter", "shift+tab", "end", "left", "space"] { tab.press(key) }
+    for label in ["That's my highest", "Save my range"] {
+      expect tab_to(tab, label)
+      tab.press("enter")
+    }
+
+    expect ann.send(Server.voices.mine()) == Range { low: 57, high: 83 }
   })
 }
