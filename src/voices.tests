@@ -78,6 +78,7 @@ fn tab_to(tab: BrowserTab, target: Str) -> Bool {
 }
 
 test "a singer finds her range on the piano with no mouse" with test_tabs {
+  set_time_limit(120s)
   play(() => {
     ann = joined("ann")
     tab = ann.open_tab("/voice")

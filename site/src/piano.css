@@ -3,6 +3,7 @@
 .piano-key.black { z-index: 1; height: 60%; border-color: #26222b; background: #26222b }
 .piano-key.marked { background: #dcc9f5 }
 .piano-key.black.marked { background: #5b3191 }
+.piano-key:focus-visible { outline: 3px solid #c97a00; outline-offset: -3px }
 .keyboard .piano-key:is(:active, .black:active) { background: #f0b95c }
 
 .track { position: relative; align-self: stretch; min-height: 1.4rem; background-image: linear-gradient(to right, var(--border) 1px, transparent 1px); print-color-adjust: exact }

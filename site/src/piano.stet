@@ -1,5 +1,6 @@
 // A keyboard, and bars that line up with its keys. Every semitone is equally wide, so a bar keeps
 // its length when it's shifted.
+import widgets/list_keys
 import ../../share/fit { Shift }
 import ../../share/pitch { Range, octave }
 import ./tones
@@ -30,20 +31,36 @@ fn Scale.percent(self, semitones: F64) -> F64 {
   100.0 * semitones / (F64(@last - @first) + white_key_width)
 }
 
-// The keys are left out of the Tab order, since there are dozens and a field can do what they do.
-pub view Keyboard(scale: Scale, marked: Range? = none, on.press: Int, ...div) {
-  <div class="keyboard" role="group" aria-label="Piano" ...>
+// There are dozens of keys, so Tab stops at one, and the arrows lead to the rest. `name` tells a
+// screen's keyboards apart.
+pub view Keyboard(name: Str, scale: Scale, marked: Range? = none, on.press: Int, ...div) {
+  var last_focused: Int = pitch.middle_c
+  live tab_stop = @last_focused.clamp(scale.first, scale.last)  // The scale may have shrunk since.
+
+  fn move_focus(event: KeyEvent) {
+    if event.alt or event.meta { return }  // With those, an arrow is Back or Forward.
+    move = list_keys.move_for(event.key, :row) else return
+    event.prevent_default()
+    key_count = scale.last - scale.first + 1
+    at = list_keys.item_after(move, @tab_stop - scale.first, key_count, :stop, _ => true)
+      else panic("every key is enabled")
+    Window.focus("piano-{name}-{scale.first + at}")
+  }
+
+  <div class="keyboard" role="toolbar" aria-label="Piano" on.keydown={move_focus(event)} ...>
     for note in scale.first..=scale.last {
       is_black = pitch.is_black(note)
       <button
         type="button"
-        tabindex="-1"
+        id="piano-{name}-{note}"
+        tabindex={if note == @tab_stop { 0 } else { -1 }}
         class="plain piano-key"
         class.black={is_black}
         class.marked={marked is some(range) and range.low <= note <= range.high}
         style.left="{scale.percent(key_offset(note - scale.first))}%"
         style.width="{scale.percent(if is_black { 1.0 } else { white_key_width })}%"
         aria-label="Play {pitch.note_name(note)}"
+        on.focus={@last_focused = note}
         on.click={
           tones.play([note])
           on.press(note)

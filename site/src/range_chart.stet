@@ -24,7 +24,7 @@ pub view RangeChart(song: Song, shift: Shift) {
     </div>
     <div class="chart-row">
       <small class="muted">"Lines are parts, and bands are singers' ranges."</small>
-      <Keyboard scale={@scale}/>
+      <Keyboard name="song" scale={@scale}/>
     </div>
     for section in song.sections {
       <div class="chart-group" role="group" aria-label={section.name}>

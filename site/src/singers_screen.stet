@@ -31,7 +31,7 @@ view SingersScreen() at "/singers" in Shell {
     <div class="card chart">
       <div class="chart-row">
         <small class="muted">"Singers set their own ranges, under My voice."</small>
-        <Keyboard scale={@scale}/>
+        <Keyboard name="singers" scale={@scale}/>
       </div>
       for member in @group.singing key member.singer.id {
         <MemberRow member={member} scale={@scale} may_direct={@me.may_direct}/>

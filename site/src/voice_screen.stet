@@ -63,6 +63,7 @@ view RangeForm(saved: Range?) {
       } else {
         <span class="muted">
           "Press a key and sing along. Middle C is C4."
+          <span class="wide-only">" The arrow keys move along the piano, and Space plays."</span>
           <span class="narrow-only">" Swipe for more keys."</span>
         </span>
       }
@@ -87,7 +88,7 @@ view BigPiano(saved: Range?, marked: Range?, on.press: Int) {
         F64(element.scroll_width) * @scale.fraction(@middle) - F64(element.client_width) / 2.0
     }
   >
-    <Keyboard scale={@scale} marked={marked} on.press={on.press(value)}/>
+    <Keyboard name="range" scale={@scale} marked={marked} on.press={on.press(value)}/>
   </div>
 }
 
@@ -98,7 +99,7 @@ view MyParts(parts: [MyPart], voice: Range?) {
   <div class="card chart">
     <div class="chart-row">
       <small class="muted">"A line is a part, and the band is your saved range."</small>
-      <Keyboard scale={@scale}/>
+      <Keyboard name="parts" scale={@scale}/>
     </div>
     for part in parts {
       shift = part.shift else 0
