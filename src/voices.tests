@@ -1,7 +1,7 @@
 import test_tabs { BrowserTab, css }
 import server/scenarios { TestClient }
 import ./account { joined }
-import ./group { Group }
+import ./group { Group, soprano }
 import ./main { play }
 
 with scenarios
@@ -92,5 +92,14 @@ test "a singer finds her range on the piano with no mouse" with test_tabs {
     }
 
     expect ann.send(Server.voices.mine()) == Range { low: 57, high: 83 }
+  })
+}
+
+test "a singer is told that her key is only so far, while a part is empty" with test_tabs {
+  play(() => {
+    choir = Group()
+    choir.place(choir.sue, soprano, none)
+    expect choir.bob.client.open_tab("/voice").texts(css(".my-part small"))
+      == ["Needs singers · in D major, as written, so far"]
   })
 }
