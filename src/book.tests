@@ -3,6 +3,7 @@ import test_tabs { BrowserTab, css }
 import server/scenarios { anonymous, becomes_true }
 import ../share/arrangement { Arrangement }
 import ../share/examples { notes }
+import ../share/fit { Status }
 import ./group { Group, alto, bass, new_singer, shenandoah, soprano }
 import ./main { play }
 import ./songs
@@ -198,6 +199,28 @@ test "the book says whose range a song is waiting for" with test_tabs {
     choir.place(new_singer("una", "?"), none, alto)
     expect row(choir.bob.client.open_tab("/"), 1)
       == "Shenandoah | Traditional | Needs ranges | una | C major | down 2 semitones, so far | Bass"
+  })
+}
+
+test "each screen says \"so far\" of a key just when singers or ranges are missing" with test_tabs {
+  set_time_limit(120s)
+  play(() => {
+    (choir, status) = (Group(), Status.all[each(0..Status.all.size)])
+    match status {
+      :ready => {}
+      :needs_ranges => choir.place(new_singer("una", "?"), none, alto)
+      :needs_singers => choir.place(choir.ali, alto, none)
+      :no_key => choir.bob.set_range("A2-E4")
+    }
+
+    expect choir.song().status == status
+    tab = choir.sue.client.open_tab("/")
+    song = choir.song_address()
+    for (address, place) in [("/", "tbody"), (song[..], ".verdict"), ("/voice", ".my-part")] {
+      tab.visit(address)
+      expect tab.has_text(css(place), "C major") == (status is not :no_key)
+      expect tab.has_text(css(place), "so far") == (status is :needs_ranges | :needs_singers)
+    }
   })
 }
 
