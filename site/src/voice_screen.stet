@@ -116,6 +116,7 @@ view MyParts(parts: [MyPart], voice: Range?) {
               "shown as written"
             } else {
               {wording.in_key(part.written_key, shift)}
+              if part.status is not :ready { ", so far" }
             }
           </small>
         </div>
