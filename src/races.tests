@@ -4,6 +4,7 @@ import calls { Edit, ExportCall, Seen }
 import tasks
 import server/scenarios { Reply }
 import ../share/advice { Advice, Move }
+import ./account { signed_in }
 import ./book
 import ./casting
 import ./group { Group, alto, bass, new_singer, shenandoah, soprano }
@@ -141,4 +142,15 @@ fn removing(id: Str, is_disabled: Bool) -> ExportCall<()> {
   } else {
     Server.people.set_role(id, :singer)
   }
+}
+
+test "a singer who is taken off the list just as it's read is shown once" (_order: u32) {
+  play(() => {
+    (director, tom) = (signed_in("director"), new_singer("tom", "?"))
+    (listed, _) = at_once(
+      () => director.post_call(Server.roster.everyone()),
+      () => director.post_call(Server.roster.set_singing(tom.id, false)),
+    )
+    expect listed.body.split_text(tom.id).list().size == 2
+  })
 }
