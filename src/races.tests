@@ -2,14 +2,14 @@
 // But each generated input runs in an order of its own, which is what `_order` is for.
 import calls { Edit, ExportCall, Seen }
 import tasks
-import server/scenarios { Reply }
+import server/scenarios { Reply, TestClient }
 import ../share/advice { Advice, Move }
 import ./account { signed_in }
 import ./book
 import ./casting
 import ./group { Group, alto, bass, new_singer, shenandoah, soprano }
 import ./main { play }
-import ./people { invited }
+import ./people { id_of, invited }
 import ./roster
 import ./songs
 
@@ -153,4 +153,43 @@ test "a singer who is taken off the list just as it's read is shown once" (_orde
     )
     expect listed.body.split_text(tom.id).list().size == 2
   })
+}
+
+// These two queries need the accounts as well as the State, and the store gives those separately.
+test "a list of people that's read during a change is as it was before, or as it is after" (
+  change: PersonChange,
+  is_roster: Bool,
+  _order: u32,
+) {
+  play(() => {
+    director = signed_in("director")
+    changing = prepare(director, change)
+    before = read_people(director, is_roster)
+    (during, changed) =
+      at_once(() => read_people(director, is_roster), () => director.post_call(changing))
+    expect during.status() == 200 and changed.status() == 200
+    expect during.body == before.body or during.body == read_people(director, is_roster).body
+  })
+}
+
+fn read_people(director: TestClient, is_roster: Bool) -> Reply {
+  if is_roster { return director.post_call(Server.roster.everyone()) }
+  director.post_call(Server.people.list())
+}
+
+type PersonChange = invite | invite_again | withdraw | disable | enable | rest | come_back
+
+// Invites Una, gets her ready for the change, and returns the call that makes it.
+fn prepare(director: TestClient, change: PersonChange) -> ExportCall<()> {
+  director.send(Server.people.invite("una", "una@example.com", :singer))
+  id = id_of(director, "una")
+  if change is :enable { director.send(Server.people.set_disabled(id, true)) }
+  if change is :come_back { director.send(Server.roster.set_singing(id, false)) }
+  match change {
+    :invite => Server.people.invite("viv", "viv@example.com", :singer)
+    :invite_again => Server.people.invite("Oona", "una@example.com", :arranger)
+    :withdraw => Server.people.withdraw(id)
+    :disable | :enable => Server.people.set_disabled(id, change is :disable)
+    :rest | :come_back => Server.roster.set_singing(id, change is :come_back)
+  }
 }
