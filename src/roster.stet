@@ -5,7 +5,7 @@ import server/backend { Staff, Tx, User }
 import ../share/fit { Singer }
 import ./access
 import ./account
-import ./state { database, State }
+import ./state { State }
 
 pub data Member { singer: Singer, checked_at: Moment?, song_count: Int }
 pub data RestingMember { key id: Text, name: Text }
@@ -14,11 +14,9 @@ pub data RestingMember { key id: Text, name: Text }
 pub data Roster { singing: List<Member>, resting: List<RestingMember> }
 
 export query everyone(user: User) -> Roster {
-  enabled_ids = database.members().list().items.filter(it => not it.disabled).map(it => it.id)
-  Roster {
-    singing: singing(database.state(), user),
-    resting: resting(database.state(), enabled_ids),
-  }
+  (db, accounts) = state.with_accounts()
+  enabled_ids = accounts.filter(it => not it.disabled).map(it => it.id)
+  Roster { singing: singing(db, user), resting: resting(db, enabled_ids) }
 }
 
 pub fn singing(db: State, user: User) -> List<Member> {

@@ -88,6 +88,16 @@ pub proof fn new_state_is_valid() { claim State {}.is_valid() }
 
 pub const database = saved_state.Database<State>.new()
 
+// The store gives the State and the accounts separately, so this reads them again if an account
+// changes in between.
+pub fn with_accounts() -> (Frozen<State>, List<members.Member>) {
+  loop {
+    accounts = database.members().list().items
+    db = database.state()
+    if database.members().list().items == accounts { return (db, accounts) }
+  }
+}
+
 // Users sign in with an email address that they've shown is theirs. Their session is in a cookie.
 pub const store_options: saved_state.Options = saved_state.Options {
   members: members.Options {
