@@ -9,6 +9,8 @@ limits src/main.stet
   may edit ($DATA or data) including $MORE_DATA
   // No change may opt out of the proofs of the rules in src/state.stet.
   nobody may use saved_state.Tx.skip_proof
+  // With one of these, a director could sign in as a singer, and so change her range.
+  nobody may use members.set_name, members.set_password, password_reset.invite_by_hand
 
 // The sites that the page may load from or send to. It checks each address against this as it runs (stet doc NEEDS, Pages).
 limits site
