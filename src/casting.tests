@@ -170,3 +170,16 @@ test "advice moves nobody if the singer that it brings in has just narrowed her 
     expect tab.has_text(css("body"), "This song or its singers have just changed.")
   })
 }
+
+test "advice is followed after its new singer's range has changed, only if its key still stands" {
+  play(() => {
+    (choir, viv) = (Group(), new_singer("viv", "C4-A5"))
+    choir.place(choir.sue, soprano, none)
+    following = choir.following_advice()  // Viv sings Soprano, as written.
+    viv.set_range("C4-F♯5")               // The song would be ready, but a semitone lower.
+    expect choir.director.send(following) fails e and e.code == "changed_elsewhere"
+    viv.set_range("A3-C6")
+    choir.director.send(following)
+    expect choir.cast()[0] == "Soprano: viv" and choir.song().suggested_shift == 0
+  })
+}
