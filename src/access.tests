@@ -5,7 +5,7 @@ import server/two_worlds
 import ../share/arrangement { Arrangement }
 import ../share/examples { notes }
 import ./account { joined, signed_in }
-import ./group { alto, shenandoah }
+import ./group { alto, new_arranger, shenandoah }
 import ./main { play }
 import ./people { id_of, invited }
 import ./songs
@@ -33,7 +33,7 @@ test "only a director can tell what a member's email address is" with scenarios 
     (director, (bo, _)) = (signed_in("director"), invited("bo"))
     _ = worlds.secretly_either(
       owner: director,
-      outsiders: [bo, anonymous()],
+      outsiders: [bo, new_arranger(), anonymous()],
       () => director.post_call(Server.people.invite("Ann", "ann@example.com", :singer)),
       () => director.post_call(Server.people.invite("Ann", "amy@example.com", :singer)),
     )
