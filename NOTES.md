@@ -44,7 +44,7 @@ Secrets
 - A song that has no key says so even while a part is empty, since more singers can't mend that. One that only lacks singers or ranges shows its key "so far".
 - A part "pulls both ways" if no shift suits its own singers. It's "caught in between" if it's too low for one part's keys and too high for another's.
 - The nearest miss is the shift that asks least of the singer who is worst off, and of two such, the one nearer the written key. It's never called a suggestion.
-- Advice is one move or one swap. It never empties a part, or moves a singer with no range, and the song then stands as it promised. Only directors are offered it. What gets the song ready comes first, then what drops nobody, and then the smaller shift.
+- Advice is one move or one swap. It never empties a part, or moves a singer with no range, and the song then stands as it promised. Only directors are offered it. What gets the song ready comes first, and then what leaves no part empty. Among equals, what drops nobody comes first, and then the smaller shift.
 - The written key is optional. Without it, shifts are given only in semitones, and there's no pitch pipe.
 - Notes are spelled C♯, E♭, F♯, A♭ and B♭ in every key, and a field for a note offers both spellings.
 - Saving a range unchanged records that it's still right. An old range still counts.

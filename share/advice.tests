@@ -38,6 +38,15 @@ test "advice that gets a song ready comes before a smaller shift that doesn't" {
     == ["D3-E4 to 2: 2", "D3-E4 to 3: 0", "D3-E4 to 0: 0"]
 }
 
+test "advice that only leaves a range to wait for comes before any that leaves a part empty" {
+  sections = [
+    sung_by("C4-C5", ["G3-G5", "D3-E4", "?"], id: 1),
+    sung_by("C3-C4", [], id: 2),
+    sung_by("D3-D4", ["C3-G4"], id: 3),
+  ]
+  expect advise(sections, []) == ["D3-E4 to 2: 2", "D3-E4 to 3: 0", "D3-E4 to 0: 0"]
+}
+
 test "a part isn't emptied to fill another that has the same name" {
   sections = [sung_by("C4-C5", ["C4-G4"], id: 1), sung_by("C4-C5", [], id: 2)]
   expect advise(sections, []).is_empty()
