@@ -1,6 +1,10 @@
 # Notes
 
 ## Open questions
+- **Should a removed director's invitations stop working?** They don't. If she has invited a spare address as a director, she can accept after she's disabled, and then disable everyone else. Ending them would also end her honest ones, and wouldn't stop an account that she had already opened. Please settle this before a release.
+- **May a director see the range of someone who isn't singing?** She can, by putting her on this year's list and taking her off again, and the singer isn't told. To keep rule 10 against directors, the singer would have to agree to come back.
+- **Must people's names differ?** They needn't, so a singer can take another's name, and the casting menu and advice then can't tell the two apart. Refusing a repeat would make two real Sams add an initial. Likewise two parts' names may look alike, if they differ only in inner spaces or invisible characters.
+- **Should one member's use be limited?** It isn't, since everyone is invited. An arranger's script could add songs until the server's memory is full. A cap on songs and on calls would stop that.
 - **Can two shifts ever tie?** The brief sends ties downward. But if 2 down and 2 up both suit everyone, so does the written key, which is smaller. The rule is kept as written, and never has a tie to break. If "smallest" meant something else, such as the most room to spare, the suggestions would change.
 - **How far may a song move?** The brief sets no limit, so there is none. A shift of over an octave is suggested if it's the smallest that works.
 - **What if an assigned singer hasn't given her range?** She can be assigned, but the song isn't called ready until she has.
@@ -39,12 +43,15 @@ Secrets
 - Notes run from C1 to C7, and C4 is middle C. A range includes both of its ends.
 - Nobody joins without a director's invitation.
 - Whoever is invited counts as one of this year's singers, and can be cast before she accepts. The first director doesn't, until she adds herself under Singers.
+- Inviting someone again replaces her link, name and role, and puts her back on this year's list.
 - Taking someone off this year's list, or disabling her account, takes her off all her parts. If she's put back, the group sees her range again, but her parts don't return.
 - A song has from 1 to 24 parts, with different names. A part can have several singers, and keeps them when it's renamed, moved or corrected.
 - A song that has no key says so even while a part is empty, since more singers can't mend that. One that only lacks singers or ranges shows its key "so far".
 - A part "pulls both ways" if no shift suits its own singers. It's "caught in between" if it's too low for one part's keys and too high for another's.
 - The nearest miss is the shift that asks least of the singer who is worst off, and of two such, the one nearer the written key. It's never called a suggestion.
-- Advice is one move or one swap. It never empties a part, or moves a singer with no range, and the song then stands as it promised. Only directors are offered it. What gets the song ready comes first, and then what leaves no part empty. Among equals, what drops nobody comes first, and then the smaller shift.
+- Advice is one move or one swap. It never empties a part, or moves a singer with no range, and the song then stands as it promised. If a change since it was shown would break that promise, nobody is moved. Only directors are offered it. What gets the song ready comes first, and then what leaves no part empty. Among equals, what drops nobody comes first, and then the smaller shift.
 - The written key is optional. Without it, shifts are given only in semitones, and there's no pitch pipe.
 - Notes are spelled C♯, E♭, F♯, A♭ and B♭ in every key, and a field for a note offers both spellings.
 - Saving a range unchanged records that it's still right. An old range still counts.
+- An unsaved song, correction or range stays on the device until it's saved, canceled or discarded. That lasts through a sign-out, but the page shows it only to the same account.
+- A piano is one stop for Tab. The arrows, Home and End move along it, and Space or Enter plays.

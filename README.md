@@ -4,7 +4,7 @@ An a cappella group's song book. Arrangers write down each part's lowest and hig
 
     ADMIN_EMAIL=you@example.com ADMIN_PASSWORD=a-long-password stet run --watch
 
-Open http://127.0.0.1:8081, sign in with those as the director, and invite the group under People. Until mail is set up, each invitation's link is printed in the terminal. The server also starts with no settings, but nobody can sign in until it has a director. Any director can demote or disable another.
+Open http://127.0.0.1:8081, sign in with those as the director, and invite the group under People. Until mail is set up, each invitation's link is printed in the terminal. The server also starts with no settings, but nobody can sign in until it has a director. Any director can demote or disable another. After you do, look under People for any director whom she invited.
 
 `stet prove --thorough` and `stet test --thorough --scripts` check it. The tests and `--watch` need Node 22.15 or later, and some tests need Chromium.
 
@@ -20,16 +20,17 @@ The proofs take Stet's store at its word, and say nothing of a call that panics.
 - The count of singers who are out of range at a shift is exact. The parts that are named as empty, and the singers who are named as having no range, are just the right ones.
 - If there's no key, one part is found to pull up and another down, or else a part is found that no shift suits by itself. If there's a key, no part is blamed. Listing those names in the contents is only tested.
 - At the nearest miss, no singer is out by more than it says, and no shift asks less. Any other that asks as little is further from the written key.
-- Advice never empties a part, and only moves available singers who have a range. It brings back a key or fills a part, and the song then has the status and the shift that it promised. That every helpful move is offered, in the right order, and that the server makes those moves, is only tested.
+- Advice never empties a part, and only moves available singers who have a range, each once. It brings back a key or fills a part, and the song then has the status and the shift that it promised. That every helpful move is offered, in the right order, is only tested.
 
 **Every change that the server can make** (src/state.stet):
-- Only a singer changes her own range.
+- Only a singer changes her own range. That goes by who is signed in, so package.stet forbids the calls with which a director could set her password or her address.
 - Only arrangers and directors change songs, and only a director or whoever added a song deletes it.
 - Only a director says who sings this year, or changes who sings a part, except that removing a part frees its singers.
 - Every assignment is always of one of this year's singers, to a part that exists. So nobody is left on a part that's removed, and a singer who leaves keeps no parts. Rows that another release saved are checked when the server starts.
 
 **Particular changes:**
 - Placing a singer is accepted exactly when a director asks, the singer is on this year's list, the song and the part exist, and she hasn't been moved since the director looked. It puts her there, and moves nobody else.
+- If the server accepts advice, it makes each of its moves, and moves nobody else. The song then has the promised status and shift, since that's checked on every call, and the advice is refused otherwise.
 - The range that a singer is told was saved is the one that the keys are worked out from.
 - Disabling an account, or withdrawing an invitation, takes her off this year's list.
 
@@ -39,16 +40,16 @@ That the right people's other changes go through is only tested, and so are sign
 
 ## What isn't proved
 - **Checked on every change:** no disabled or withdrawn account is on this year's list, and only a director sets someone else's name. A range that's upside down is refused as it comes in.
-- **Tested:** who can see email addresses, that a song's parts have different names, the order of lists, the names of keys, and the screens' words, figures and bars. So are old screens, lost replies, restarts and crashes.
+- **Tested:** who can see email addresses, that a song's parts have different names, the order of lists, the names of keys, and the screens' words, figures and bars. So are unsaved drafts, using it with no mouse, old screens, lost replies, restarts and crashes.
   - src/season.tests makes random changes to songs, parts, people and casts. After each, it compares every song, and each singer's contents and parts, with a model that tries every shift.
   - share/advice.tests compares the advice for drawn casts with a model that tries every move and swap.
-  - src/races.tests has six pairs of changes that arrive at once. `--thorough` runs each in about 200 orders.
+  - src/races.tests has six pairs of changes that arrive at once, and reads the lists of people during a change. `--thorough` runs each test in about 200 orders.
 - **Neither:** how the piano and the pitch pipe sound. Only the formula for a note's frequency is tested.
 
 ## Reading the code
 NOTES.md has the rules. share/ has the music, as plain functions that both sides use, so start at share/fit.stet. src/ is the server, where state.stet has the data and access.stet says who may do what. site/src/ is the page.
 
-The page uses Stet's look, data_table, sortable, dialog, menus, toasts, relative_time, avatar and icons. These parts might have fitted, and were left:
+The page uses Stet's look, data_table, sortable, dialog, menus, toasts, list_keys, drafts, relative_time, avatar and icons. These parts might have fitted, and were left:
 - **range_slider,** because a singer picks notes by name and by ear, and its thumbs only give numbers.
 - **combobox's MultiSelect,** because each singer of a part needs her own row in the chart, and not a chip. A menu adds her.
 - **data_table for the range charts,** because they're drawings whose rows have to line up under one keyboard.
