@@ -8,10 +8,23 @@ import ../share/roles { Role }
 
 // Returns someone whom the director has invited, and their account's id.
 pub fn invited(name: Str, role: Role = :singer) -> (TestClient, Text) {
-  (director, since) = (signed_in("director"), checkpoint())
+  link = send_invitation(signed_in("director"), name, role)
+  (accept(link), link.id)
+}
+
+// An invitation as it was mailed, with the id of its account.
+pub data Link { id: Text, name: Text, code: Text }
+
+pub fn send_invitation(director: TestClient, name: Str, role: Role = :singer) -> Link {
+  since = checkpoint()
   director.send(Server.people.invite(name, "{name.lower_ascii()}@example.com", role))
-  anonymous().send(Server.reset.set_password(mailed_code(name, since), "a-password"))
-  (signed_in(name), id_of(director, name))
+  Link { id: id_of(director, name), name, code: mailed_code(name, since) }
+}
+
+// Chooses a password by the link, and signs in.
+pub fn accept(link: Link) -> TestClient {
+  anonymous().send(Server.reset.set_password(link.code, "a-password"))
+  signed_in(link.name)
 }
 
 pub fn id_of(director: TestClient, name: Str) -> Text {
