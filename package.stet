@@ -11,6 +11,9 @@ limits src/main.stet
   nobody may use saved_state.Tx.skip_proof
   // With one of these, a director could sign in as a singer, and so change her range.
   nobody may use members.set_name, members.set_password, password_reset.invite_by_hand
+  // Losing a director has to change the waiting invitations too, which src/people.stet sees to.
+  only src/people may use members.set_role, members.disable
+  nobody may use members.remove_account, members.delete_account
 
 // The sites that the page may load from or send to. It checks each address against this as it runs (stet doc NEEDS, Pages).
 limits site

@@ -1,9 +1,10 @@
 // What becomes of the waiting invitations when a director is disabled or given a lower role.
+import random
 import server/scenarios { TestClient, anonymous, checkpoint, kill, start }
 import ../share/roles { Role }
 import ./account { signed_in }
 import ./main { play }
-import ./people { accept, id_of, invited, send_invitation }
+import ./people { Link, Person, accept, id_of, invited, send_invitation }
 
 with scenarios
 
@@ -72,4 +73,106 @@ test "a director's invitation outlasts changes that remove no director who can s
       and e.kind is :forbidden
     expect office.role_of("Spare") == Role.director
   })
+}
+
+// ## Any run of changes to the accounts, by any director
+
+type Step = invite(Role) | accept | give(Role) | disable | enable | withdraw
+
+// Directors have to be made as often as they're removed.
+const steps: List<Step> = [
+  :invite(:director), :invite(:director), :invite(:director), :invite(:arranger), :invite(:singer),
+  :give(:director), :give(:director), :give(:director), :give(:arranger), :give(:singer),
+  :accept, :disable, :disable, :enable, :enable, :withdraw,
+]
+
+data Account { id: Text, role: Role, is_invited: Bool = false, is_disabled: Bool = false }
+
+fn Account.directs(self) -> Bool { @role is :director and not @is_invited and not @is_disabled }
+
+// What the accounts should be, by name, and the link that each was last sent.
+type Accounts { by_name: Map<Text, Account>, links: Map<Text, Link> = Map(), handovers: Int = 0 }
+
+fn Accounts.directors(self) -> List<Text> { @by_name.filter((_, it) => it.directs()).keys() }
+
+// Takes the step on the server and here, if it can apply to `name`.
+fn Accounts.take_step(edit self, director: TestClient, step: Step, name: Str) {
+  if step is :invite(role) {
+    if @by_name.get(name) is some(known) and (known.is_disabled or not known.is_invited) { return }
+    @links[name] = send_invitation(director, name, role)
+    @by_name[name] = Account { id: @links[name].id, role, is_invited: true }
+    return
+  }
+
+  if not @by_name.has(name) { return }
+  edit account = @by_name[name]
+  match step {
+    :accept if account.is_invited and not account.is_disabled => {
+      link = @links.get(name) else return
+      expect accept(link).send(Server.account.me()).role == account.role
+      account.is_invited = false
+    }
+    :give(role) => {
+      director.send(Server.people.set_role(account.id, role))
+      account.role = role
+    }
+    :disable | :enable => {
+      director.send(Server.people.set_disabled(account.id, step is :disable))
+      account.is_disabled = step is :disable
+      if account.is_disabled { _ = @links.swap_remove(name) }
+    }
+    :withdraw if account.is_invited => {
+      director.send(Server.people.withdraw(account.id))
+      _ = @by_name.swap_remove(name)
+    }
+    else => {}
+  }
+}
+
+// The rule goes by who is left afterwards, and not by which call was made.
+fn Accounts.hand_over(edit self, directors_before: [Text]) {
+  if directors_before.all(name => @directors().has(name)) { return }
+  for _, edit account in @by_name {
+    if account.is_invited and account.role is :director {
+      account.role = :singer
+      @handovers += 1
+    }
+  }
+}
+
+// Returns how many invitations became a singer's.
+fn play_steps(seed: Int, count: Int) -> Int {
+  first = Account { id: id_of(signed_in("director"), "director"), role: :director }
+  var rng = random.new(seed)
+  var accounts = Accounts { by_name: Map.of([first], it => ("Director", it)) }
+  for turn in 0..count {
+    directors = accounts.directors()
+    actor = directors[rng.below(directors.size)]
+
+    // New names keep coming, so that some invitations are always waiting.
+    names = accounts.by_name.keys().filter(it => it != actor) + ["p{turn}", "q{turn}"]
+    director = signed_in(actor)
+    accounts.take_step(director, steps[rng.below(steps.size)], names[rng.below(names.size)])
+    accounts.hand_over(directors)
+
+    listed = director.send(Server.people.list())
+    expect Map.of(listed, it => (it.name, as_account(it))) == accounts.by_name
+  }
+
+  accounts.handovers
+}
+
+fn as_account(person: Person) -> Account {
+  Person { id, role, is_invited, is_disabled, .. } = person
+  Account { id, role, is_invited, is_disabled }
+}
+
+test "waiting directors become singers just when a director who can sign in is lost" {
+  set_time_limit(5m)
+  play(() => { expect play_steps(1, 300) >= 10 })
+}
+
+test "the roles are right through any short run of changes to the accounts" (seed: u32) {
+  set_time_limit(5m)
+  play(() => { _ = play_steps(seed, 40) })
 }
