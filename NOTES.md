@@ -1,7 +1,6 @@
 # Notes
 
 ## Open questions
-- **Should a removed director's invitations stop working?** They don't. If she has invited a spare address as a director, she can accept after she's disabled, and then disable everyone else. Ending them would also end her honest ones, and wouldn't stop an account that she had already opened. Please settle this before a release.
 - **May a director see the range of someone who isn't singing?** She can, by putting her on this year's list and taking her off again, and the singer isn't told. To keep rule 10 against directors, the singer would have to agree to come back.
 - **Must people's names differ?** They needn't, so a singer can take another's name, and the casting menu and advice then can't tell the two apart. Refusing a repeat would make two real Sams add an initial. Likewise two parts' names may look alike, if they differ only in inner spaces or invisible characters.
 - **Should one member's use be limited?** It isn't, since everyone is invited. An arranger's script could add songs until the server's memory is full. A cap on songs and on calls would stop that.
@@ -39,11 +38,16 @@ Secrets
 10. The range of someone who isn't singing this year is shown only to her.
 11. Only directors see email addresses.
 
+Accounts
+
+12. Once a director is removed, no invitation that was waiting lets anyone in as a director, unless a director gives that role again afterwards.
+
 ## Other rules that a user would notice
 - Notes run from C1 to C7, and C4 is middle C. A range includes both of its ends.
 - Nobody joins without a director's invitation.
 - Whoever is invited counts as one of this year's singers, and can be cast before she accepts. The first director doesn't, until she adds herself under Singers.
 - Inviting someone again replaces her link, name and role, and puts her back on this year's list.
+- When a director who can sign in is disabled or given a lower role, every director's invitation that isn't yet accepted becomes a singer's, in the same change, whoever sent it and whenever. Those people keep their links, their parts and their place on this year's list. Enabling her again doesn't undo it.
 - Taking someone off this year's list, or disabling her account, takes her off all her parts. If she's put back, the group sees her range again, but her parts don't return.
 - A song has from 1 to 24 parts, with different names. A part can have several singers, and keeps them when it's renamed, moved or corrected.
 - A song that has no key says so even while a part is empty, since more singers can't mend that. One that only lacks singers or ranges shows its key "so far".

@@ -54,6 +54,16 @@ test "a removed director's spare invitation lets her back in only as a singer" {
   })
 }
 
+test "a director isn't removed without her invitations, even if the server crashes" {
+  set_time_limit(120s)
+  play(() => {
+    office = Office()
+    _ = send_invitation(office.eve, "Spare", :director)
+    _ = simulate(() => office.dana.post_call(Server.people.set_role(office.eve_id, :singer)))
+    expect office.role_of("Spare") == office.role_of("Eve")
+  })
+}
+
 test "a director's invitation outlasts changes that remove no director who can sign in" {
   play(() => {
     (_, ari_id) = invited("Ari", :arranger)

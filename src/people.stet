@@ -81,6 +81,7 @@ export mutation withdraw(staff: Staff, edit db: State, edit tx: Tx, id: Text) {
 }
 
 export mutation set_role(staff: Staff, edit _db: State, edit tx: Tx, id: Text, role: Role) {
+  if role is not :director { prepare_to_remove(staff, edit tx, id) }
   members.set_role(edit tx, id, role.rank(), members.as_staff(staff), database)
 }
 
@@ -95,9 +96,25 @@ export mutation set_disabled(
   claim if succeeds and is_disabled { not db.roster.has(id) }
 
   if is_disabled {
+    prepare_to_remove(staff, edit tx, id)
     members.disable(edit tx, id, members.as_staff(staff), database)
     roster.leave(edit db, id)
   } else {
     members.enable(edit tx, id, members.as_staff(staff), database)
   }
+}
+
+// Call this before disabling or demoting anyone. If she's a director who can sign in, any waiting
+// director's invitation may lead to an address of hers, so each becomes a singer's.
+fn prepare_to_remove(staff: Staff, edit tx: Tx, id: Str) {
+  if not (tx.members.get(id) is some(leaver) and is_active_director(leaver)) { return }
+  for member in tx.members.list().items {
+    if member.invited and member.role >= Role.director.rank() {
+      members.set_role(edit tx, member.id, Role.singer.rank(), members.as_staff(staff), database)
+    }
+  }
+}
+
+fn is_active_director(member: members.Member) -> Bool {
+  member.role >= Role.director.rank() and not member.invited and not member.disabled
 }

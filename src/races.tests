@@ -4,6 +4,7 @@ import calls { Edit, ExportCall, Seen }
 import tasks
 import server/scenarios { Reply, TestClient }
 import ../share/advice { Advice, Move }
+import ../share/roles { Role }
 import ./account { signed_in }
 import ./book
 import ./casting
@@ -133,6 +134,26 @@ test "of two directors who remove each other at once, one is left" (
     expect [by_ann.status(), by_dee.status()].sorted() == [200, refusal]
     expect ann.post_call(Server.people.list()).status() == by_ann.status()
     expect dee.post_call(Server.people.list()).status() == by_dee.status()
+  })
+}
+
+test "a director who invites another just as she's removed leaves no director's invitation" (
+  is_disabled: Bool,
+  _order: u32,
+) {
+  play(() => {
+    (director, (eve, eve_id)) = (signed_in("director"), invited("eve", :director))
+    (inviting, removed) = at_once(
+      () => eve.post_call(Server.people.invite("spare", "spare@example.com", :director)),
+      () => director.post_call(removing(eve_id, is_disabled)),
+    )
+    waiting = director.send(Server.people.list()).filter(it => it.is_invited)
+    expect removed.status() == 200
+    if inviting.status() == 200 {
+      expect waiting.map(it => it.role) == [Role.singer]
+    } else {
+      expect inviting.status() == (if is_disabled { 401 } else { 403 }) and waiting.is_empty()
+    }
   })
 }
 
