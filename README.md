@@ -4,7 +4,9 @@ An a cappella group's song book. Arrangers write down each part's lowest and hig
 
     ADMIN_EMAIL=you@example.com ADMIN_PASSWORD=a-long-password stet run --watch
 
-Open http://127.0.0.1:8081, sign in with those as the director, and invite the group under People. Until mail is set up, each invitation's link is printed in the terminal. The server also starts with no settings, but nobody can sign in until it has a director. Any director can demote or disable another. After you do, look under People for any director whom she invited.
+Open http://127.0.0.1:8081, sign in with those as the director, and invite the group under People. Until mail is set up, each invitation's link is printed in the terminal. The server also starts with no settings, but nobody can sign in until it has a director.
+
+Any director can demote or disable another, and every director's invitation that's still waiting then becomes a singer's. People first names those invitations, and the directors who will remain. **Read that list.** If she has already opened a second account, it stays a director's, and you have to remove it by hand.
 
 `stet prove --thorough` and `stet test --thorough --scripts` check it. The tests and `--watch` need Node 22.15 or later, and some tests need Chromium.
 

@@ -16,6 +16,7 @@ h2 { font-size: 1.25rem }
 /* Fields that sit side by side while there's room. */
 .fields { display: grid; grid-template-columns: repeat(auto-fit, minmax(12rem, 1fr)); gap: 1rem; align-items: start }
 .remarks { white-space: pre-line; overflow-wrap: anywhere; max-width: 70ch }
+dialog p { white-space: pre-line; overflow-wrap: anywhere }
 .columns.top { align-items: start }
 
 /* Rows of ranges under a keyboard. On a phone, each label goes above its bars. */

@@ -1,10 +1,16 @@
 // What becomes of the waiting invitations when a director is disabled or given a lower role.
+import calls { Seen }
 import random
+import test_tabs { css, wait }
 import server/scenarios { TestClient, anonymous, checkpoint, kill, start }
 import ../share/roles { Role }
 import ./account { signed_in }
+import ./book
+import ./casting
+import ./group { alto, bass, shenandoah, soprano }
 import ./main { play }
 import ./people { Link, Person, accept, id_of, invited, send_invitation }
+import ./songs
 
 with scenarios
 
@@ -82,6 +88,84 @@ test "a director's invitation outlasts changes that remove no director who can s
     expect office.dana.send(Server.people.set_role(office.dana_id, :singer)) fails e
       and e.kind is :forbidden
     expect office.role_of("Spare") == Role.director
+  })
+}
+
+// ## The question that People asks
+
+test "People names the invitations that will change, and the directors who remain" with test_tabs {
+  set_time_limit(120s)
+  play(() => {
+    office = Office()
+    ari = send_invitation(office.eve, "Ari", :arranger)
+    dot = send_invitation(office.dana, "Dot", :director)
+    _ = accept(send_invitation(office.dana, "Fay", :director))
+    song_id = office.dana.send(Server.songs.add(shenandoah()))
+    for (id, part) in [(office.eve_id, soprano), (ari.id, alto), (dot.id, bass)] {
+      office.dana.send(Server.casting.place(song_id, id, Seen.of(none), part))
+    }
+
+    everyone = office.dana.send(Server.people.list())
+    song = office.dana.send(Server.book.song(song_id))
+    tab = office.dana.open_tab("/people")
+    for label in ["Change eve@example.com", "Make singer"] { tab.click(label) }
+    expect tab.texts(css("dialog :is(h2, p)")) == [
+      "Change Eve's role to singer?",
+      "Each of these invitations will become a singer's: Dot (dot@example.com) "
+        + "These directors will remain: Dana (dana@example.com) Fay (fay@example.com)",
+    ]
+    tab.click("Cancel")
+    expect office.dana.send(Server.people.list()) == everyone
+
+    for label in ["Change eve@example.com", "Make singer", "Change role"] { tab.click(label) }
+    expect ["Eve", "Dot", "Ari", "Fay"].filter_map(name => office.role_of(name))
+      == [Role.singer, Role.singer, Role.arranger, Role.director]
+
+    // with its cast, and this year's list
+    expect office.dana.send(Server.book.song(song_id)) == song
+
+    for label in ["Change dot@example.com", "Make director"] { tab.click(label) }
+    expect accept(dot).send(Server.account.me()).role is :director
+  })
+}
+
+test "People speaks of the directors only when one who can sign in is removed" with test_tabs {
+  play(() => {
+    office = Office()
+    tab = office.dana.open_tab("/people")
+    signed_out = "They'll be signed out and taken off all their parts, and can't sign in again."
+    for label in ["Change eve@example.com", "Disable account"] { tab.click(label) }
+    expect tab.texts(css("dialog p")) == [
+      "{signed_out} No director's invitation is waiting. "
+        + "These directors will remain: Dana (dana@example.com)",
+    ]
+    tab.click("Disable")
+    for label in ["Change eve@example.com", "Make arranger"] { tab.click(label) }
+    expect office.role_of("Eve") == Role.arranger
+
+    for label in ["Change eve@example.com", "Enable account"] { tab.click(label) }
+    for label in ["Change eve@example.com", "Disable account"] { tab.click(label) }
+    expect tab.texts(css("dialog p")) == [signed_out]
+  })
+}
+
+test "a spare that's accepted while the question is open doesn't go unnoticed" with test_tabs {
+  set_time_limit(120s)
+  play(() => {
+    office = Office()
+    (item, answer) = each(("Disable account", "Disable"), ("Make singer", "Change role"))
+    spare = send_invitation(office.eve, "Spare", :director)
+    tab = office.dana.open_tab("/people")
+    for label in ["Change eve@example.com", item] { tab.click(label) }
+    _ = accept(spare)
+    wait(each(0s, 15s))  // which is long enough for the list behind the question to follow
+    tab.click(answer)
+    expect tab.has_text(css("body"), "The directors have just changed, so nothing was done.")
+    expect office.eve.send(Server.account.me()).role is :director
+
+    for label in ["Change eve@example.com", item] { tab.click(label) }
+    expect tab.texts(css("dialog p"))[0].cut_text("will remain: ").1
+      == "Dana (dana@example.com) Spare (spare@example.com)"
   })
 }
 

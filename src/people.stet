@@ -3,6 +3,7 @@
 //
 // Nothing here sets a password or an address, since whoever can do that can sign in as anyone, and
 // read what's private to them. People choose their own passwords, by a link that's mailed to them.
+import calls { Seen }
 import fields
 import server/backend { After, Staff, Tx }
 import server/members
@@ -34,6 +35,7 @@ pub data Person {
   role: Role,
   is_invited: Bool,
   is_disabled: Bool,
+  is_active_director: Bool,
   may_change: Bool,
 }
 
@@ -41,15 +43,20 @@ pub Person is fields.Fields
 
 export query list(staff: Staff) -> List<Person> {
   (db, accounts) = state.with_accounts()
-  accounts.map(member => Person {
+  accounts.map(member => person(staff, db, member))
+}
+
+fn person(staff: Staff, db: State, member: members.Member) -> Person {
+  Person {
     id: member.id,
     name: account.name_of(db, member.id),
     email: member.name,
     role: roles.with_rank(member.role),
     is_invited: member.invited,
     is_disabled: member.disabled,
+    is_active_director: is_active_director(member),
     may_change: member.id != staff.id,
-  })
+  }
 }
 
 // Adds a member, and mails them a link. Until they've used it, inviting them again sends a new one.
@@ -80,8 +87,19 @@ export mutation withdraw(staff: Staff, edit db: State, edit tx: Tx, id: Text) {
   db.names.remove(id)
 }
 
-export mutation set_role(staff: Staff, edit _db: State, edit tx: Tx, id: Text, role: Role) {
-  if role is not :director { prepare_to_remove(staff, edit tx, id) }
+// Everyone who had the role of director on the caller's screen, including the invited. It holds
+// none for a caller who showed no list.
+pub type SeenDirectors = Seen<List<Person>?>
+
+export mutation set_role(
+  staff: Staff,
+  edit db: State,
+  edit tx: Tx,
+  id: Text,
+  role: Role,
+  seen: SeenDirectors = Seen.of(none),
+) {
+  if role is not :director { prepare_to_remove(staff, db, edit tx, id, seen) }
   members.set_role(edit tx, id, role.rank(), members.as_staff(staff), database)
 }
 
@@ -92,11 +110,12 @@ export mutation set_disabled(
   edit tx: Tx,
   id: Text,
   is_disabled: Bool,
+  seen: SeenDirectors = Seen.of(none),
 ) {
   claim if succeeds and is_disabled { not db.roster.has(id) }
 
   if is_disabled {
-    prepare_to_remove(staff, edit tx, id)
+    prepare_to_remove(staff, db, edit tx, id, seen)
     members.disable(edit tx, id, members.as_staff(staff), database)
     roster.leave(edit db, id)
   } else {
@@ -106,10 +125,21 @@ export mutation set_disabled(
 
 // Call this before disabling or demoting anyone. If she's a director who can sign in, any waiting
 // director's invitation may lead to an address of hers, so each becomes a singer's.
-fn prepare_to_remove(staff: Staff, edit tx: Tx, id: Str) {
+fn prepare_to_remove(staff: Staff, db: State, edit tx: Tx, id: Str, seen: SeenDirectors) {
   if not (tx.members.get(id) is some(leaver) and is_active_director(leaver)) { return }
-  for member in tx.members.list().items {
-    if member.invited and member.role >= Role.director.rank() {
+  directors = tx.members.list().items.filter(it => it.role >= Role.director.rank())
+
+  // Otherwise an invitation that's accepted while the question is open would stay a director's,
+  // though the question said that it wouldn't.
+  if seen.value is not none {
+    seen.check_unchanged(
+      directors.map(member => person(staff, db, member)),
+      message: "The directors have just changed, so nothing was done. Look at them, and try again.",
+    )
+  }
+
+  for member in directors {
+    if member.invited {
       members.set_role(edit tx, member.id, Role.singer.rank(), members.as_staff(staff), database)
     }
   }

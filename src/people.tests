@@ -1,4 +1,4 @@
-import test_tabs { open_tab }
+import test_tabs { css, open_tab }
 import server/scenarios { TestClient, anonymous, checkpoint }
 import ./account { mailed_code, signed_in }
 import ./main { play }
@@ -45,8 +45,11 @@ test "a director invites another, demotes her, and disables her" with scenarios,
 
     ann = signed_in("ann")
     expect ann.send(Server.people.list()).size == 2
-    office.click("Change ann@example.com")
-    office.click("Make arranger")
+
+    // The list still shows her as invited, so the first try asks nothing, and is refused.
+    for label in ["Change ann@example.com", "Make arranger"] { office.click(label) }
+    expect office.has_text(css("body"), "The directors have just changed")
+    for label in ["Change ann@example.com", "Make arranger", "Change role"] { office.click(label) }
     expect ann.send(Server.people.list()) fails e and e.kind is :forbidden
     office.click("Change ann@example.com")
     office.click("Disable account")

@@ -1,5 +1,6 @@
 // The directors' list of accounts. For anyone else the query is refused, and they get the error
 // page.
+import calls { Seen }
 import icons { Icon }
 import extra/data_table
 import widgets/dialog
@@ -11,6 +12,7 @@ import ./layout { Field, Shell }
 
 view PeopleScreen() at "/people" in Shell {
   live everyone = await Server.people.list()
+  live directors = @everyone.filter(it => it.role is :director)
   live columns = [
     data_table.column("name", "Name"),
     data_table.column("email", "Email"),
@@ -30,7 +32,7 @@ view PeopleScreen() at "/people" in Shell {
   </header>
   <InvitationForm/>
   <data_table.Table table={@table} label="People">
-    view cell(person, field) { <PersonCell person={person} field={field}/> }
+    view cell(person, field) { <PersonCell person={person} field={field} directors={@directors}/> }
   </data_table.Table>
   if @table.page_count > 1 { <data_table.Footer table={@table}/> }
 }
@@ -60,7 +62,7 @@ view InvitationForm() {
   </form>
 }
 
-view PersonCell(person: Person, field: Str) {
+view PersonCell(person: Person, field: Str, directors: List<Person>) {
   match field {
     "name" => <span class="row">
       <strong>{person.name}</strong>
@@ -69,19 +71,38 @@ view PersonCell(person: Person, field: Str) {
     </span>
     "email" => "{person.email}"
     "role" => "{person.role.label}"
-    else => if person.may_change { <AccountMenu person={person}/> }
+    else => if person.may_change { <AccountMenu person={person} directors={directors}/> }
   }
 }
 
-view AccountMenu(person: Person) {
+view AccountMenu(person: Person, directors: List<Person>) {
+  // This and `disable` take `seen` before they ask, since the list may change behind the question.
+  fn give(role: Role) {
+    seen = Seen.of(some(directors))
+    if person.is_active_director {
+      is_sure = await dialog.confirm(
+        "Change {person.name}'s role to {role.name}?",
+        detail: handover(person, directors),
+        accept: "Change role",
+        is_destructive: true,
+      )
+      if not is_sure { return }
+    }
+
+    await Server.people.set_role(person.id, role, seen)
+  }
+
   fn disable() {
+    seen = Seen.of(some(directors))
+    var detail = "They'll be signed out and taken off all their parts, and can't sign in again."
+    if person.is_active_director { detail += "\n\n{handover(person, directors)}" }
     is_sure = await dialog.confirm(
       "Disable {person.name}'s account?",
-      detail: "They'll be signed out and taken off all their parts, and can't sign in again.",
+      detail: detail,
       accept: "Disable",
       is_destructive: true,
     )
-    if is_sure { await Server.people.set_disabled(person.id, true) }
+    if is_sure { await Server.people.set_disabled(person.id, true, seen) }
   }
 
   fn withdraw() {
@@ -97,7 +118,7 @@ view AccountMenu(person: Person) {
   <Menu class="ghost icon small" aria-label="Change {person.email}">
     view label() { <Icon name={icons.ellipsis}/> }
     for role in Role.all if role != person.role {
-      <MenuItem on.click={await Server.people.set_role(person.id, role)}>
+      <MenuItem on.click={await give(role)}>
         "Make {role.name}"
       </MenuItem>
     }
@@ -112,3 +133,19 @@ view AccountMenu(person: Person) {
     }
   </Menu>
 }
+
+// Says what removing a director does to the others.
+fn handover(leaver: Person, directors: [Person]) -> Text {
+  waiting = directors.filter(it => it.is_invited)
+  remaining = directors.filter(it => it.is_active_director and it.id != leaver.id)
+  invitations = if waiting.is_empty() {
+    "No director's invitation is waiting."
+  } else {
+    "Each of these invitations will become a singer's:\n{listed(waiting)}"
+  }
+
+  "{invitations}\n\nThese directors will remain:\n{listed(remaining)}"
+}
+
+// With their addresses, since the leaver could have given her spare account any name.
+fn listed(people: [Person]) -> Text { people.map(it => "{it.name} ({it.email})").join("\n") }
