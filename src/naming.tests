@@ -1,5 +1,6 @@
 // No two people have the same name, and nor do two parts of a song.
 import calls { Edit, ExportCall }
+import random
 import test_tabs { css }
 import server/scenarios { TestClient, checkpoint, consistently, kill, start }
 import ../share/arrangement { Arrangement, Part }
@@ -9,6 +10,7 @@ import ./group { new_arranger }
 import ./main { play }
 import ./people { accept, id_of, invited, send_invitation }
 import ./songs
+import ./roster
 
 with scenarios
 
@@ -102,5 +104,101 @@ test "a director who is added by the settings gets the first name that's free" {
     _ = director.send(renaming(director, "Dana"))
     start(["ADMIN_EMAIL=fourth@example.com"])
     expect listed_names(director) == ["Dana", "DIRECTOR  3", "Director 2", "Director 4", "Director"]
+  })
+}
+
+// ## Names that are typed in drawn ways
+
+// These are all different. Each letter is listed with the ways to type it, and "_" is a space.
+const different_names: [Str] = ["e", "é", "è", "ée", "é_e", "e_é", "é_e_ж", "é_eж", "σσ", "σ_σ"]
+
+table ways_to_type(letter: Char) -> [Str] {
+  'e'  => ["e", "E"]
+  'é'  => ["é", "É", "e\u{301}", "E\u{301}"]
+  'è'  => ["è", "È", "e\u{300}", "E\u{300}"]
+  'ж'  => ["ж", "Ж"]
+  'σ'  => ["σ", "Σ", "ς"]
+  else => [" ", "  ", "   ", "\u{a0} "]
+}
+
+// Returns one of `different_names`, and a way to type it.
+fn draw_name(edit rng: random.Rng) -> (Text, Text) {
+  name = different_names[rng.below(different_names.size)]
+  var typed = " ".repeat(rng.below(3))
+  for letter in name.chars {
+    ways = ways_to_type(letter)
+    typed.add(ways[rng.below(ways.size)])
+  }
+
+  (name, typed + " ".repeat(rng.below(3)))
+}
+
+// Any refusal but the one with `message` fails the test.
+fn is_accepted<T: Owned>(client: TestClient, call: ExportCall<T>, message: Str) -> Bool {
+  _ = client.send(call) catch refusal {
+    expect refusal.message == message
+    return false
+  }
+
+  true
+}
+
+test "a person's name is refused just when another account has it, however it's typed" (seed: u32) {
+  set_time_limit(5m)
+  play(() => {
+    director = signed_in("director")
+    singers = [invited("p0"), invited("p1")]
+
+    // p0 and p1 rename themselves. The others are invited, invited again and withdrawn.
+    var rng = random.new(seed), held = Map<Int, Text>()
+    for _ in 0..40 {
+      (who, (name, typed)) = (rng.below(5), draw_name(edit rng))
+      is_free = held.all((other, its_name) => other == who or its_name != name)
+      before = director.send(Server.people.list())
+      is_saved = if singers.get(who) is some((client, _)) {
+        is_accepted(client, renaming(client, typed), name_is_taken)
+      } else {
+        is_accepted(
+          director,
+          Server.people.invite(typed, "p{who}@example.com", :singer),
+          name_is_taken,
+        )
+      }
+
+      expect is_saved == is_free
+      if not is_saved {
+        expect director.send(Server.people.list()) == before
+        continue
+      }
+
+      expect listed_names(director).has(typed)
+      held[who] = name
+      match rng.below(4) {
+        0 => director.send(Server.roster.set_singing(id_of(director, "p{who}"), false))
+        1 if who >= singers.size => {
+          director.send(Server.people.withdraw(id_of(director, "p{who}")))
+          _ = held.swap_remove(who)
+        }
+        else => {}
+      }
+    }
+  })
+}
+
+test "a song is refused just when two parts have one name, however it's typed" (seed: u32) {
+  set_time_limit(5m)
+  play(() => {
+    ari = new_arranger()
+    id = ari.send(Server.songs.add(song_with(["Lead"])))
+    var rng = random.new(seed)
+    for _ in 0..20 {
+      drawn = List.filled_by(4, _ => draw_name(edit rng))
+      are_different = Set.of(drawn.map(it => it.0)).size == drawn.size
+      written = song_with(drawn.map(it => it.1[..]))
+      correction = Edit.of(ari.send(Server.songs.to_correct(id)), written)
+      expect is_accepted(ari, Server.songs.add(written), part_name_is_taken) == are_different
+      expect is_accepted(ari, Server.songs.correct(id, correction), part_name_is_taken)
+        == are_different
+    }
   })
 }

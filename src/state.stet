@@ -7,6 +7,7 @@ import server/store
 import ../share/arrangement { Arrangement, PartId }
 import ../share/pitch { Range }
 import ../share/roles { Role }
+import ./naming
 
 // A form shows the message that follows each `where`.
 pub type UserName = Text
@@ -36,6 +37,16 @@ pub type State {
 }
 
 pub State is store.Tables
+
+// Every account counts, even one that's invited, resting or disabled.
+pub fn State.is_name_free(self, name: Str, own_id: Str) -> Bool {
+  claim result == every id: Text {
+    if id != own_id and @names.row(id) is some(other) { naming.key(other) != naming.key(name) }
+  }
+
+  wanted = naming.key(name)
+  @names.all().to_list().all(((id, other)) => id == own_id or naming.key(other) != wanted)
+}
 
 pub fn State.has_part(self, song_id: Str, part_id: PartId) -> Bool {
   // Both the rules and the routes call this, so a slip here would fool them alike.
@@ -121,6 +132,15 @@ pub State is saved_state.Stored {
 
     only_own_name = names.all_changes(before.names, (member_id, _, _) => member_id == tx.user_id)
     tx.guard_rule("only a director can set someone else's name", only_own_name or is_director)
+
+    // This isn't an invariant, since an earlier release may have saved repeats.
+    are_free = names.all_changes(before.names, (member_id, _, new_name) => {
+      name = new_name else return true
+      after.is_name_free(name, member_id)
+    })
+
+    kept_names = tx.keeps_rule("nobody is given a name that another account has", are_free)
+    proved require kept_names
 
     only_own_range = voices.all_changes(before.voices, (singer_id, _, _) => singer_id == tx.user_id)
     kept_ranges = tx.keeps_rule("only a singer can change her own range", only_own_range)

@@ -42,6 +42,20 @@ test "only a director can set someone else's name" {
   expect start.allows("bo", Role.director.rank(), current => current.names.put(start.ann, "Ann"))
 }
 
+test "nobody is given a name that another account has, though old repeats may stay" {
+  var start = Start()
+  for id in ["sam1", "sam2"] { start.state.names.insert(id, "Sam Lee") }
+  rank = Role.director.rank()
+  expect not start.allows("dee", rank, current => current.names.put(start.ann, "sam  lee"))
+  expect not start.allows("sam1", current => current.names.put("sam1", "SAM LEE"))
+  expect not start.allows("dee", rank, current => {
+    for id in [start.ann, start.resting] { current.names.put(id, "Ann") }
+  })
+
+  expect start.allows(start.ann, current => current.names.put(start.ann, "Ann"))
+  expect start.allows("sam1", current => current.names.put("sam1", "Sam K."))
+}
+
 test "only a singer can change her own range" {
   start = Start()
   wider = voice_of(start.ann, 50, 80)
