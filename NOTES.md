@@ -2,7 +2,6 @@
 
 ## Open questions
 - **May a director see the range of someone who isn't singing?** She can, by putting her on this year's list and taking her off again, and the singer isn't told. To keep rule 10 against directors, the singer would have to agree to come back.
-- **Must people's names differ?** They needn't, so a singer can take another's name, and the casting menu and advice then can't tell the two apart. Refusing a repeat would make two real Sams add an initial. Likewise two parts' names may look alike, if they differ only in inner spaces or invisible characters.
 - **Should one member's use be limited?** It isn't, since everyone is invited. An arranger's script could add songs until the server's memory is full. A cap on songs and on calls would stop that.
 - **Can two shifts ever tie?** The brief sends ties downward. But if 2 down and 2 up both suit everyone, so does the written key, which is smaller. The rule is kept as written, and never has a tie to break. If "smallest" meant something else, such as the most room to spare, the suggestions would change.
 - **How far may a song move?** The brief sets no limit, so there is none. A shift of over an octave is suggested if it's the smallest that works.
@@ -41,10 +40,15 @@ Secrets
 Accounts
 
 12. Once a director is removed, no invitation that was waiting lets anyone in as a director, unless a director gives that role again afterwards.
+13. No change gives someone a name that another account has, even one that's invited, resting or disabled.
 
 ## Other rules that a user would notice
 - Notes run from C1 to C7, and C4 is middle C. A range includes both of its ends.
 - Nobody joins without a director's invitation.
+- Two names are the same if they differ only in case, in spaces at either end, in how many spaces come in a row, or in how an accented letter was typed. A tab or a no-break space counts as a space. This one rule serves for people and for a song's parts.
+- An invitation or a change of name that repeats another account's is refused at the name field, and nothing is saved or mailed. Nobody clashes with herself, and a withdrawn invitation frees its name.
+- A director who is added by the server's settings gets the first free name of "Director", "Director 2" and so on.
+- Repeats that an earlier release saved still open and work. They're refused when that name or that song is next saved, even if it's saved unchanged.
 - Whoever is invited counts as one of this year's singers, and can be cast before she accepts. The first director doesn't, until she adds herself under Singers.
 - Inviting someone again replaces her link, name and role, and puts her back on this year's list.
 - When a director who can sign in is disabled or given a lower role, every director's invitation that isn't yet accepted becomes a singer's, in the same change, whoever sent it and whenever. Those people keep their links, their parts and their place on this year's list. Enabling her again doesn't undo it.

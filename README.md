@@ -8,6 +8,8 @@ Open http://127.0.0.1:8081, sign in with those as the director, and invite the g
 
 Any director can demote or disable another, and every director's invitation that's still waiting then becomes a singer's. People first names those invitations, and the directors who will remain. **Read that list.** If she has already opened a second account, it stays a director's, and you have to remove it by hand.
 
+People's names have to differ, and so do those of a song's parts. Case, extra spaces and how an accented letter was typed don't count as differences. Other look-alikes aren't caught, such as a Cyrillic "а" for a Latin "a", or an invisible character. Case follows Unicode's default rules, so the Turkish "IŞIK" and "Işık" count as different.
+
 `stet prove --thorough` and `stet test --thorough --scripts` check it. The tests and `--watch` need Node 22.15 or later, and some tests need Chromium.
 
 ## What's proved

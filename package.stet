@@ -14,6 +14,8 @@ limits src/main.stet
   // Losing a director has to change the waiting invitations too, which src/people.stet sees to.
   only src/people may use members.set_role, members.disable
   nobody may use members.remove_account, members.delete_account
+  // So that there's one rule for when two names are the same.
+  only src/naming may use unicode.name_key
 
 // The sites that the page may load from or send to. It checks each address against this as it runs (stet doc NEEDS, Pages).
 limits site

@@ -65,7 +65,7 @@ fn set_up_users(name: Str) -> Customer {
   (leaver, leaver_id) = invited("left-{name}", :arranger)
   song_id = arranger.send(Server.songs.add(Arrangement { ..shenandoah(), title: name }))
   director.send(Server.casting.place(song_id, leaver_id, Seen.of(none), alto))
-  director.send(Server.people.invite(name, "unsure-{name}@example.com", :singer))
+  director.send(Server.people.invite("unsure-{name}", "unsure-{name}@example.com", :singer))
   director.send(Server.people.withdraw(id_of(director, "unsure-{name}")))
   Customer {
     people: [arranger, user],

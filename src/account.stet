@@ -1,5 +1,6 @@
 // Joining, signing in, and a user's own account.
 import calls { Edit }
+import error
 import server/backend { Password, Session, User }
 import ../share/joining { anyone_may_join }
 import ./access
@@ -10,6 +11,17 @@ import ./state { database, State }
 pub type UserName = state.UserName
 
 pub fn name_of(db: State, user_id: Str) -> Text { db.names.get(user_id) else "" }
+
+const name_is_taken = "Someone already has this name. Add an initial or a surname."
+
+pub fn save_name(edit db: State, user_id: Str, name: UserName) {
+  claim succeeds == (old db).is_name_free(name, user_id)
+  claim if succeeds { db.names.row(user_id) == name }
+
+  if not db.is_name_free(name, user_id) { fail calls.invalid(name_is_taken, field: "name") }
+
+  db.names.put(user_id, name)
+}
 
 pub data Me {
   id: Text,
@@ -33,7 +45,7 @@ export query me(user: User, db: State) -> Me {
 
 export mutation rename(user: User, edit db: State, change: Edit<UserName>) -> UserName {
   name = change.over(own_name(db, user))
-  db.names.put(user.id, name)
+  save_name(edit db, user.id, name)
   name
 }
 
@@ -57,7 +69,7 @@ export mutation join(
   if not anyone_may_join { fail calls.forbidden("You need an invitation to join.") }
   account_mail.check_can_send()
   backend.sign_up_with_code(edit session, email, password, code, database, (draft, user) => {
-    draft.state.names.insert(user.id, name)
+    save_name(edit draft.state, user.id, name) catch _ { fail error.bad_request(name_is_taken) }
   })
 }
 

@@ -49,8 +49,8 @@ test "a name that another account has is refused at its field, and nothing is sa
     account_tab = bo.open_tab("/account")
     account_tab.type("Your name", "SAM LEE")
     account_tab.click("Save name")
-    expect account_tab.texts(css(".field-error")) == [name_is_taken]
-    expect account_tab.attribute("Your name", "aria-invalid") == "true"
+    expect account_tab.texts(css("[name=name][aria-invalid=true] .field-error")) == [name_is_taken]
+    expect account_tab.is_focused("Your name")
 
     expect consistently(20s, () => since.outgoing_calls("MAIL").is_empty())
     expect listed_names(director) == ["Director", "Sam Lee", "Bo"]

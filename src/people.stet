@@ -24,8 +24,19 @@ pub fn add_first_director() {
     "ADMIN_PASSWORD",
     database,
     Role.director.rank(),
-    (draft, director) => { draft.state.names.insert(director.id, "Director") },
+    (draft, director) => name_director(edit draft.state, director.id),
   )
+}
+
+// Gives her the first free name of "Director", "Director 2" and so on.
+fn name_director(edit db: State, id: Str) {
+  var name: UserName = "Director", number = 1
+  while not db.is_name_free(name, id) {
+    number += 1
+    name = "Director {number}"
+  }
+
+  db.names.insert(id, name)
 }
 
 pub data Person {
@@ -73,7 +84,7 @@ Invitation is backend.Change {
   fn save(self, staff: Staff, edit db: State, edit tx: Tx) {
     member = password_reset.invite(edit tx, @email, members.as_staff(staff), database)
     members.set_role(edit tx, member.id, @role.rank(), members.as_staff(staff), database)
-    db.names.put(member.id, @name)
+    account.save_name(edit db, member.id, @name)
     db.roster.put(member.id, ())
   }
 }

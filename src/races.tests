@@ -165,6 +165,23 @@ fn removing(id: Str, is_disabled: Bool) -> ExportCall<()> {
   }
 }
 
+test "of two people who take one name at once, one is refused" (is_invited: Bool, _order: u32) {
+  play(() => {
+    (director, (ann, _), (bo, _)) = (signed_in("director"), invited("ann"), invited("bo"))
+    (first, second) = at_once(
+      () => ann.post_call(Server.account.rename(Edit.of("ann", "Sam Lee"))),
+      () => if is_invited {
+        director.post_call(Server.people.invite("sam  lee", "sam@example.com", :singer))
+      } else {
+        bo.post_call(Server.account.rename(Edit.of("bo", "sam  lee")))
+      },
+    )
+    (winner, loser) = if first.status() == 200 { (first, second) } else { (second, first) }
+    expect winner.status() == 200 and loser.contains("Someone already has this name.")
+    expect director.send(Server.people.list()).count(it => it.name is "Sam Lee" | "sam  lee") == 1
+  })
+}
+
 test "a singer who is taken off the list just as it's read is shown once" (_order: u32) {
   play(() => {
     (director, tom) = (signed_in("director"), new_singer("tom", "?"))

@@ -1,10 +1,10 @@
 // What arrangers do to the song book.
 import calls { Edit, Seen }
-import unicode
 import server/backend { Tx, User }
 import ../share/arrangement { Arrangement, Part }
 import ./access
 import ./casting
+import ./naming
 import ./state { Song, State }
 
 export query to_correct(user: User, db: State, id: Text) -> Arrangement {
@@ -35,8 +35,8 @@ export mutation correct(
 ) -> Arrangement {
   saved = access.song(db, user, id, :correct)
   corrected = change.over(saved.arrangement)
-  if corrected == saved.arrangement { return corrected }
   check_part_names(corrected.parts)
+  if corrected == saved.arrangement { return corrected }
   db.songs.put(id, Song {
     ..saved,
     arrangement: corrected,
@@ -58,7 +58,7 @@ export mutation delete(user: User, edit db: State, id: Text, seen: Seen<Arrangem
 fn check_part_names(parts: [Part]) {
   var names = Set<Text>()
   for i, part in parts {
-    if not names.add(unicode.name_key(part.name)) {
+    if not names.add(naming.key(part.name)) {
       fail calls.invalid("Another part already has this name.", field: "parts[{i}].name")
     }
   }

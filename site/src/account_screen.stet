@@ -29,7 +29,10 @@ view NameForm(saved: UserName) {
       toasts.show("Your name is saved.", kind: :success)
     }
   >
-    <Field label="Your name" value={edit @draft} required autocomplete="name"/>
+    // A field that holds a whole draft has no name by which the server's refusal could find it.
+    <fieldset name="name">
+      <Field label="Your name" value={edit @draft} required autocomplete="name"/>
+    </fieldset>
     <button>"Save name"</button>
   </form>
 }

@@ -32,7 +32,9 @@ view PeopleScreen() at "/people" in Shell {
   </header>
   <InvitationForm/>
   <data_table.Table table={@table} label="People">
-    view cell(person, field) { <PersonCell person={person} field={field} directors={@directors}/> }
+    view cell(person, field) {
+      <PersonCell person={person} field={field} directors={@directors}/>
+    }
   </data_table.Table>
   if @table.page_count > 1 { <data_table.Footer table={@table}/> }
 }
@@ -118,9 +120,7 @@ view AccountMenu(person: Person, directors: List<Person>) {
   <Menu class="ghost icon small" aria-label="Change {person.email}">
     view label() { <Icon name={icons.ellipsis}/> }
     for role in Role.all if role != person.role {
-      <MenuItem on.click={await give(role)}>
-        "Make {role.name}"
-      </MenuItem>
+      <MenuItem on.click={await give(role)}>"Make {role.name}"</MenuItem>
     }
     if person.is_disabled {
       <MenuItem on.click={await Server.people.set_disabled(person.id, false)}>
