@@ -108,6 +108,7 @@ export mutation set_role(
   edit tx: Tx,
   id: Text,
   role: Role,
+  // allow(unchecked-edit): the default holds nothing that could have changed.
   seen: SeenDirectors = Seen.of(none),
 ) {
   if role is not :director { prepare_to_remove(staff, db, edit tx, id, seen) }
@@ -121,6 +122,7 @@ export mutation set_disabled(
   edit tx: Tx,
   id: Text,
   is_disabled: Bool,
+  // allow(unchecked-edit): the default holds nothing that could have changed.
   seen: SeenDirectors = Seen.of(none),
 ) {
   claim if succeeds and is_disabled { not db.roster.has(id) }

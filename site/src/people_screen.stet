@@ -7,7 +7,7 @@ import widgets/dialog
 import widgets/menus { Menu, MenuItem }
 import widgets/toasts
 import ../../share/roles { Role }
-import ../../src/people { Person }
+import ../../src/people { Person, SeenDirectors }
 import ./layout { Field, Shell }
 
 view PeopleScreen() at "/people" in Shell {
@@ -78,9 +78,14 @@ view PersonCell(person: Person, field: Str, directors: List<Person>) {
 }
 
 view AccountMenu(person: Person, directors: List<Person>) {
-  // This and `disable` take `seen` before they ask, since the list may change behind the question.
+  // Take this before asking, since the list may change behind the question.
+  fn seen_now() -> SeenDirectors {
+    // allow(unchecked-edit): the question itself shows this list, however lately it has changed.
+    Seen.of(some(directors))
+  }
+
   fn give(role: Role) {
-    seen = Seen.of(some(directors))
+    seen = seen_now()
     if person.is_active_director {
       is_sure = await dialog.confirm(
         "Change {person.name}'s role to {role.name}?",
@@ -95,7 +100,7 @@ view AccountMenu(person: Person, directors: List<Person>) {
   }
 
   fn disable() {
-    seen = Seen.of(some(directors))
+    seen = seen_now()
     var detail = "They'll be signed out and taken off all their parts, and can't sign in again."
     if person.is_active_director { detail += "\n\n{handover(person, directors)}" }
     is_sure = await dialog.confirm(
