@@ -42,6 +42,10 @@ Accounts
 12. Once a director is removed, no invitation that was waiting lets anyone in as a director, unless a director gives that role again afterwards.
 13. No change gives someone a name that another account has, even one that's invited, resting or disabled.
 
+Sound
+
+14. Each control sounds the notes that it stands for, at the shift on the screen.
+
 ## Other rules that a user would notice
 - Notes run from C1 to C7, and C4 is middle C. A range includes both of its ends.
 - Nobody joins without a director's invitation.
@@ -60,6 +64,7 @@ Accounts
 - The nearest miss is the shift that asks least of the singer who is worst off, and of two such, the one nearer the written key. It's never called a suggestion.
 - Advice is one move or one swap. It never empties a part, or moves a singer with no range, and the song then stands as it promised. If a change since it was shown would break that promise, nobody is moved. Only directors are offered it. What gets the song ready comes first, and then what leaves no part empty. Among equals, what drops nobody comes first, and then the smaller shift.
 - The written key is optional. Without it, shifts are given only in semitones, and there's no pitch pipe.
+- "Give the pitch" sounds the home note of the key that's shown, from C4 to B4. A part sounds its lowest note and then its highest. A piano key always sounds the note that it's named for.
 - Notes are spelled C♯, E♭, F♯, A♭ and B♭ in every key, and a field for a note offers both spellings.
 - Saving a range unchanged records that it's still right. An old range still counts.
 - An unsaved song, correction or range stays on the device until it's saved, canceled or discarded. That lasts through a sign-out, but the page shows it only to the same account.

@@ -20,6 +20,8 @@ limits src/main.stet
 // The sites that the page may load from or send to. It checks each address against this as it runs (stet doc NEEDS, Pages).
 limits site
   may connect to self
+  // So that every sound goes through the Speaker, where the tests can hear it.
+  only site/src/tones may use Media
 
 ui site/
 shared share/  // Both the server and the page may import these files, so anyone can read them.

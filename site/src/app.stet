@@ -11,7 +11,10 @@ import ./sign_in { SignInForm }
 import ./singers_screen
 import ./song_editor
 import ./song_screen
+import ./tones { Speaker, WebAudio }
 import ./voice_screen
+
+with Speaker = WebAudio {}
 
 // The page's settings, which an ordinary app leaves as they are.
 const config = site.Config {}
