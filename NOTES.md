@@ -1,12 +1,7 @@
 # Notes
 
 ## Open questions
-- **May a director see the range of someone who isn't singing?** She can, by putting her on this year's list and taking her off again, and the singer isn't told. To keep rule 10 against directors, the singer would have to agree to come back.
-- **Should one member's use be limited?** It isn't, since everyone is invited. An arranger's script could add songs until the server's memory is full. A cap on songs and on calls would stop that.
-- **Can two shifts ever tie?** The brief sends ties downward. But if 2 down and 2 up both suit everyone, so does the written key, which is smaller. The rule is kept as written, and never has a tie to break. If "smallest" meant something else, such as the most room to spare, the suggestions would change.
-- **How far may a song move?** The brief sets no limit, so there is none. A shift of over an octave is suggested if it's the smallest that works.
-- **What if an assigned singer hasn't given her range?** She can be assigned, but the song isn't called ready until she has.
-- **May a singer take two parts of one song?** No, since she can't sing both at once. Giving her another part moves her.
+None.
 
 ## Rules that must always hold
 Who may do what. Each row also includes the rows above it.
@@ -19,9 +14,9 @@ Who may do what. Each row also includes the rows above it.
 | A director | Email addresses too | Assign singers, say who sings this year, delete any song, invite and disable people, and give roles |
 
 Keys
-1. The suggested shift keeps every assigned singer in range, and no smaller shift does. A tie goes downward.
+1. The suggested shift keeps every assigned singer in range, and no smaller shift does. "Smallest" means nearest the written key. A tie would go downward, but none arises, since if 2 down and 2 up both suit everyone, so does the written key.
 2. A song is only said to have no key if no shift at all suits everyone. The parts that are to blame are then named.
-3. A song with an empty part is never called ready. Nor is one with a singer whose range isn't known.
+3. A song with an empty part is never called ready. Nor is one with a singer whose range isn't known, though she can be assigned.
 
 Saved data
 
@@ -29,12 +24,12 @@ Saved data
 5. Only arrangers and directors change songs. Only a director, or the arranger who added a song, deletes it.
 6. Only a director assigns singers. When a part or a song is removed, its assignments go with it.
 7. Only a director says who is singing this year. An account that's disabled or withdrawn is never on that list.
-8. Every assignment is of one of this year's singers, to a part that exists. She has at most one part in a song.
+8. Every assignment is of one of this year's singers, to a part that exists. She has at most one part in a song, so giving her another moves her.
 9. No range has its lowest note above its highest.
 
 Secrets
 
-10. The range of someone who isn't singing this year is shown only to her.
+10. A singer's range is shown only to her while she's off this year's list. A director may put her back without asking, and the group then sees it.
 11. Only directors see email addresses.
 
 Accounts
@@ -48,6 +43,8 @@ Sound
 
 ## Other rules that a user would notice
 - Notes run from C1 to C7, and C4 is middle C. A range includes both of its ends.
+- Shifts have no limit. One of over an octave is suggested if it's the smallest that works.
+- There's no cap on songs or calls.
 - Nobody joins without a director's invitation.
 - Two names are the same if they differ only in case, in spaces at either end, in how many spaces come in a row, or in how an accented letter was typed. A tab or a no-break space counts as a space. This one rule serves for people and for a song's parts.
 - An invitation or a change of name that repeats another account's is refused at the name field, and nothing is saved or mailed. Nobody clashes with herself, and a withdrawn invitation frees its name.
