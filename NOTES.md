@@ -1,7 +1,7 @@
 # Notes
 
 ## Open questions
-None.
+- **What about a director who was removed before rule 12 came in?** Nothing saved says whether an invitation was waiting then, so starting this release changes no roles. Look once under People for directors who are marked Invited. A link lasts a week.
 
 ## Rules that must always hold
 Who may do what. Each row also includes the rows above it.

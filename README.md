@@ -28,6 +28,7 @@ The proofs take Stet's store at its word, and say nothing of a call that panics.
 
 **Every change that the server can make** (src/state.stet):
 - Only a singer changes her own range. That goes by who is signed in, so package.stet forbids the calls with which a director could set her password or her address.
+- Nobody is given a name that another account has. Telling when two names are the same (src/naming.stet) is only tested.
 - Only arrangers and directors change songs, and only a director or whoever added a song deletes it.
 - Only a director says who sings this year, or changes who sings a part, except that removing a part frees its singers.
 - Every assignment is always of one of this year's singers, to a part that exists. So nobody is left on a part that's removed, and a singer who leaves keeps no parts. Rows that another release saved are checked when the server starts.
@@ -38,17 +39,20 @@ The proofs take Stet's store at its word, and say nothing of a call that panics.
 - The range that a singer is told was saved is the one that the keys are worked out from.
 - Disabling an account, or withdrawing an invitation, takes her off this year's list.
 
-That the right people's other changes go through is only tested, and so are signing in and giving roles.
+That the right people's other changes go through is only tested, and so are signing in, giving roles, and what removing a director does to the waiting invitations.
 
-**A secret** (src/privacy.stet): the range of someone who isn't singing this year makes no difference to what anyone else gets for a song, the contents, My parts, this year's list or their own range, refusals included. The other routes, and the list of those who are resting, are only tested for that.
+**A secret** (src/privacy.stet): the range of someone who isn't singing this year makes no difference to what anyone else gets for a song, the contents, My parts, this year's list or their own range, refusals included. The other routes, and the list of those who are resting, are only tested for that. A director may put her back on the list without asking, and the group then sees it.
 
 ## What isn't proved
 - **Checked on every change:** no disabled or withdrawn account is on this year's list, and only a director sets someone else's name. A range that's upside down is refused as it comes in.
-- **Tested:** who can see email addresses, that a song's parts have different names, the order of lists, the names of keys, and the screens' words, figures and bars. So are unsaved drafts, using it with no mouse, old screens, lost replies, restarts and crashes.
+- **Tested:** who can see email addresses, that a song's parts have different names, the question that People asks, which notes sound, the order of lists, the names of keys, and the screens' words, figures and bars. So are unsaved drafts, using it with no mouse, old screens, lost replies, restarts and crashes.
   - src/season.tests makes random changes to songs, parts, people and casts. After each, it compares every song, and each singer's contents and parts, with a model that tries every shift.
   - share/advice.tests compares the advice for drawn casts with a model that tries every move and swap.
-  - src/races.tests has six pairs of changes that arrive at once, and reads the lists of people during a change. `--thorough` runs each test in about 200 orders.
-- **Neither:** how the piano and the pitch pipe sound. Only the formula for a note's frequency is tested.
+  - src/directors.tests has drawn directors make drawn changes to the accounts, and compares every role with a model. package.stet keeps the calls that can remove a director in src/people.stet.
+  - src/naming.tests types people's and parts' names in drawn ways, and src/old_book.tests opens a book that has repeats.
+  - src/sound.tests compares what each control sounds with the words on the screen, in drawn keys and shifts. test/sound.py measures the pitch of four notes that the built page plays in Chromium.
+  - src/races.tests has eight pairs of changes that arrive at once, and reads the lists of people during a change. `--thorough` runs each test in about 200 orders.
+- **Neither:** how loud or pleasant the notes are, and sound in any browser but Chromium.
 
 ## Reading the code
 NOTES.md has the rules. share/ has the music, as plain functions that both sides use, so start at share/fit.stet. src/ is the server, where state.stet has the data and access.stet says who may do what. site/src/ is the page.
