@@ -53,7 +53,7 @@ Sound
 - Whoever is invited counts as one of this year's singers, and can be cast before she accepts. The first director doesn't, until she adds herself under Singers.
 - Inviting someone again replaces her link, name and role, and puts her back on this year's list.
 - When a director who can sign in is disabled or given a lower role, every director's invitation that isn't yet accepted becomes a singer's, in the same change, whoever sent it and whenever. Those people keep their links, their parts and their place on this year's list. Enabling her again doesn't undo it.
-- People asks before disabling or demoting such a director. It gives the names and addresses of the invitations that will become a singer's, and of the directors who will still be able to sign in. If the directors have changed since the question was asked, nothing is done, and the page says so.
+- People asks before disabling or demoting such a director. It gives the names and addresses of the invitations that will become a singer's, and of the directors who will still be able to sign in. If she is still such a director when the answer arrives, but the directors have changed, nothing is done, and the page says so.
 - Taking someone off this year's list, or disabling her account, takes her off all her parts. If she's put back, the group sees her range again, but her parts don't return.
 - A song has from 1 to 24 parts, with different names. A part can have several singers, and keeps them when it's renamed, moved or corrected.
 - A song that has no key says so even while a part is empty, since more singers can't mend that. One that only lacks singers or ranges shows its key "so far".
