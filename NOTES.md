@@ -1,7 +1,7 @@
 # Notes
 
 ## Open questions
-- **What about a director who was removed before rule 12 came in?** Nothing saved says whether an invitation was waiting then, so starting this release changes no roles. Look once under People for directors who are marked Invited. A link lasts a week.
+None.
 
 ## Rules that must always hold
 Who may do what. Each row also includes the rows above it.
@@ -11,7 +11,7 @@ Who may do what. Each row also includes the rows above it.
 | A visitor | Nothing | Sign in, accept an invitation, or reset a password |
 | A singer | Every song and its cast, and the ranges of this year's singers | Change her own range, name and password |
 | An arranger | The same | Add a song, correct any song, and delete one that she added |
-| A director | Email addresses too | Assign singers, say who sings this year, delete any song, invite and disable people, and give roles |
+| A director | Email addresses too | Assign singers, get a proposed cast and apply it, say who sings this year, delete any song, invite and disable people, and give roles |
 
 Keys
 1. The suggested shift keeps every assigned singer in range, and no smaller shift does. "Smallest" means nearest the written key. A tie would go downward, but none arises, since if 2 down and 2 up both suit everyone, so does the written key.
@@ -41,6 +41,11 @@ Sound
 
 14. Each control sounds the notes that it stands for, at the shift on the screen.
 
+Proposed casts
+
+15. A proposal puts nobody out of her range, and respects the director's choices. Once applied, it leaves the song exactly as shown, and no other song is touched.
+16. No working cast that respects her choices lets more people sing, and she's told that there's none only when there's none.
+
 ## Other rules that a user would notice
 - Notes run from C1 to C7, and C4 is middle C. A range includes both of its ends.
 - Shifts have no limit. One of over an octave is suggested if it's the smallest that works.
@@ -53,13 +58,21 @@ Sound
 - Whoever is invited counts as one of this year's singers, and can be cast before she accepts. The first director doesn't, until she adds herself under Singers.
 - Inviting someone again replaces her link, name and role, and puts her back on this year's list.
 - When a director who can sign in is disabled or given a lower role, every director's invitation that isn't yet accepted becomes a singer's, in the same change, whoever sent it and whenever. Those people keep their links, their parts and their place on this year's list. Enabling her again doesn't undo it.
+- Starting the server changes no roles, even if a director was removed before rule 12 came in.
 - People asks before disabling or demoting such a director. It gives the names and addresses of the invitations that will become a singer's, and of the directors who will still be able to sign in. If she is still such a director when the answer arrives, but the directors have changed, nothing is done, and the page says so.
 - Taking someone off this year's list, or disabling her account, takes her off all her parts. If she's put back, the group sees her range again, but her parts don't return.
 - A song has from 1 to 24 parts, with different names. A part can have several singers, and keeps them when it's renamed, moved or corrected.
 - A song that has no key says so even while a part is empty, since more singers can't mend that. One that only lacks singers or ranges shows its key "so far".
 - A part "pulls both ways" if no shift suits its own singers. It's "caught in between" if it's too low for one part's keys and too high for another's.
-- The nearest miss is the shift that asks least of the singer who is worst off, and of two such, the one nearer the written key. It's never called a suggestion.
+- The nearest miss is the shift that asks least of the singer who is worst off, and of two such, the one nearer the written key. It's never called a suggestion. A song with no key is drawn there, on its own screen and under My parts, and both say so.
 - Advice is one move or one swap. It never empties a part, or moves a singer with no range, and the song then stands as it promised. If a change since it was shown would break that promise, nobody is moved. Only directors are offered it. What gets the song ready comes first, and then what leaves no part empty. Among equals, what drops nobody comes first, and then the smaller shift.
+- Before a cast is proposed, the director may keep any part that has singers. Nobody joins or leaves it, and its singers still limit the key. The other parts are open. A singer with no range stays as she is, and neither fills an open part nor counts below. The rest of this year's singers are free, and any of them may be left out.
+- Those choices aren't saved, and go when the proposal is closed. One is ignored while it doesn't apply: keeping a part that has no singers, or leaving out someone who isn't free, as when she's on a kept part.
+- A cast works if every open part has a singer, and one shift keeps everyone in range. Of those, the proposal has the most singers, then the most who stay on their parts, then the least sum of the squares of the open parts' sizes, then the shift nearest the written key, the downward one first, and then the least sum of distances between the middles of voices and of their shifted parts. The same book and choices always give the same one.
+- A proposal gives the song's key, shift and status, now and as they would be, each part's singers, and why each other singer wouldn't sing. If the present cast is the best, there's nothing to apply. If no cast works, it says that the kept parts have no key, or else how many open parts can be filled at best. It comes within two seconds for 60 singers and 24 parts.
+- Applying a proposal is refused if the song's parts, written key or cast have changed since it was shown, if someone in it has left this year's list, or if the song wouldn't have the status and shift shown. Any other change, such as to a range, a singer's name or the title, doesn't stop it. After a refusal the page says so, and proposes afresh.
+- An open proposal follows other people's changes. If one has altered it, the next press of Apply is refused in the same way, since the director may not have noticed.
+- An arrangement that changed under a minute ago was changed "just now".
 - The written key is optional. Without it, shifts are given only in semitones, and there's no pitch pipe.
 - "Give the pitch" sounds the home note of the key that's shown, from C4 to B4. A part sounds its lowest note and then its highest. A piano key always sounds the note that it's named for.
 - Notes are spelled C♯, E♭, F♯, A♭ and B♭ in every key, and a field for a note offers both spellings.
