@@ -1,5 +1,29 @@
 // Who sings which part of a song.
-import ./arrangement { PartId }
+import ./arrangement { Arrangement, Part, PartId }
+import ./fit { Section, Singer }
+import ./keys { SongKey }
 
 // Each singer's part, by her id. So nobody can have two.
 pub type Cast = Map<Text, PartId>
+
+// What a proposal starts from. It has no singer's name or range, since those may change harmlessly.
+pub data Lineup { written_key: SongKey?, parts: List<Part>, cast: Cast }
+
+pub fn Lineup.of(written: Arrangement, sections: [Section]) -> Lineup {
+  var cast = Cast()
+  for section in sections {
+    for singer in section.singers { cast[singer.id] = section.id }
+  }
+
+  Lineup { written_key: written.written_key, parts: written.parts, cast }
+}
+
+// The parts, each with those of `singers` whom the cast puts on it.
+pub fn gather(parts: [Part], singers: [Singer], cast: Cast) -> List<Section> {
+  parts.map(part => Section {
+    id: part.id,
+    name: part.name,
+    range: part.range,
+    singers: singers.filter(singer => cast.get(singer.id) == part.id),
+  })
+}
