@@ -4,6 +4,8 @@ import server/backend { User }
 import ../share/advice { Advice }
 import ../share/arrangement { Arrangement, PartId }
 import ../share/fit { Section }
+import ../share/lineup { Lineup }
+import ../share/proposal { Proposal }
 import ../share/roles { Role }
 import ./access
 import ./book
@@ -73,8 +75,33 @@ export mutation recast(
   // `seen` doesn't have the range of a singer who is brought in, and that may have changed too.
   sections = book.sections_of(db, user, id, song.arrangement)
   if fit.status(sections) != idea.status or fit.suggested_shift(sections) != idea.shift {
-    fail calls.invalid(song_has_changed).with_code("changed_elsewhere")
+    fail out_of_date()
   }
+}
+
+// Saves the whole of a proposed cast, or none of it. A range may have changed since it was shown,
+// so long as the song would still stand as promised.
+export mutation apply_proposal(user: User, edit db: State, id: Text, seen: Seen<Proposal>) {
+  written = access.song(db, user, id, :cast).arrangement
+  shown = seen.value
+  before = Lineup.of(written, book.sections_of(db, user, id, written))
+  seen.check_unchanged(Proposal { ..shown, before }, message: song_has_changed)
+  if not shown.cast.all((singer_id, _) => db.roster.has(singer_id)) { fail out_of_date() }
+
+  for (key, _) in db.assignments_in(id) {
+    if not shown.cast.has(key.1) { db.assignments.remove(key) }
+  }
+
+  for singer_id, part_id in shown.cast { assign(edit db, id, singer_id, part_id) }
+
+  sections = book.sections_of(db, user, id, written)
+  if fit.status(sections) != shown.status or fit.suggested_shift(sections) != shown.shift {
+    fail out_of_date()
+  }
+}
+
+fn out_of_date() -> calls.CallError {
+  calls.invalid(song_has_changed).with_code("changed_elsewhere")
 }
 
 fn assign(edit db: State, song_id: Str, singer_id: Str, to: PartId?) {

@@ -31,6 +31,7 @@ test "only a director assigns singers, or says who sings this year" {
         choir.placing(choir.sue, soprano, alto),
         choir.placing(choir.sue, soprano, none),
         Server.casting.recast(choir.song_id, Seen.of(choir.song().sections), no_change),
+        choir.applying(choir.proposed()),
         Server.roster.set_singing(choir.sue.id, false),
       ] {
         expect client.send(call) fails e and e.kind is :forbidden

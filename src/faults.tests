@@ -3,7 +3,7 @@ import calls { Edit }
 import test_tabs { css }
 import server/scenarios { kill, start, wait }
 import ./book
-import ./group { Group, new_arranger, shenandoah }
+import ./group { Group, new_arranger, shenandoah, soprano }
 import ./main { play }
 import ./songs
 
@@ -60,5 +60,20 @@ test "a correction is saved whole, even if the server crashes or its disk fails"
     _ = same_call.send(correcting)
     expect choir.cast() == ["Alto: ali", "Bass: bob"] and choir.song().suggested_shift == 0
     expect choir.sue.client.send(Server.book.my_parts()).is_empty()
+  })
+}
+
+test "a proposed cast is saved whole, even if the server crashes or its disk fails" {
+  set_time_limit(120s)
+  play(() => {
+    choir = Group.uncast()
+    choir.place(choir.bob, none, soprano)
+    applying = choir.applying(choir.proposed())
+    same_call = choir.director.with_header("idempotency-key", "cast")
+    _ = simulate(() => same_call.post_call(applying))
+    expect choir.cast().join(", ") is "Soprano: bob, Alto: , Bass: "
+      | "Soprano: sue, Alto: ali, Bass: bob"
+    same_call.send(applying)
+    expect choir.cast() == ["Soprano: sue", "Alto: ali", "Bass: bob"]
   })
 }

@@ -4,6 +4,8 @@ import server/scenarios { TestClient }
 import ../share/advice
 import ../share/arrangement { Arrangement, Part, PartId }
 import ../share/examples { notes }
+import ../share/lineup { Lineup }
+import ../share/proposal { Choices, Proposal }
 import ./account { signed_in }
 import ./book
 import ./people { invited }
@@ -56,8 +58,16 @@ pub data Group {
 // Shenandoah with a singer on each part. Sue can take shifts from -7 to -2, Ali from -4 to 3, and
 // Bob from -3 to 5. So -3 and -2 suit everyone.
 pub fn Group.new() -> Group {
+  choir = Group.uncast()
+  choir.place(choir.sue, none, soprano)
+  choir.place(choir.ali, none, alto)
+  choir.place(choir.bob, none, bass)
+  choir
+}
+
+pub fn Group.uncast() -> Group {
   arranger = new_arranger()
-  choir = Group {
+  Group {
     director: signed_in("director"),
     song_id: arranger.send(Server.songs.add(shenandoah())),
     arranger,
@@ -65,11 +75,6 @@ pub fn Group.new() -> Group {
     ali: new_singer("ali", "F3-D5"),
     bob: new_singer("bob", "E2-E4"),
   }
-
-  choir.place(choir.sue, none, soprano)
-  choir.place(choir.ali, none, alto)
-  choir.place(choir.bob, none, bass)
-  choir
 }
 
 pub fn Group.placing(self, singer: Member, from: PartId?, to: PartId?) -> ExportCall<()> {
@@ -85,6 +90,18 @@ pub fn Group.following_advice(self) -> ExportCall<()> {
   shown = @song()
   ideas = advice.for_song(shown.sections, shown.available)
   Server.casting.recast(@song_id, Seen.of(shown.sections), ideas[0])
+}
+
+// What's proposed for the song as it now stands, if she makes no choices.
+pub fn Group.proposed(self) -> Proposal {
+  shown = @song()
+  before = Lineup.of(shown.arrangement, shown.sections)
+  :found(idea) = proposal.for_song(before, shown.available, Choices {}) else panic("no cast works")
+  idea
+}
+
+pub fn Group.applying(self, idea: Proposal) -> ExportCall<()> {
+  Server.casting.apply_proposal(@song_id, Seen.of(idea))
 }
 
 pub fn Group.song(self) -> book.Song { @director.send(Server.book.song(@song_id)) }

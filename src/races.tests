@@ -120,6 +120,26 @@ test "advice that's followed just as its singer leaves is applied whole or not a
   })
 }
 
+test "of a proposal and a placing that arrive at once, one is refused and moves nobody" (
+  _order: u32,
+) {
+  play(() => {
+    (choir, (dee, _)) = (Group.uncast(), invited("dee", :director))
+    applying = choir.applying(choir.proposed())
+    (applied, placed) = at_once(
+      () => choir.director.post_call(applying),
+      () => dee.post_call(choir.placing(choir.sue, none, alto)),
+    )
+    if applied.status() == 200 {
+      expect placed.status() != 200 and placed.contains("has just been changed")
+      expect choir.cast() == ["Soprano: sue", "Alto: ali", "Bass: bob"]
+    } else {
+      expect placed.status() == 200 and applied.contains("have just changed")
+      expect choir.cast() == ["Soprano: ", "Alto: sue", "Bass: "]
+    }
+  })
+}
+
 test "of two directors who remove each other at once, one is left" (
   is_disabled: Bool,
   _order: u32,

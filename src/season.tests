@@ -7,7 +7,9 @@ import ../share/advice
 import ../share/arrangement { Arrangement, Part }
 import ../share/fit { Status }
 import ../share/keys { SongKey }
+import ../share/lineup { Lineup }
 import ../share/pitch { Range }
+import ../share/proposal { Choices }
 import ./account { signed_in }
 import ./book
 import ./casting
@@ -40,6 +42,7 @@ table Change    | weight: Int {
   place         | 18
   take_off      | 1
   follow_advice | 3
+  propose       | 3
 }
 
 type Season {
@@ -88,6 +91,7 @@ fn Season.make(edit self, change: Change) -> Bool {
     :add_part | :remove_part | :correct_part | :reverse_parts => @correct_song(change)
     :place | :take_off => @place(is_taken_off: change is :take_off)
     :follow_advice => @follow_advice()
+    :propose => @apply_proposal()
   }
 }
 
@@ -245,6 +249,22 @@ fn Season.follow_advice(edit self) -> Bool {
   idea = ideas[@rng.below(ideas.size)]
   @director.send(Server.casting.recast(song.id, Seen.of(shown.sections), idea))
   for move in idea.moves { recast(edit song, move.singer.id, move.to) }
+
+  after = @director.send(Server.book.song(song.id))
+  expect after.status == idea.status and after.suggested_shift == idea.shift
+  true
+}
+
+fn Season.apply_proposal(edit self) -> Bool {
+  at = @pick_song() else return false
+  edit song = @model.songs[at]
+  shown = @director.send(Server.book.song(song.id))
+  left_out = @model.people[@rng.below(@model.people.size)].id
+  choices = Choices { kept: Set.of([@rng.below(4)]), left_out: Set.of([left_out]) }
+  before = Lineup.of(shown.arrangement, shown.sections)
+  :found(idea) = proposal.for_song(before, shown.available, choices) else return false
+  @director.send(Server.casting.apply_proposal(song.id, Seen.of(idea)))
+  song.cast = idea.cast
 
   after = @director.send(Server.book.song(song.id))
   expect after.status == idea.status and after.suggested_shift == idea.shift
