@@ -75,8 +75,10 @@ pub fn cheapest_cast(parts: [Part], singers: [Singer], now: Cast, shift: Shift) 
   var edges = choices.map(it => Edge {
     from: first_singer + it.singer,
     to: first_part + it.part,
-    cost: it.distance + (if now.get(singers[it.singer].id) == parts[it.part].id { 0 } else { move_cost }),
+    cost: it.distance
+      + (if now.get(singers[it.singer].id) == parts[it.part].id { 0 } else { move_cost }),
   })
+
   for i in 0..singers.size { edges.push(Edge { from: source, to: first_singer + i }) }
 
   // A part's first singer goes straight to the sink. The others share an edge that has no room for

@@ -11,6 +11,8 @@ pub data Choices { kept: Set<PartId> = Set(), left_out: Set<Text> = Set() }
 // A cast for the whole song, and how the song would stand with it.
 pub data Proposal { before: Lineup, cast: Cast, status: Status, shift: Shift }
 
+pub fn Proposal.changes_nothing(self) -> Bool { @cast == @before.cast }
+
 pub type Outcome =
   | found(Proposal)
   | kept_parts_have_no_key

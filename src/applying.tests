@@ -3,9 +3,7 @@ import calls { Edit, Seen }
 import server/scenarios
 import ../share/arrangement { Arrangement, Part }
 import ../share/examples { notes }
-import ../share/proposal { Proposal }
 import ./account
-import ./casting
 import ./group { Group, alto, bass, new_singer, shenandoah, soprano }
 import ./main { play }
 import ./people { invited }

@@ -10,6 +10,7 @@ import ../../src/book { Song }
 import ../../src/songs
 import ./advice_list { AdviceList }
 import ./layout { Shell }
+import ./proposal_dialog { ProposeButton }
 import ./range_chart { RangeChart }
 import ./shift_strip { ShiftStrip }
 import ./verdict { Verdict }
@@ -22,7 +23,11 @@ view SongScreen(id: Text, edit shift: Shift? = none) at "/songs/{id}" in Shell {
   <title>{@song.arrangement.title}</title>
   <SongHeader song={@song}/>
   <Verdict song={@song}/>
-  if @song.may_cast { <AdviceList song={@song}/> }
+  if @song.may_cast {
+    // The chart then goes back to the suggested shift, which is the one that was proposed.
+    <div><ProposeButton song={@song} on.apply={@shift = none}/></div>
+    <AdviceList song={@song}/>
+  }
   if fit.has_known_range(@song.sections) {
     <div class="stack">
       <hgroup>

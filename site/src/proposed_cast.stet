@@ -1,0 +1,109 @@
+// What a proposal would do to a song, or why there's none.
+import locale
+import ../../share/fit { Section, Shift, Singer, Status }
+import ../../share/keys { SongKey }
+import ../../share/lineup
+import ../../share/proposal { Absence, Choices, Outcome, Proposal }
+import ../../src/book { Song }
+import ./wording { StatusBadge }
+
+pub view OutcomeView(song: Song, choices: Choices, outcome: Outcome) {
+  <p class="headline" role="status">{headline(outcome)}</p>
+  if outcome is :found(idea) {
+    <ProposedCast song={song} choices={choices} idea={idea}/>
+  }
+}
+
+fn headline(outcome: Outcome) -> Text {
+  match outcome {
+    :found(idea) if idea.changes_nothing() =>
+      "The present cast is the best, so there's nothing to apply."
+    :found(idea) => "This cast has {idea.cast.size.with_noun("singer", "singers")}."
+    :kept_parts_have_no_key => "No cast works, since the kept parts have no key."
+    :too_few_singers(filled, open) => "No cast works. At best, {filled} of the "
+      + "{open.with_noun("open part", "open parts")} can be filled."
+  }
+}
+
+view ProposedCast(song: Song, choices: Choices, idea: Proposal) {
+  live singers = by_name(song.available)
+  live sections = lineup.gather(idea.before.parts, @singers, idea.cast)
+  live absent = @singers.filter(singer => not idea.cast.has(singer.id))
+  live written_key = idea.before.written_key
+
+  <dl class="standings">
+    <Standing
+      label="Now"
+      status={song.status}
+      key_words={key_words(@written_key, song.sections, song.status, song.suggested_shift)}
+    />
+    <Standing
+      label="Proposed"
+      status={idea.status}
+      key_words={key_words(@written_key, @sections, idea.status, idea.shift)}
+    />
+  </dl>
+  <div class="parts">
+    for section in @sections {
+      <div role="group" aria-label="Proposed for {section.name}">
+        <h3>{section.name}</h3>
+        <ul>
+          for singer in section.singers {
+            <li>
+              "{singer.name} "
+              match fit.section_of(song.sections, singer.id) {
+                none => <span class="badge success">"new"</span>
+                some(was) if was.id != section.id => <span class="badge primary">
+                  "moves from {was.name}"
+                </span>
+                else => if singer.range is none { <span class="muted">"(no range yet)"</span> }
+              }
+            </li>
+          }
+        </ul>
+      </div>
+    }
+  </div>
+  if not @absent.is_empty() {
+    <div class="absent">
+      <h3>"Wouldn't sing"</h3>
+      <ul>
+        for singer in @absent {
+          <li>
+            "{singer.name} "
+            <span class="muted">"({reason(choices.why_absent(singer))}) "</span>
+            if fit.section_of(song.sections, singer.id) is some(was) {
+              <span class="badge danger">"loses {was.name}"</span>
+            }
+          </li>
+        }
+      </ul>
+    </div>
+  }
+}
+
+pub fn by_name(take singers: List<Singer>) -> List<Singer> {
+  locale.sort_by(edit singers, singer => singer.name)
+  singers
+}
+
+view Standing(label: Str, status: Status, key_words: Str) {
+  <div>
+    <dt>{label}</dt>
+    <dd><StatusBadge status={status}/></dd>
+    if not key_words.is_empty() { <dd>{key_words}</dd> }
+  </div>
+}
+
+// As elsewhere, there's no key to give until one of the singers has a range.
+fn key_words(written_key: SongKey?, sections: [Section], status: Status, shift: Shift?) -> Text {
+  if not fit.has_known_range(sections) { return "" }
+  words = wording.in_key(written_key, shift else return "")
+  if status is :ready { words } else { "{words}, so far" }
+}
+
+table reason(absence: Absence) -> Str {
+  :left_out     => "left out"
+  :no_range     => "no range yet"
+  :no_part_fits => "no open part fits in this key"
+}

@@ -1,0 +1,328 @@
+// "Propose a cast" on a song's screen. share/proposal.tests has more on which cast is the best.
+import calls { Edit }
+import test_tabs { BrowserTab, css, role }
+import server/scenarios { becomes_true, kill, start, wait }
+import ../share/arrangement { Arrangement, Part }
+import ../share/examples { notes }
+import ./group { Group, alto, new_singer, shenandoah, soprano }
+import ./main { play }
+import ./people { id_of, invited }
+import ./roster
+import ./songs
+
+with scenarios, test_tabs
+
+// The arranger doesn't sing here, so that this year's list is just who each test names.
+fn without_arranger(take choir: Group) -> Group {
+  choir.director.send(Server.roster.set_singing(id_of(choir.director, "ari"), false))
+  choir
+}
+
+fn open_proposal(choir: Group) -> BrowserTab {
+  tab = choir.director.open_tab(choir.song_address())
+  tab.click("Propose a cast")
+  tab
+}
+
+fn leave_out(tab: BrowserTab, name: Str) {
+  tab.type("Singers to leave out", name)
+  tab.click(role(:option, name))
+}
+
+fn headline(tab: BrowserTab) -> Text { tab.texts(css(".headline")).join("") }
+fn standings(tab: BrowserTab) -> Text { tab.texts(css(".standings :is(dt, dd)")).join(" | ") }
+fn parts(tab: BrowserTab) -> Text { tab.texts(css(".parts :is(h3, li)")).join(" | ") }
+fn absent(tab: BrowserTab) -> List<Text> { tab.texts(css(".absent li")) }
+
+fn is_refused(tab: BrowserTab) -> Bool { tab.has_text(css("dialog"), "Nobody was moved") }
+
+const present_is_best = "The present cast is the best, so there's nothing to apply."
+
+test "a proposal changes nothing until it's applied, and then every screen has it" {
+  set_time_limit(120s)
+  play(() => {
+    (choir, tia) = (without_arranger(Group.uncast()), new_singer("tia", "C4-A5"))
+    another = Arrangement { ..shenandoah(), title: "Water Night" }
+    other = Group { ..choir, song_id: choir.arranger.send(Server.songs.add(another)) }
+    other.place(choir.sue, none, soprano)
+    tab = open_proposal(choir)
+    expect headline(tab) == "This cast has 4 singers."
+    expect standings(tab) == "Now | Needs singers | Proposed | Ready | in D major, as written"
+    expect parts(tab) == "Soprano | tia new | Alto | ali new | sue new | Bass | bob new"
+    expect not tab.is_visible("Wouldn't sing")
+    tab.click("Close")
+    expect choir.cast() == ["Soprano: ", "Alto: ", "Bass: "]
+
+    tab.click("Propose a cast")
+    tab.click("Apply this cast")
+    expect tab.count(css("dialog")) == 0 and tab.is_visible("Sing it in D major, as written")
+    kill()
+    start([])
+    expect choir.cast() == ["Soprano: tia", "Alto: ali sue", "Bass: bob"]
+    expect other.cast() == ["Soprano: sue", "Alto: ", "Bass: "]
+    hers = tia.client.open_tab("/")
+    expect hers.texts(css("tbody tr:first-child .entry > *")).join(" | ")
+      == "Shenandoah | Traditional | Ready | D major | as written | Soprano"
+    hers.visit("/voice")
+    expect hers.texts(css(".my-part > *"))
+      == ["Shenandoah", "Soprano D4–G5", "Ready · in D major, as written"]
+
+    tab.reload()
+    tab.click("Propose a cast")
+    expect headline(tab) == present_is_best and not tab.is_visible("Apply this cast")
+  })
+}
+
+test "a proposal marks who is new and who moves, and says whom no part fits" {
+  set_time_limit(120s)
+  play(() => {
+    (choir, _) = (without_arranger(Group()), new_singer("tia", "C4-A5"))
+    tab = choir.director.open_tab("{choir.song_address()}?shift=3")
+    tab.click("Propose a cast")
+    in_c = "Ready | in C major, down 2 semitones"
+    expect standings(tab) == "Now | {in_c} | Proposed | {in_c}"
+    expect parts(tab) == "Soprano | sue | tia new | Alto | ali | Bass | bob"
+    tab.click("Apply this cast")
+    expect tab.is_visible("Parts in C major, down 2 semitones")
+
+    lou = new_singer("lou", "A2-E4")
+    tab.reload()
+    tab.click("Propose a cast")
+    expect standings(tab) == "Now | {in_c} | Proposed | Ready | in E major, up 2 semitones"
+    expect parts(tab)
+      == "Soprano | tia | Alto | ali | sue moves from Soprano | Bass | bob | lou new"
+
+    lou.set_range("B2-E4")
+    expect becomes_true(15s, () => headline(tab) == present_is_best)
+    expect absent(tab) == ["lou (no open part fits in this key)"]
+  })
+}
+
+test "a song with no written key is proposed in semitones, and follows who is left out" {
+  play(() => {
+    choir = without_arranger(Group.uncast())
+    choir.sue.set_range("B♭3-B♭4")
+    choir.ali.set_range("D4-D5")
+    choir.director.send(Server.roster.set_singing(choir.bob.id, false))
+    solo = Arrangement {
+      title: "Solo",
+      parts: [Part { id: 1, name: "Lead", range: notes("C4-C5") }],
+    }
+
+    tab = open_proposal(Group { ..choir, song_id: choir.arranger.send(Server.songs.add(solo)) })
+    expect parts(tab) == "Lead | sue new" and standings(tab).ends_with("| down 2 semitones")
+    leave_out(tab, "sue")
+    expect parts(tab) == "Lead | ali new" and standings(tab).ends_with("| up 2 semitones")
+    expect absent(tab) == ["sue (left out)"]
+    tab.click("Apply this cast")
+    expect tab.is_visible("Sing it up 2 semitones")
+  })
+}
+
+test "a proposal follows her choices, and forgets them when it's closed" {
+  set_time_limit(120s)
+  play(() => {
+    (choir, _) = (Group.uncast(), new_singer("tia", "C4-A5"))
+    choir.place(new_singer("pia", "?"), none, alto)
+    choir.place(choir.sue, none, soprano)
+    tab = open_proposal(choir)
+    expect not tab.is_visible("Keep Bass")
+    tab.click("Keep Soprano")
+    expect parts(tab) == "Soprano | sue | Alto | ali new | pia (no range yet) | Bass | bob new"
+    so_far = "in C major, down 2 semitones, so far"
+    expect standings(tab) == "Now | Needs singers | {so_far} | Proposed | Needs ranges | {so_far}"
+    expect absent(tab) == ["ari (no range yet)", "tia (no open part fits in this key)"]
+    tab.press_in("Singers to leave out", "down")
+    expect tab.texts(role(:option)) == ["ali", "bob", "tia"]
+    tab.press("escape")
+
+    tab.click("Keep Soprano")
+    leave_out(tab, "ali")
+    expect parts(tab)
+      == "Soprano | tia new | Alto | pia (no range yet) | sue moves from Soprano | Bass | bob new"
+    expect standings(tab).ends_with("Proposed | Needs ranges | in D major, as written, so far")
+    expect absent(tab) == ["ali (left out)", "ari (no range yet)"]
+
+    tab.click("Keep Soprano")
+    if each(false, true) { tab.reload() } else { tab.click("Close") }
+    tab.click("Propose a cast")
+    expect not tab.is_checked("Keep Soprano") and absent(tab) == ["ari (no range yet)"]
+  })
+}
+
+test "a proposal marks whoever would lose a part" {
+  play(() => {
+    (choir, _) = (without_arranger(Group()), new_singer("tia", "C4-A5"))
+    choir.place(new_singer("nat", "C4-C5"), none, alto)
+    tab = open_proposal(choir)
+    leave_out(tab, "sue")
+    expect standings(tab) == "Now | No key fits | Proposed | Ready | in D major, as written"
+    expect absent(tab)
+      == ["nat (no open part fits in this key) loses Alto", "sue (left out) loses Soprano"]
+    tab.click("Apply this cast")
+    expect choir.cast() == ["Soprano: tia", "Alto: ali", "Bass: bob"]
+  })
+}
+
+test "if no cast works, it says how near one comes, or that the kept parts have no key" {
+  set_time_limit(120s)
+  play(() => {
+    (choir, tia) = (Group(), new_singer("tia", "C4-A5"))
+    choir.bob.set_range("G2-E4")
+    tab = open_proposal(choir)
+    for name in ["Keep Soprano", "Keep Bass"] { tab.click(name) }
+    expect headline(tab) == "No cast works, since the kept parts have no key."
+    for name in ["Keep Soprano", "Keep Bass"] { tab.click(name) }
+    expect headline(tab) == "This cast has 4 singers."
+
+    if each(false, true) {
+      leave_out(tab, "tia")
+    } else {
+      choir.director.send(Server.roster.set_singing(tia.id, false))
+      wait(15s)
+    }
+
+    expect headline(tab) == "No cast works. At best, 2 of the 3 open parts can be filled."
+    expect parts(tab) == "" and not tab.is_visible("Apply this cast")
+  })
+}
+
+test "a singer and an arranger aren't offered a proposal" {
+  play(() => {
+    choir = Group.uncast()
+    for client in [copy choir.sue.client, copy choir.arranger] {
+      tab = client.open_tab(choir.song_address())
+      expect tab.is_visible("Not ready yet") and not tab.is_visible("Propose a cast")
+    }
+  })
+}
+
+test "a director makes her choices and applies a cast with no mouse" {
+  play(() => {
+    (choir, _) = (without_arranger(Group()), new_singer("tia", "C4-A5"))
+    tab = choir.director.open_tab(choir.song_address())
+    tab.press_in("Propose a cast", "enter")
+    tab.press("escape")
+    expect tab.count(css("dialog")) == 0 and tab.is_focused("Propose a cast")
+
+    // She keeps Alto, and leaves out the second of Bob, Sue and Tia.
+    for key in "enter tab tab space tab tab down down enter".words() { tab.press(key) }
+    expect tab.is_checked("Keep Alto") and absent(tab) == ["sue (left out) loses Soprano"]
+    for key in ["tab", "tab", "enter"] { tab.press(key) }
+    expect choir.cast() == ["Soprano: tia", "Alto: ali", "Bass: bob"]
+    expect tab.is_focused("Propose a cast")
+  })
+}
+
+test "on a phone, a long proposal fits the width, and its buttons stay in view" {
+  set_time_limit(120s)
+  play(() => {
+    choir = Group()
+    for letter in "abcdefgh".chars { _ = new_singer("{letter}".repeat(60), "C4-A5") }
+    tab = choir.director.open_tab(choir.song_address())
+    tab.resize(360, 640)
+    tab.click("Propose a cast")
+    leave_out(tab, "a".repeat(60))
+    expect not tab.overflows_horizontally(css("dialog"))
+    button = tab.bounding_box("Apply this cast")
+    expect button.x + button.width <= 360.0 and button.y + button.height <= 640.0
+  })
+}
+
+// ## When the song changes behind it
+
+// Makes a change that the screen doesn't hear of, and then presses Apply.
+fn apply_behind(tab: BrowserTab, change: fn()) {
+  tab.set_network(:offline)
+  change()
+  tab.click("Apply this cast")
+  tab.set_network(:ok)
+  wait(10s)
+}
+
+test "a proposal whose shift no longer holds is refused, and the fresh one can be applied" {
+  play(() => {
+    choir = Group.uncast()
+    tab = open_proposal(choir)
+    apply_behind(tab, () => choir.sue.set_range("G3-E5"))
+    expect is_refused(tab) and choir.cast() == ["Soprano: ", "Alto: ", "Bass: "]
+    expect parts(tab) == "Soprano | sue new | Alto | ali new | Bass | bob new"
+    expect standings(tab).ends_with("Ready | in B major, down 3 semitones")
+    tab.click("Apply this cast")
+    expect tab.is_visible("Sing it in B major, down 3 semitones")
+  })
+}
+
+test "a proposal is refused after a singer leaves or is placed, or a part is added" {
+  set_time_limit(120s)
+  play(() => {
+    (choir, (dee, _)) = (Group.uncast(), invited("dee", :director))
+    var quartet = shenandoah()
+    quartet.parts.push(Part { id: 4, name: "Tenor", range: notes("C3-G4") })
+    (tab, change) = (open_proposal(choir), each(0..3))
+    apply_behind(tab, () => match change {
+      0 => dee.send(Server.roster.set_singing(choir.bob.id, false))
+      1 => dee.send(choir.placing(choir.ali, none, alto))
+      else =>
+        _ = choir.arranger.send(Server.songs.correct(choir.song_id, Edit.of(shenandoah(), quartet)))
+    })
+
+    expect is_refused(tab) and choir.cast()[0] == "Soprano: "
+    expect headline(tab)
+      == [
+        "No cast works. At best, 2 of the 3 open parts can be filled.",
+        "This cast has 3 singers.",
+        "No cast works. At best, 3 of the 4 open parts can be filled.",
+      ][change]
+  })
+}
+
+test "a range that leaves the proposal as it was doesn't stop it, seen or not" {
+  play(() => {
+    choir = Group()
+    choir.place(choir.sue, soprano, none)
+    tab = open_proposal(choir)
+    choir.bob.set_range("E2-D4")
+    wait(15s)
+    apply_behind(tab, () => choir.ali.set_range("G3-D5"))
+    expect tab.count(css("dialog")) == 0 and tab.is_visible("Sing it in C major, down 2 semitones")
+  })
+}
+
+test "after a refusal, it proposes afresh with her choices that still apply" {
+  set_time_limit(120s)
+  play(() => {
+    (choir, _) = (without_arranger(Group()), new_singer("tia", "C4-A5"))
+    (_, _) = (new_singer("tom", "E2-E4"), new_singer("lou", "E2-E4"))
+    tab = open_proposal(choir)
+    for name in ["Keep Soprano", "Keep Alto"] { tab.click(name) }
+    leave_out(tab, "lou")
+    apply_behind(tab, () => choir.director.send(Server.roster.set_singing(choir.sue.id, false)))
+    expect is_refused(tab) and tab.is_checked("Keep Alto") and not tab.is_visible("Keep Soprano")
+    expect parts(tab) == "Soprano | tia new | Alto | ali | Bass | bob | tom new"
+    expect absent(tab) == ["lou (left out)"]
+  })
+}
+
+test "a press is stopped once if someone else's change has altered the proposal under it" {
+  play(() => {
+    choir = Group.uncast()
+    tab = open_proposal(choir)
+    choir.sue.set_range("G3-E5")
+    expect becomes_true(15s, () => standings(tab).ends_with("down 3 semitones"))
+    tab.click("Apply this cast")
+    expect is_refused(tab) and choir.cast()[0] == "Soprano: "
+    tab.click("Apply this cast")
+    expect tab.is_visible("Sing it in B major, down 3 semitones")
+  })
+}
+
+test "a director whose reply is lost isn't told that nobody was moved" {
+  play(() => {
+    tab = open_proposal(Group.uncast())
+    tab.set_network(:lost_reply(1))
+    tab.click("Apply this cast")
+    wait(10s)
+    expect tab.count(css("dialog")) == 0 and tab.is_visible("Sing it in C major, down 2 semitones")
+  })
+}
