@@ -62,9 +62,15 @@ pub fn starved_parts(parts: [Part], singers: [Singer], shift: Shift) -> List<Par
 }
 
 // Gives a part to each singer whom one fits, and a singer to each part, which has to be possible.
-// Of such casts it finds the one that moves the fewest from `now`, then is the most even, and then
-// suits the voices best.
-pub fn cheapest_cast(parts: [Part], singers: [Singer], now: Cast, shift: Shift) -> Cast {
+// Of such casts it finds the one that moves the fewest from `now`, then is the most even, and then,
+// if it `weighs_voices`, suits those best.
+pub fn cheapest_cast(
+  parts: [Part],
+  singers: [Singer],
+  now: Cast,
+  shift: Shift,
+  weighs_voices: Bool = true,
+) -> Cast {
   // A cast that isn't the cheapest can be improved by one chain of moves, which brings at most one
   // singer to each part. So each cost only has to outweigh what such a chain saves in those below.
   square_cost = parts.size * longest_distance + 1
@@ -75,7 +81,7 @@ pub fn cheapest_cast(parts: [Part], singers: [Singer], now: Cast, shift: Shift) 
   var edges = choices.map(it => Edge {
     from: first_singer + it.singer,
     to: first_part + it.part,
-    cost: it.distance
+    cost: (if weighs_voices { it.distance } else { 0 })
       + (if now.get(singers[it.singer].id) == parts[it.part].id { 0 } else { move_cost }),
   })
 

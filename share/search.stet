@@ -24,14 +24,31 @@ pub fn best_cast(parts: [Part], singers: [Singer], now: Cast, window: Window) ->
 
   // A cast that also works nearer the written key is matched or beaten there. So the winner's shift
   // is the one that the song would be suggested in.
-  casts = workable
-    .filter(it => it.singing == most)
-    .map(it => (it.shift, cast_at(parts, singers, now, it.shift)))
-  (_, best) = casts.min_by(((shift, cast)) => {
-    (-count_staying(cast, now), unevenness(cast, parts), shift.abs(), shift)
-  }) else panic("a shift has the most singers")
+  winner = workable
+      .filter(it => it.singing == most and offers_more(parts, singers, window, it.shift))
+      .map(it => (rank(parts, singers, now, it.shift), it.shift))
+      .min()
+    else panic("the nearest shift with the most singers offers more")
 
-  :best(best)
+  :best(cast_at(parts, singers, now, winner.1))
+}
+
+// Whether the shift allows anything that the next one toward the written key doesn't.
+fn offers_more(parts: [Part], singers: [Singer], window: Window, shift: Shift) -> Bool {
+  if shift == 0 { return true }
+  nearer = if shift < 0 { shift + 1 } else { shift - 1 }
+  not window.has(nearer) or singers.any(singer => {
+    parts.any(part => fits(singer, part, shift) and not fits(singer, part, nearer))
+  })
+}
+
+// The best shift has the least rank. How voices suit their parts has no say in that, and a flow is
+// several times quicker to find without it.
+fn rank(parts: [Part], singers: [Singer], now: Cast, shift: Shift) -> (Int, Int, Int) {
+  cast = flows.cheapest_cast(parts, singers, now, shift, weighs_voices: false)
+  staying = cast.count((singer_id, part_id) => now.get(singer_id) == part_id)
+  squares = parts.sum(part => cast.count((_, part_id) => part_id == part.id).pow(2))
+  (-staying, squares, shift.abs())
 }
 
 fn fits(singer: Singer, part: Part, shift: Shift) -> Bool {
@@ -61,12 +78,4 @@ fn cast_at(parts: [Part], singers: [Singer], now: Cast, shift: Shift) -> Cast {
   is_filled = parts.all(part => singers.any(singer => cast.get(singer.id) == part.id))
   if not (is_everyone_placed and is_filled) { panic("the cheapest flow is a cast that works") }
   cast
-}
-
-fn count_staying(cast: Cast, now: Cast) -> Int {
-  cast.count((singer_id, part_id) => now.get(singer_id) == part_id)
-}
-
-fn unevenness(cast: Cast, parts: [Part]) -> Int {
-  parts.sum(part => cast.count((_, part_id) => part_id == part.id).pow(2))
 }
