@@ -17,11 +17,15 @@ PRESS = """async (label, selector) => {
   const find = () => [...document.querySelectorAll("button")].find(it => it.textContent === label)
   const frame = () => new Promise(done => requestAnimationFrame(() => setTimeout(done)))
   while (!find()) await frame()
-  await new Promise(done => setTimeout(done, 500))  // A click before the first paint is dropped.
-  const started = performance.now()
-  find().click()
-  do await frame(); while (!document.querySelector(selector))
-  return (performance.now() - started) / 1000
+  // The server draws the first screen, and a script's click does nothing until the page takes over.
+  for (;;) {
+    const started = performance.now()
+    find()?.click()
+    for (let frames = 0; frames < 60; frames++) {
+      await frame()
+      if (document.querySelector(selector)) return (performance.now() - started) / 1000
+    }
+  }
 }"""
 SHOWN_CAST = """[...document.querySelectorAll(".parts ul")]
   .map(part => [...part.children].map(it => it.textContent.match(/Singer \\d+/)[0]).sort())"""
