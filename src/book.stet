@@ -120,6 +120,7 @@ pub data MyPart {
   written_key: SongKey?,
   status: Status,
   shift: Shift?,
+  nearest_miss: Shift?,  // if the song has no key
   name: Text,
   range: Range,  // as written
 }
@@ -159,6 +160,11 @@ fn my_part(db: State, user: User, song_id: Str) -> MyPart {
     written_key: written.written_key,
     status: fit.status(sections),
     shift: fit.suggested_shift(sections),
+    nearest_miss: if fit.status(sections) is :no_key {
+      clash.nearest_miss(sections).shift
+    } else {
+      none
+    },
     name: section.name,
     range: section.range,
   }

@@ -90,6 +90,31 @@ test "a song with no key is drawn at its nearest miss" with test_tabs {
   })
 }
 
+test "a song's screen and My parts agree on the nearest miss, and nothing speaks of a star"
+    with test_tabs {
+  play(() => {
+    choir = Group()
+    tab = choir.sue.client.open_tab(choir.song_address())
+    expect tab.has_text(css("main"), "a star marks the suggestion")
+    expect not tab.has_text(css("main"), "nearest miss")
+
+    choir.bob.set_range("G2-E4")
+    tab.reload()
+    expect tab.texts(css(".chart-title :is(h3, .badge)"))
+      == ["Parts in D♭ major, down 1 semitone", "Shown at the nearest miss"]
+    expect tab.texts(css(".singer-label"))[0] == "sue G3–F5 1 too high"
+    expect not tab.has_text(css("main"), "star")
+    tab.click("as written: 1 out of range")
+    expect not tab.is_visible("Shown at the nearest miss")
+
+    tab.visit("/voice")
+    expect tab.texts(css(".my-part > *"))[1..] == [
+      "Soprano C♯4–F♯5 1 too high",
+      "No key fits · shown at the nearest miss, in D♭ major, down 1 semitone",
+    ]
+  })
+}
+
 test "the strip reaches shifts of over half an octave" with test_tabs {
   play(() => {
     choir = Group()

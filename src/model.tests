@@ -54,6 +54,21 @@ pub fn Model.shift(self, song: Song) -> fit.Shift? {
   none
 }
 
+// The shift that asks least of the singer who is worst off, and then the nearer the written key.
+fn Model.nearest_miss(self, song: Song) -> fit.Shift? {
+  if @shift(song) is not none { return none }
+  pairs = song.written.parts.flat_map(part => {
+    @singers_of(song, part).filter_map(it => some((part.range, try it.range)))
+  })
+
+  nearest = List.filled_by(145, i => i - 72).min_by(shift => {
+    outs = pairs.map(((part, voice)) => max(voice.low - part.low - shift, part.high + shift - voice.high))
+    (outs.max() else 0, shift.abs())
+  })
+
+  fit.Shift.of(try nearest)
+}
+
 // No shift suits the part, or it shares none with another part that could be sung.
 fn Model.is_to_blame(self, song: Song, part: Part) -> Bool {
   own = @shifts_for(song, part)
@@ -124,6 +139,7 @@ pub fn Model.my_parts(self, reader_id: Str) -> List<MyPart> {
       written_key: song.written.written_key,
       status: @standing(song).0,
       shift: @shift(song),
+      nearest_miss: @nearest_miss(song),
       name: part.name,
       range: part.range,
     })

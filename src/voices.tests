@@ -53,8 +53,11 @@ test "a singer sees her part in its suggested key, which follows her range" with
       == ["Shenandoah", "Soprano C4–F5", "Ready · in C major, down 2 semitones"]
     tab.type("Highest note", "D5")
     tab.click("Save my range")
-    expect tab.texts(css(".my-part > *"))
-      == ["Shenandoah", "Soprano D4–G5 5 too high", "No key fits · shown as written"]
+    expect tab.texts(css(".my-part > *")) == [
+      "Shenandoah",
+      "Soprano B♭3–E♭5 1 too high",
+      "No key fits · shown at the nearest miss, in B♭ major, down 4 semitones",
+    ]
   })
 }
 

@@ -1,5 +1,6 @@
 // Draws each part of a song against the ranges of its singers, at one shift.
 import icons { Icon }
+import ../../share/clash
 import ../../share/fit { Section, Shift, Singer }
 import ../../share/pitch { Range }
 import ../../src/book { Song }
@@ -16,6 +17,9 @@ pub view RangeChart(song: Song, shift: Shift) {
   <div class="card chart">
     <div class="row chart-title">
       <h3>"Parts {wording.in_key(song.arrangement.written_key, shift)}"</h3>
+      if song.status is :no_key and shift == clash.nearest_miss(song.sections).shift {
+        <span class="badge danger">"Shown at the nearest miss"</span>
+      }
       if song.arrangement.written_key is some(written) {
         <button class="small end" on.click={tones.play([written.shifted(shift).home_note()])}>
           <Icon name={icons.volume_2}/>"Give the pitch"

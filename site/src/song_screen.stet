@@ -33,7 +33,9 @@ view SongScreen(id: Text, edit shift: Shift? = none) at "/songs/{id}" in Shell {
       <hgroup>
         <h2>"Try a shift"</h2>
         <p>
-          "Each step is a semitone, and a star marks the suggestion. Pick one to see who would be out of range."
+          "Each step is a semitone"
+          if @song.suggested_shift is not none { ", and a star marks the suggestion" }
+          ". Pick one to see who would be out of range."
         </p>
       </hgroup>
       <ShiftStrip song={@song} shown={@shown} on.pick={@shift = value}/>

@@ -3,6 +3,7 @@ import browser
 import drafts
 import editing { Draft }
 import widgets/toasts
+import ../../share/fit { Shift }
 import ../../share/pitch { Note, Range }
 import ../../src/book { MyPart }
 import ../../src/voices
@@ -92,8 +93,12 @@ view BigPiano(saved: Range?, marked: Range?, on.press: Int) {
   </div>
 }
 
+fn shown_shift(part: MyPart) -> Shift {
+  part.shift else part.nearest_miss else panic("a song with no key has a nearest miss")
+}
+
 view MyParts(parts: [MyPart], voice: Range?) {
-  live part_ends = parts.flat_map(it => piano.ends(it.range, it.shift else 0))
+  live part_ends = parts.flat_map(it => piano.ends(it.range, shown_shift(it)))
   live scale = Scale.covering(@part_ends + piano.ends(voice))
 
   <div class="card chart">
@@ -102,7 +107,7 @@ view MyParts(parts: [MyPart], voice: Range?) {
       <Keyboard name="parts" scale={@scale}/>
     </div>
     for part in parts {
-      shift = part.shift else 0
+      shift = shown_shift(part)
       <div class="chart-group chart-row">
         <div class="my-part">
           <a href="/songs/{part.song_id}">{part.title}</a>
@@ -113,7 +118,7 @@ view MyParts(parts: [MyPart], voice: Range?) {
           <small class="status {wording.tone(part.status)}">
             "{wording.status_name(part.status)} · "
             if part.shift is none {
-              "shown as written"
+              "shown at the nearest miss, {wording.in_key(part.written_key, shift)}"
             } else {
               {wording.in_key(part.written_key, shift)}
               if part.status is not :ready { ", so far" }
