@@ -1,5 +1,5 @@
 import test_tabs { BrowserTab, css }
-import server/scenarios { anonymous }
+import server/scenarios { anonymous, becomes_true, wait }
 import ./account { joined, signed_in }
 import ./group { new_arranger, shenandoah }
 import ./main { play }
@@ -76,6 +76,25 @@ test "a correction can't give two parts the same name" {
 fn fill_part(tab: BrowserTab, number: Int, low: Str, high: Str) {
   tab.type("Lowest note of part {number}", low)
   tab.type("Highest note of part {number}", high)
+}
+
+test "an arrangement was changed \"just now\" for a minute, and again when it's corrected"
+    with test_tabs {
+  play(() => {
+    ari = new_arranger()
+    id = ari.send(Server.songs.add(shenandoah()))
+    tab = ari.open_tab("/songs/{id}")
+    var said = Set<Text>()
+    for _ in 0..150 {
+      said.extend(tab.texts(css("main > small")))
+      wait(1s)
+    }
+
+    expect said.keys().map(it => it.replace("ari last changed this arrangement ", ""))
+      == ["just now.", "1 minute ago.", "2 minutes ago."]
+    _ = ari.send(Server.songs.correct(id, retitled()))
+    expect becomes_true(15s, () => tab.is_visible("ari last changed this arrangement just now."))
+  })
 }
 
 test "an arranger writes up a song, corrects it and deletes it" with test_tabs {

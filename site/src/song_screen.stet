@@ -1,5 +1,6 @@
 // One song: its key, the shifts that suit its singers, and who sings what.
 import calls
+import clock
 import icons { Icon }
 import router
 import widgets/dialog
@@ -50,9 +51,23 @@ view SongScreen(id: Text, edit shift: Shift? = none) at "/songs/{id}" in Shell {
   }
   <small class="muted">
     "{@song.changed_by} last changed this arrangement "
-    <RelativeTime at={@song.changed_at} is_past={true}/>
+    <TimeAgo key={@song.changed_at.ms()} at={@song.changed_at}/>
     "."
   </small>
+}
+
+// For its first minute RelativeTime says "now", which can't end a sentence about the past.
+view TimeAgo(at: Moment) {
+  var is_recent = Clock.now() < at + 1m
+
+  task grow_old {
+    run while @is_recent
+
+    _ = await clock.sleep_until(at + 1m, check_every: 5s)
+    @is_recent = false
+  }
+
+  if @is_recent { "just now" } else { <RelativeTime at={at} is_past={true}/> }
 }
 
 view SongHeader(song: Song) {
