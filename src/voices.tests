@@ -61,6 +61,16 @@ test "a singer sees her part in its suggested key, which follows her range" with
   })
 }
 
+test "on a phone, the words for a nearest miss don't widen the screen" with test_tabs {
+  play(() => {
+    choir = Group()
+    choir.bob.set_range("G2-E4")
+    tab = choir.sue.client.open_tab("/voice")
+    tab.resize(360, 640)
+    expect not tab.overflows_horizontally(css("html"))
+  })
+}
+
 test "a range from an old screen doesn't undo one saved on another device" {
   play(() => {
     sue = Group().sue

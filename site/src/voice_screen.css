@@ -6,3 +6,4 @@ form { grid-template-columns: minmax(0, 1fr) }
 .ends { display: grid; grid-template-columns: repeat(2, minmax(0, 12rem)); gap: 1rem }
 .my-part { padding-block: .25rem; overflow-wrap: anywhere }
 .my-part a { font: 700 1.05rem var(--font-heading) }
+.my-part .status { white-space: normal }
