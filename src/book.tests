@@ -218,6 +218,17 @@ test "the book gives each song's status and key, and the reader's own part" with
   })
 }
 
+test "on a phone, the counts and controls leave most of the first screen to the songs"
+    with test_tabs {
+  play(() => {
+    tab = Group().director.open_tab("/")
+    tab.resize(360, 640)
+    expect tab.bounding_box(css("tbody")).y - tab.bounding_box(css(".stats")).y < 640.0 / 4.0
+    expect tab.texts(css(".stats dd")) == ["1", "0", "0", "0"] and tab.is_visible("Search songs")
+    expect not tab.overflows_horizontally(css("html"))
+  })
+}
+
 test "the book says whose range a song is waiting for" with test_tabs {
   play(() => {
     choir = Group()

@@ -79,8 +79,8 @@ view SongTable(entries: List<Entry>, query: Query, on.query: Query) {
     on.query: on.query(value),
   )
 
-  <div class="stack">
-    <div class="row">
+  <div class="stack songs">
+    <div class="row controls">
       <data_table.Search table={@table} label="Search songs"/>
       <data_table.Filter table={@table} field="status"/>
     </div>
