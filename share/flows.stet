@@ -1,7 +1,7 @@
 // Finds casts at one shift, as flows through a network of singers and parts. Nothing is proved of
 // these, so search.stet doesn't take their answers on trust.
 import graph
-import ./arrangement { Part }
+import ./arrangement { Part, PartId }
 import ./fit { Shift, Singer }
 import ./lineup { Cast }
 import ./pitch { Range }
@@ -44,7 +44,7 @@ fn network(node_count: Size, edges: [Edge]) -> graph.Network {
 
 // The parts that compete for too few singers. Together they're short of just as many as have to
 // stay empty, so there are none if every part can be filled.
-pub fn starved_parts(parts: [Part], singers: [Singer], shift: Shift) -> List<Part> {
+pub fn starved_parts(parts: [Part], singers: [Singer], shift: Shift) -> Set<PartId> {
   first_singer = first_part + parts.size
   var edges = pairings(parts, singers, shift)
     .map(it => Edge { from: first_part + it.part, to: first_singer + it.singer })
@@ -53,9 +53,9 @@ pub fn starved_parts(parts: [Part], singers: [Singer], shift: Shift) -> List<Par
 
   flow = network(first_singer + singers.size, edges)
     .max_flow(source, sink, edges.map(it => u32(it.capacity)))
-  var starved = List<Part>()
+  var starved = Set<PartId>()
   for j, part in parts {
-    if flow.is_source_side[first_part + j] { starved.push(part) }
+    if flow.is_source_side[first_part + j] { starved.add(part.id) }
   }
 
   starved

@@ -1,5 +1,6 @@
 // Who sings which part of a song.
 import ./arrangement { Arrangement, Part, PartId }
+import ./cast_spec
 import ./fit { Section, Singer }
 import ./keys { SongKey }
 
@@ -10,6 +11,15 @@ pub type Cast = Map<Text, PartId>
 pub data Lineup { written_key: SongKey?, parts: List<Part>, cast: Cast }
 
 pub fn Lineup.of(written: Arrangement, sections: [Section]) -> Lineup {
+  claim result.parts == written.parts and result.written_key == written.written_key
+  claim every id, part_id in result.cast {
+    any section in sections { section.id == part_id and section.has_singer(id) }
+  }
+
+  claim every section in sections {
+    every singer in section.singers { result.cast.has(singer.id) }
+  }
+
   var cast = Cast()
   for section in sections {
     for singer in section.singers { cast[singer.id] = section.id }
@@ -20,6 +30,10 @@ pub fn Lineup.of(written: Arrangement, sections: [Section]) -> Lineup {
 
 // The parts, each with those of `singers` whom the cast puts on it.
 pub fn gather(parts: [Part], singers: [Singer], cast: Cast) -> List<Section> {
+  claim every shift: Int {
+    fit.suits_everyone(result, shift) == cast_spec.strains_nobody(cast, parts, singers, shift)
+  }
+
   parts.map(part => Section {
     id: part.id,
     name: part.name,

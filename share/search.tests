@@ -14,7 +14,7 @@ fn find(parts: [Str], voices: [Str], now: Str = "", window: Window = Window {}) 
   }
 
   match best_cast(parts_of(parts), singers, present, window) {
-    :best(cast) => singers.map(it => cast.get(it.id).map(id => "{id}") else "-").join(" ")
+    :best(cast, _) => singers.map(it => cast.get(it.id).map(id => "{id}") else "-").join(" ")
     :short(filled) => "only {filled}"
   }
 }
