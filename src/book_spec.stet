@@ -2,6 +2,7 @@
 // use these definitions, and the code doesn't.
 import ../share/arrangement { Part }
 import ../share/fit { Section, Shift, Status }
+import ../share/lineup { Lineup }
 import ../share/pitch { Range }
 import ./state { State }
 
@@ -25,6 +26,15 @@ spec fn is_gathered(section: Section, db: State, song_id: Str, part: Part) -> Bo
 pub spec fn are_gathered(sections: [Section], db: State, song_id: Str, parts: [Part]) -> Bool {
   sections.size == parts.size
     and every i in 0..parts.size { is_gathered(sections[i], db, song_id, parts[i]) }
+}
+
+pub spec fn is_lineup(db: State, song_id: Str, shown: Lineup) -> Bool {
+  written = db.songs.row(song_id)?.arrangement else return false
+  shown.parts == written.parts
+    and shown.written_key == written.written_key
+    and every singer_id: Text {
+      shown.cast.get(singer_id) == db.assignments.row((song_id, singer_id))
+    }
 }
 
 // ## A song's key and status

@@ -4,12 +4,12 @@ import server/backend { User }
 import ../share/advice { Advice }
 import ../share/arrangement { Arrangement, PartId }
 import ../share/fit { Section }
-import ../share/lineup { Lineup }
+import ../share/lineup { Cast, Lineup }
 import ../share/proposal { Proposal }
 import ../share/roles { Role }
 import ./access
 import ./book
-import ./book_spec { is_verdict }
+import ./book_spec { is_lineup, is_verdict }
 import ./state { State }
 
 // Puts a singer on a part, or takes her out of the song if `to` is none. `from` is the part that
@@ -82,21 +82,83 @@ export mutation recast(
 // Saves the whole of a proposed cast, or none of it. A range may have changed since it was shown,
 // so long as the song would still stand as promised.
 export mutation apply_proposal(user: User, edit db: State, id: Text, seen: Seen<Proposal>) {
+  claim if succeeds { user.role >= Role.director.rank() }
+
+  // The song has exactly the cast that was shown, and stands as the director was told that it
+  // would.
+  claim every singer_id: Text {
+    if succeeds {
+      db.assignments.row((id, singer_id)) == seen.value.cast.get(singer_id)
+    }
+  }
+
+  claim if succeeds and (old db).is_valid() {
+    is_verdict(db, id, seen.value.status, seen.value.shift)
+  }
+
+  claim every key: (Text, Text) {
+    key.0 == id or db.assignments.row(key) == (old db).assignments.row(key)
+  }
+
+  // Its parts and its cast were still those that she saw, so nobody else's work is undone.
+  claim if succeeds and (old db).is_valid() { is_lineup(old db, id, seen.value.before) }
+
   written = access.song(db, user, id, :cast).arrangement
   shown = seen.value
-  before = Lineup.of(written, book.sections_of(db, user, id, written))
+  before = lineup_of(db, user, id, written)
   seen.check_unchanged(Proposal { ..shown, before }, message: song_has_changed)
   if not shown.cast.all((singer_id, _) => db.roster.has(singer_id)) { fail out_of_date() }
 
-  for (key, _) in db.assignments_in(id) {
-    if not shown.cast.has(key.1) { db.assignments.remove(key) }
-  }
-
-  for singer_id, part_id in shown.cast { assign(edit db, id, singer_id, part_id) }
-
+  replace_cast(edit db, id, shown.cast)
   sections = book.sections_of(db, user, id, written)
   if fit.status(sections) != shown.status or fit.suggested_shift(sections) != shown.shift {
     fail out_of_date()
+  }
+}
+
+fn lineup_of(db: State, user: User, song_id: Str, written: Arrangement) -> Lineup {
+  proved require db.songs.row(song_id) is some(song) and identical(song.arrangement, written)
+
+  claim if db.is_valid() { is_lineup(db, song_id, result) }
+
+  Lineup.of(written, book.sections_of(db, user, song_id, written))
+}
+
+fn replace_cast(edit db: State, song_id: Str, cast: Cast) {
+  claim every singer_id: Text {
+    if succeeds {
+      db.assignments.row((song_id, singer_id)) == cast.get(singer_id)
+    }
+  }
+
+  claim every key: (Text, Text) {
+    key.0 == song_id or db.assignments.row(key) == (old db).assignments.row(key)
+  }
+
+  claim if (old db).is_valid() { db.is_valid() }
+
+  keys = db.assignments.all().under(song_id).keys()
+  for done, key in keys {
+    invariant every i in 0..done { cast.has(keys[i].1) or db.assignments.row(keys[i]) is none }
+    invariant every other: (Text, Text) {
+      db.assignments.row(other) == (old db).assignments.row(other)
+        or (other.0 == song_id and db.assignments.row(other) is none)
+    }
+
+    if not cast.has(key.1) { db.assignments.remove(key) }
+  }
+
+  for singer_id, part_id in cast {
+    invariant if (old db).is_valid() { db.is_valid() }
+    invariant every other: Text {
+      _rest.has(other) or db.assignments.row((song_id, other)) == cast.get(other)
+    }
+
+    invariant every key: (Text, Text) {
+      key.0 == song_id or db.assignments.row(key) == (old db).assignments.row(key)
+    }
+
+    assign(edit db, song_id, singer_id, part_id)
   }
 }
 

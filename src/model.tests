@@ -62,7 +62,9 @@ fn Model.nearest_miss(self, song: Song) -> fit.Shift? {
   })
 
   nearest = List.filled_by(145, i => i - 72).min_by(shift => {
-    outs = pairs.map(((part, voice)) => max(voice.low - part.low - shift, part.high + shift - voice.high))
+    outs = pairs.map(
+      ((part, voice)) => max(voice.low - part.low - shift, part.high + shift - voice.high)
+    )
     (outs.max() else 0, shift.abs())
   })
 
