@@ -214,6 +214,10 @@ fn World.outcome(self) -> Outcome {
   for_song(before, singers, choices)
 }
 
+fn World.seats_in(self, idea: Proposal) -> Seats {
+  List.filled_by(@people.size, i => idea.cast.get("{i}").map(id => 9 - id))
+}
+
 // Returns which kind of answer it was.
 fn World.compare(self) -> Str {
   casts = @casts()
@@ -221,7 +225,7 @@ fn World.compare(self) -> Str {
   with_a_key = casts.filter(seats => @shift(seats) is not none)
   match @outcome() {
     :found(idea) => {
-      seats: Seats = List.filled_by(@people.size, i => idea.cast.get("{i}").map(id => 9 - id))
+      seats = @seats_in(idea)
       expect casts.has(seats) and idea.cast.size == seats.count(it => it is not none)
       expect best is not none and @rank(seats) == best and idea.shift == @shift(seats)
       is_known = idea.cast.size == @singing(seats).size
@@ -250,4 +254,56 @@ test "in 1,500 songs, the proposal is as good as the best of all casts" {
 // `stet test --for` keeps drawing new ones.
 test "in any drawn song, the proposal is as good as the best of all casts" (seed: u32) {
   _ = World(seed).compare()
+}
+
+// ## A whole group, which has too many casts to try
+
+fn World.of_group(seed: Int) -> World {
+  var rng = random.new(seed), world = World { parts: [], is_kept: [], people: [] }
+  for _ in 0..6 {
+    low = 58 + rng.below(10)
+    world.parts.push(Range { low, high: low + rng.below(6) })
+    world.is_kept.push(false)
+  }
+
+  for _ in 0..16 {
+    (low, part) = (52 + rng.below(14), rng.below(18))
+    world.people.push(Person {
+      voice: Range { low, high: low + 6 + rng.below(12) },
+      part: if part < 6 { part } else { none },
+      is_left_out: false,
+    })
+  }
+
+  world
+}
+
+test "in a group of 16, no move or swap improves on the proposal, and nor does another order" {
+  set_time_limit(5m)
+  for seed in 0..60 {
+    world = World.of_group(seed)
+    seats = world.proposed_seats()
+    best = world.rank(seats) else panic("a proposal works")
+    for i in 0..16 {
+      for part in 0..6 {
+        var moved = copy seats
+        moved[i] = part
+        expect (world.rank(moved) else best) >= best
+      }
+
+      for j in 0..i {
+        var swapped = copy seats
+        swapped.swap(i, j)
+        expect (world.rank(swapped) else best) >= best
+      }
+    }
+
+    reversed = World { ..world, people: world.people.reversed() }
+    expect reversed.rank(reversed.proposed_seats()) == best
+  }
+}
+
+fn World.proposed_seats(self) -> Seats {
+  :found(idea) = @outcome() else panic("each of these groups has a cast")
+  @seats_in(idea)
 }
