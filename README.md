@@ -1,6 +1,6 @@
 # A Key for Everyone
 
-An a cappella group's song book. Arrangers write down each part's lowest and highest notes, singers find their own ranges on a piano that plays, and the director assigns the parts. Each song then shows the shifts that suit everyone, and suggests the smallest. If there's none, it names the parts that pull apart, and offers the director changes of cast that would help.
+An a cappella group's song book. Arrangers write down each part's lowest and highest notes, singers find their own ranges on a piano that plays, and the director assigns the parts. Each song then shows the shifts that suit everyone, and suggests the smallest. If there's none, it names the parts that pull apart, and offers the director changes of cast that would help. On any song she can also have a whole cast proposed, keeping some parts as they are and leaving some singers out.
 
     ADMIN_EMAIL=you@example.com ADMIN_PASSWORD=a-long-password stet run --watch
 
@@ -18,13 +18,19 @@ The proofs take Stet's store at its word, and say nothing of a call that panics.
 **Keys, from the saved data** (src/book.stet and src/book_spec.stet). These hold alike for a song's own screen, the table of contents and My parts:
 - The suggested shift keeps in range every assigned singer who has saved a range. No smaller shift does, and nor does an equally small one that's lower. There's a suggestion whenever any shift works, except that the contents give none until one of the song's singers has a range.
 - A song has no key exactly when no shift works. Otherwise it needs singers if a part is empty, or else needs ranges if a singer has none, or else is ready. So each singer of a ready song is singing this year, and can reach every note of her part.
-- A song comes with every part, and each part with just its assigned singers, once each, with their saved ranges. The contents have every song, and My parts has just the reader's parts.
+- A song comes with every part, and each part with just its assigned singers, once each, with their saved ranges. The contents have every song, and My parts has just the reader's parts. The nearest miss that My parts gives is only tested.
 
 **What's said about a song's parts and singers** (share/):
 - The count of singers who are out of range at a shift is exact. The parts that are named as empty, and the singers who are named as having no range, are just the right ones.
 - If there's no key, one part is found to pull up and another down, or else a part is found that no shift suits by itself. If there's a key, no part is blamed. Listing those names in the contents is only tested.
 - At the nearest miss, no singer is out by more than it says, and no shift asks less. Any other that asks as little is further from the written key.
 - Advice never empties a part, and only moves available singers who have a range, each once. It brings back a key or fills a part, and the song then has the status and the shift that it promised. That every helpful move is offered, in the right order, is only tested.
+
+**A proposed cast** (share/proposal.stet and share/proposal_spec.stet), given a song's parts and cast, this year's singers and the director's choices:
+- It respects her choices, leaves singers with no range as they are, fills every open part, and puts nobody out of range at the shift that it gives. The cast comes from a library that isn't proved, so it's checked on every call, and the page would show an error in place of a bad one. That this never happens is only tested.
+- No working cast that respects her choices lets more people sing.
+- She's told that no cast works only if none does, and that the kept parts have no key only if no cast that respects her choices has one. No cast fills more open parts than she's told. That one fills as many is only tested.
+- The other four tests of which cast is best are only tested. So are the status that's shown, the reasons why people wouldn't sing, and gathering this year's singers for it.
 
 **Every change that the server can make** (src/state.stet):
 - Only a singer changes her own range. That goes by who is signed in, so package.stet forbids the calls with which a director could set her password or her address.
@@ -36,6 +42,7 @@ The proofs take Stet's store at its word, and say nothing of a call that panics.
 **Particular changes:**
 - Placing a singer is accepted exactly when a director asks, the singer is on this year's list, the song and the part exist, and she hasn't been moved since the director looked. It puts her there, and moves nobody else.
 - If the server accepts advice, it makes each of its moves, and moves nobody else. The song then has the promised status and shift, since that's checked on every call, and the advice is refused otherwise.
+- If the server accepts a proposal, a director sent it, and the song's parts, written key and cast were still those that she saw. The song then has exactly the proposed cast, and no other song's cast changes. It also has the status and shift that were shown, since that's checked on every call, and the proposal is refused otherwise. That a proposal which is still good is accepted is only tested.
 - The range that a singer is told was saved is the one that the keys are worked out from.
 - Disabling an account, or withdrawing an invitation, takes her off this year's list.
 
@@ -48,18 +55,21 @@ That the right people's other changes go through is only tested, and so are sign
 - **Tested:** who can see email addresses, that a song's parts have different names, the question that People asks, which notes sound, the order of lists, the names of keys, and the screens' words, figures and bars. So are unsaved drafts, using it with no mouse, old screens, lost replies, restarts and crashes.
   - src/season.tests makes random changes to songs, parts, people and casts. After each, it compares every song, and each singer's contents and parts, with a model that tries every shift.
   - share/advice.tests compares the advice for drawn casts with a model that tries every move and swap.
+  - share/proposal.tests compares the proposals for drawn songs of up to three parts and six singers with a model that tries every cast. For groups of 16, it tries every move and swap.
+  - test/large_cast.py has the built page propose casts for 60 singers and 24 parts in Chromium, and fails if one takes two seconds.
   - src/directors.tests has drawn directors make drawn changes to the accounts, and compares every role with a model. package.stet keeps the calls that can remove a director in src/people.stet.
   - src/naming.tests types people's and parts' names in drawn ways, and src/old_book.tests opens a book that has repeats.
   - src/sound.tests compares what each control sounds with the words on the screen, in drawn keys and shifts. test/sound.py measures the pitch of four notes that the built page plays in Chromium.
-  - src/races.tests has eight pairs of changes that arrive at once, and reads the lists of people during a change. `--thorough` runs each test in about 200 orders.
+  - src/races.tests has nine pairs of changes that arrive at once, and reads the lists of people during a change. `--thorough` runs each test in about 200 orders.
 - **Neither:** how loud or pleasant the notes are, and sound in any browser but Chromium.
 
 ## Reading the code
-NOTES.md has the rules. share/ has the music, as plain functions that both sides use, so start at share/fit.stet. src/ is the server, where state.stet has the data and access.stet says who may do what. site/src/ is the page.
+NOTES.md has the rules. share/ has the music, as plain functions that both sides use, so start at share/fit.stet. A proposal is worked out on the page, by share/proposal.stet, search.stet and flows.stet. src/ is the server, where state.stet has the data and access.stet says who may do what. site/src/ is the page.
 
-The page uses Stet's look, data_table, sortable, dialog, menus, toasts, list_keys, drafts, relative_time, avatar and icons. These parts might have fitted, and were left:
+The page uses Stet's look, data_table, sortable, dialog, menus, combobox, toasts, list_keys, drafts, relative_time, avatar and icons. These parts might have fitted, and were left:
 - **range_slider,** because a singer picks notes by name and by ear, and its thumbs only give numbers.
-- **combobox's MultiSelect,** because each singer of a part needs her own row in the chart, and not a chip. A menu adds her.
+- **combobox's MultiSelect for a part's singers,** because each needs her own row in the chart, and not a chip. A menu adds her. It does pick whom a proposal leaves out.
+- **data_table for a proposal,** because that's a few names under each part, with nothing to sort or filter.
 - **data_table for the range charts,** because they're drawings whose rows have to line up under one keyboard.
 - **tabs for the shifts,** because they wrap into a grid on a phone, and each is an answer to read as much as a choice.
 
