@@ -59,12 +59,12 @@ pub fn best_cast(parts: [Part], singers: [Singer], now: Cast, window: Window) ->
 
   // A cast that also works nearer the written key is matched or beaten there. So the winner's shift
   // is the one that the song would be suggested in.
-  winner = workable
-      .filter(it => it.singing == most and offers_more(parts, singers, window, it.shift))
-      .map(it => (rank(parts, singers, now, it.shift), it.shift))
-      .min()
+  contenders =
+    workable.filter(it => it.singing == most and offers_more(parts, singers, window, it.shift))
+  winner = contenders.min_by(it => rank(parts, singers, now, it.shift))
     else panic("the nearest shift with the most singers offers more")
-  prove count_fitting(parts, singers, winner.1) == most
+  prove trials.has(winner) and winner.singing == most
+  prove count_fitting(parts, singers, winner.shift) == most
   prove every other: Cast {
     if fills_all(other, parts, singers) { count_filled(other, parts, singers) == parts.size }
   }
@@ -75,7 +75,7 @@ pub fn best_cast(parts: [Part], singers: [Singer], now: Cast, window: Window) ->
     }
   }
 
-  :best(cast_at(parts, singers, now, winner.1), winner.1)
+  :best(cast_at(parts, singers, now, winner.shift), winner.shift)
 }
 
 // Whether the shift allows anything that the next one toward the written key doesn't.
@@ -89,11 +89,11 @@ fn offers_more(parts: [Part], singers: [Singer], window: Window, shift: Shift) -
 
 // The best shift has the least rank. How voices suit their parts has no say in that, and a flow is
 // several times quicker to find without it.
-fn rank(parts: [Part], singers: [Singer], now: Cast, shift: Shift) -> (Int, Int, Int) {
+fn rank(parts: [Part], singers: [Singer], now: Cast, shift: Shift) -> (Int, Int, Int, Int) {
   cast = flows.cheapest_cast(parts, singers, now, shift, weighs_voices: false)
   staying = cast.count((singer_id, part_id) => now.get(singer_id) == part_id)
   squares = parts.sum(part => cast.count((_, part_id) => part_id == part.id).pow(2))
-  (-staying, squares, shift.abs())
+  (-staying, squares, shift.abs(), shift)
 }
 
 fn fits(singer: Singer, part: Part, shift: Shift) -> Bool {
