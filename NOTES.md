@@ -1,7 +1,7 @@
 # Notes
 
 ## Open questions
-None.
+- What should happen to a chosen key that stops suiting someone, as when a singer loses a note or a part is corrected? The ticket doesn't say. For now it's *set aside*: it stays saved, since only a director clears it, but the group is told the suggestion, and that the chosen key doesn't fit. It's back as soon as it suits everyone again. The other way would be to go on giving the chosen key, and stop calling the song ready.
 
 ## Rules that must always hold
 Who may do what. Each row also includes the rows above it.
@@ -11,7 +11,7 @@ Who may do what. Each row also includes the rows above it.
 | A visitor | Nothing | Sign in, accept an invitation, or reset a password |
 | A singer | Every song and its cast, and the ranges of this year's singers | Change her own range, name and password |
 | An arranger | The same | Add a song, correct any song, and delete one that she added |
-| A director | Email addresses too | Assign singers, get a proposed cast and apply it, say who sings this year, delete any song, invite and disable people, and give roles |
+| A director | Email addresses too | Assign singers, get a proposed cast and apply it, choose or clear a song's key, say who sings this year, delete any song, invite and disable people, and give roles |
 
 Keys
 1. The suggested shift keeps every assigned singer in range, and no smaller shift does. "Smallest" means nearest the written key. A tie would go downward, but none arises, since if 2 down and 2 up both suit everyone, so does the written key.
@@ -46,6 +46,12 @@ Proposed casts
 15. A proposal puts nobody out of her range, and respects the director's choices. Once applied, it leaves the song exactly as shown, and no other song is touched.
 16. No working cast that respects her choices lets more people sing, and she's told that there's none only when there's none.
 
+Chosen keys
+
+17. Only a director chooses or clears a song's key, and doing so changes no cast, range or other song.
+18. Everyone is told the same key for a song, on its own screen, in the song book and under My parts.
+19. Nobody is told to sing a song in a key that puts one of its singers out of range, even if it was chosen.
+
 ## Other rules that a user would notice
 - Notes run from C1 to C7, and C4 is middle C. A range includes both of its ends.
 - Shifts have no limit. One of over an octave is suggested if it's the smallest that works.
@@ -65,14 +71,18 @@ Proposed casts
 - A song that has no key says so even while a part is empty, since more singers can't mend that. One that only lacks singers or ranges shows its key "so far".
 - A part "pulls both ways" if no shift suits its own singers. It's "caught in between" if it's too low for one part's keys and too high for another's.
 - The nearest miss is the shift that asks least of the singer who is worst off, and of two such, the one nearer the written key. It's never called a suggestion. A song with no key is drawn there, on its own screen and under My parts, and both say so.
-- Advice is one move or one swap. It never empties a part, or moves a singer with no range, and the song then stands as it promised. If a change since it was shown would break that promise, nobody is moved. Only directors are offered it. What gets the song ready comes first, and then what leaves no part empty. Among equals, what drops nobody comes first, and then the smaller shift.
+- A song has one chosen key at most. A director can choose any shift that suits everyone on a ready song, even the suggested one, and can clear the choice whatever state the song is in. It's the shift that is saved, so the key's name follows the written key. Choosing doesn't count as changing the arrangement.
+- A song is sung at its chosen shift while that suits every assigned singer who has a range, and otherwise at the suggested one. The chart opens there, and the star stays on the suggestion. A chosen key makes no difference to a song's status, and is given "so far" while singers or ranges are missing, even if it has no singers at all.
+- Choosing or clearing is refused if the choice has changed since it was shown, even if it has changed back. If an open screen has followed such a change, the next press is refused once, since the director may not have noticed.
+- Advice and proposals never change the choice. Each gives the key that the song would then be sung in, and says if that's the chosen one, or if the chosen one wouldn't fit. The choice makes no difference to which cast is proposed.
+- Advice is one move or one swap. It never empties a part, or moves a singer with no range, and the song then stands as it promised. If a change since it was shown would break that promise, nobody is moved. Only directors are offered it. What gets the song ready comes first, and then what leaves no part empty. Among equals, what drops nobody comes first, then what suits the chosen key, and then the smaller shift.
 - Before a cast is proposed, the director may keep any part that has singers. Nobody joins or leaves it, and its singers still limit the key. The other parts are open. A singer with no range stays as she is, and neither fills an open part nor counts below. The rest of this year's singers are free, and any of them may be left out.
 - Those choices aren't saved, and go when the proposal is closed. One is ignored while it doesn't apply: keeping a part that has no singers, or leaving out someone who isn't free, as when she's on a kept part.
 - A cast works if every open part has a singer, and one shift keeps everyone in range. Of those, the proposal has the most singers, then the most who stay on their parts, then the least sum of the squares of the open parts' sizes, then the shift nearest the written key, the downward one first, and then the least sum of distances between the middles of voices and of their shifted parts. The same book and choices always give the same one.
-- A proposal gives the song's key, shift and status, now and as they would be, each part's singers, and why each other singer wouldn't sing. If the present cast is the best, there's nothing to apply. If no cast works, it says that the kept parts have no key, or else how many open parts can be filled at best. It comes within two seconds for 60 singers and 24 parts.
-- Applying a proposal is refused if the song's parts, written key or cast have changed since it was shown, if someone in it has left this year's list, or if the song wouldn't have the status and shift shown. Any other change, such as to a range, a singer's name or the title, doesn't stop it. After a refusal the page says so, and proposes afresh.
+- A proposal gives the song's key, shift and status, now and as they would be, each part's singers, and why each other singer wouldn't sing. Its first line counts its singers, and any who would lose a part. Moving to another isn't losing one. If the present cast is the best, there's nothing to apply. If no cast works, it says that the kept parts have no key, or else how many open parts can be filled at best. It comes within two seconds for 60 singers and 24 parts.
+- Applying a proposal is refused if the song's parts, written key, chosen key or cast have changed since it was shown, if someone in it has left this year's list, or if the song wouldn't have the status and shift shown. Any other change, such as to a range, a singer's name or the title, doesn't stop it. After a refusal the page says so, and proposes afresh.
 - An open proposal follows other people's changes. If one has altered it, the next press of Apply is refused in the same way, since the director may not have noticed.
-- An arrangement that changed under a minute ago was changed "just now".
+- An arrangement that was changed, or a range that was checked, under a minute ago says "just now".
 - The written key is optional. Without it, shifts are given only in semitones, and there's no pitch pipe.
 - "Give the pitch" sounds the home note of the key that's shown, from C4 to B4. A part sounds its lowest note and then its highest. A piano key always sounds the note that it's named for.
 - Notes are spelled C♯, E♭, F♯, A♭ and B♭ in every key, and a field for a note offers both spellings.
