@@ -41,7 +41,10 @@ test "a range shows its age, until the singer says that it's still right" with t
     tab = choir.director.open_tab("/singers")
     expect tab.texts(css(".member small"))[0] == "1 song · checked 3 days ago"
     choir.sue.set_range("G3-F5")
-    expect becomes_true(15s, () => tab.texts(css(".member small"))[0] == "1 song · checked now")
+    wait(10s)
+    expect tab.texts(css(".member small"))[0] == "1 song · checked just now"
+    wait(1m)
+    expect tab.texts(css(".member small"))[0] == "1 song · checked 1 minute ago"
   })
 }
 

@@ -2,11 +2,11 @@
 import avatar { Avatar }
 import icons { Icon }
 import widgets/dialog
-import widgets/relative_time { RelativeTime }
 import ../../src/account
 import ../../src/roster { Member, RestingMember }
 import ./layout { Shell }
 import ./piano { Bar, Keyboard, Scale, Track }
+import ./time_ago { TimeAgo }
 
 view SingersScreen() at "/singers" in Shell {
   live group = await Server.roster.everyone()
@@ -64,7 +64,7 @@ view MemberRow(member: Member, scale: Scale, may_direct: Bool) {
         <small class="muted">
           {member.song_count.with_noun("song", "songs")}
           if member.checked_at is some(moment) {
-            " · checked " <RelativeTime at={moment} is_past={true}/>
+            " · checked " <TimeAgo key={moment.ms()} at={moment}/>
           } else {
             " · " <span class="warning">"no range yet"</span>
           }

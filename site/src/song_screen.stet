@@ -1,10 +1,8 @@
 // One song: its key, the shifts that suit its singers, and who sings what.
 import calls
-import clock
 import icons { Icon }
 import router
 import widgets/dialog
-import widgets/relative_time { RelativeTime }
 import ../../share/clash
 import ../../share/fit { Shift }
 import ../../src/book { Song }
@@ -14,6 +12,7 @@ import ./layout { Shell }
 import ./proposal_dialog { ProposeButton }
 import ./range_chart { RangeChart }
 import ./shift_strip { ShiftStrip }
+import ./time_ago { TimeAgo }
 import ./verdict { Verdict }
 
 // `shift` is one that's being tried out. It's in the address, so a link shows others the same.
@@ -54,20 +53,6 @@ view SongScreen(id: Text, edit shift: Shift? = none) at "/songs/{id}" in Shell {
     <TimeAgo key={@song.changed_at.ms()} at={@song.changed_at}/>
     "."
   </small>
-}
-
-// For its first minute RelativeTime says "now", which can't end a sentence about the past.
-view TimeAgo(at: Moment) {
-  var is_recent = Clock.now() < at + 1m
-
-  task grow_old {
-    run while @is_recent
-
-    _ = await clock.sleep_until(at + 1m, check_every: 5s)
-    @is_recent = false
-  }
-
-  if @is_recent { "just now" } else { <RelativeTime at={at} is_past={true}/> }
 }
 
 view SongHeader(song: Song) {
