@@ -79,7 +79,7 @@ Chosen keys
 - Before a cast is proposed, the director may keep any part that has singers. Nobody joins or leaves it, and its singers still limit the key. The other parts are open. A singer with no range stays as she is, and neither fills an open part nor counts below. The rest of this year's singers are free, and any of them may be left out.
 - Those choices aren't saved, and go when the proposal is closed. One is ignored while it doesn't apply: keeping a part that has no singers, or leaving out someone who isn't free, as when she's on a kept part.
 - A cast works if every open part has a singer, and one shift keeps everyone in range. Of those, the proposal has the most singers, then the most who stay on their parts, then the least sum of the squares of the open parts' sizes, then the shift nearest the written key, the downward one first, and then the least sum of distances between the middles of voices and of their shifted parts. The same book and choices always give the same one.
-- A proposal gives the song's key, shift and status, now and as they would be, each part's singers, and why each other singer wouldn't sing. Its first line counts its singers, and any who would lose a part. Moving to another isn't losing one. If the present cast is the best, there's nothing to apply. If no cast works, it says that the kept parts have no key, or else how many open parts can be filled at best. It comes within two seconds for 60 singers and 24 parts.
+- A proposal gives the song's key, shift and status, now and as they would be, each part's singers, and why each other singer wouldn't sing. Its first line counts its singers, and any who would lose a part. Moving to another isn't losing one. If the present cast is the best, it says below that line that there's nothing to apply. If no cast works, it says that the kept parts have no key, or else how many open parts can be filled at best. It comes within two seconds for 60 singers and 24 parts.
 - Applying a proposal is refused if the song's parts, written key, chosen key or cast have changed since it was shown, if someone in it has left this year's list, or if the song wouldn't have the status and shift shown. Any other change, such as to a range, a singer's name or the title, doesn't stop it. After a refusal the page says so, and proposes afresh.
 - An open proposal follows other people's changes. If one has altered it, the next press of Apply is refused in the same way, since the director may not have noticed.
 - An arrangement that was changed, or a range that was checked, under a minute ago says "just now".

@@ -69,7 +69,7 @@ test "a proposal changes nothing until it's applied, and then every screen has i
 
     tab.reload()
     tab.click("Propose a cast")
-    expect headline(tab) == present_is_best and not tab.is_visible("Apply this cast")
+    expect tab.is_visible(present_is_best) and not tab.is_visible("Apply this cast")
   })
 }
 
@@ -91,9 +91,10 @@ test "a proposal marks who is new and who moves, and says whom no part fits" {
     expect standings(tab) == "Now | {in_c} | Proposed | Ready | in E major, up 2 semitones"
     expect parts(tab)
       == "Soprano | tia | Alto | ali | sue moves from Soprano | Bass | bob | lou new"
+    expect headline(tab) == "This cast has 5 singers."
 
     lou.set_range("B2-E4")
-    expect becomes_true(15s, () => headline(tab) == present_is_best)
+    expect becomes_true(15s, () => tab.is_visible(present_is_best))
     expect absent(tab) == ["lou (no open part fits in this key)"]
   })
 }
@@ -159,8 +160,24 @@ test "a proposal marks whoever would lose a part" {
     expect standings(tab) == "Now | No key fits | Proposed | Ready | in D major, as written"
     expect absent(tab)
       == ["nat (no open part fits in this key) loses Alto", "sue (left out) loses Soprano"]
+    expect headline(tab) == "This cast has 3 singers, and 2 would lose their parts."
     tab.click("Apply this cast")
     expect choir.cast() == ["Soprano: tia", "Alto: ali", "Bass: bob"]
+  })
+}
+
+test "a proposal says at its top if someone who is left out would lose her part" {
+  set_time_limit(120s)
+  play(() => {
+    (choir, tia) = (without_arranger(Group()), new_singer("tia", "C4-A5"))
+    choir.place(tia, none, soprano)
+    tab = open_proposal(choir)
+    leave_out(tab, "tia")
+    expect headline(tab) == "This cast has 3 singers, and 1 would lose her part."
+
+    choir.place(tia, soprano, none)
+    expect becomes_true(15s, () => headline(tab) == "This cast has 3 singers.")
+    expect absent(tab) == ["tia (left out)"] and tab.is_visible(present_is_best)
   })
 }
 

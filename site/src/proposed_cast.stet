@@ -8,7 +8,12 @@ import ../../src/book { Song }
 import ./wording { StatusBadge }
 
 pub view OutcomeView(song: Song, choices: Choices, outcome: Outcome) {
-  <p class="headline" role="status">{headline(outcome)}</p>
+  <div role="status">
+    <p class="headline">{headline(outcome)}</p>
+    if outcome is :found(idea) and idea.changes_nothing() {
+      <p>"The present cast is the best, so there's nothing to apply."</p>
+    }
+  </div>
   if outcome is :found(idea) {
     <ProposedCast song={song} choices={choices} idea={idea}/>
   }
@@ -16,12 +21,20 @@ pub view OutcomeView(song: Song, choices: Choices, outcome: Outcome) {
 
 fn headline(outcome: Outcome) -> Text {
   match outcome {
-    :found(idea) if idea.changes_nothing() =>
-      "The present cast is the best, so there's nothing to apply."
-    :found(idea) => "This cast has {idea.cast.size.with_noun("singer", "singers")}."
+    :found(idea) => head_count(idea)
     :kept_parts_have_no_key => "No cast works, since the kept parts have no key."
     :too_few_singers(filled, open) => "No cast works. At best, {filled} of the "
       + "{open.with_noun("open part", "open parts")} can be filled."
+  }
+}
+
+// On a phone, the list of who wouldn't sing can be out of sight below the Apply button.
+fn head_count(idea: Proposal) -> Text {
+  singing = "This cast has {idea.cast.size.with_noun("singer", "singers")}"
+  match idea.before.cast.count((singer_id, _) => not idea.cast.has(singer_id)) {
+    0 => "{singing}."
+    1 => "{singing}, and 1 would lose her part."
+    losing => "{singing}, and {losing} would lose their parts."
   }
 }
 
