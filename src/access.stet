@@ -24,7 +24,7 @@ pub fn check_arranger(user: User) {
   }
 }
 
-pub type SongAction = read | correct | delete | cast
+pub type SongAction = read | correct | delete | cast | choose_key
 
 pub fn may_delete(user: User, saved: Song) -> Bool {
   may_direct(user) or (may_arrange(user) and saved.added_by == user.id)
@@ -34,6 +34,10 @@ pub fn may_delete(user: User, saved: Song) -> Bool {
 pub fn song(db: State, user: User, id: Str, action: SongAction) -> Song {
   if action is :cast and not may_direct(user) {
     fail calls.forbidden("Only a director can assign singers.")
+  }
+
+  if action is :choose_key and not may_direct(user) {
+    fail calls.forbidden("Only a director can choose a song's key.")
   }
 
   if action is not :read { check_arranger(user) }

@@ -1,15 +1,17 @@
 import calls { Edit, Seen }
 import server/access_test { Customer }
-import server/scenarios { anonymous }
+import server/scenarios { TestClient, anonymous }
 import server/two_worlds
-import ../share/arrangement { Arrangement }
+import ../share/arrangement { Arrangement, Part }
 import ../share/examples { notes }
+import ../share/key_choice { KeyChoice }
 import ./account { joined, signed_in }
-import ./group { alto, new_arranger, shenandoah }
+import ./group { alto, new_arranger, new_singer, shenandoah }
 import ./main { play }
 import ./people { id_of, invited }
 import ./songs
 import ./casting
+import ./choosing
 import ./roster
 import ./voices
 
@@ -65,13 +67,29 @@ fn set_up_users(name: Str) -> Customer {
   (leaver, leaver_id) = invited("left-{name}", :arranger)
   song_id = arranger.send(Server.songs.add(Arrangement { ..shenandoah(), title: name }))
   director.send(Server.casting.place(song_id, leaver_id, Seen.of(none), alto))
+  ready_id = add_ready_song(director, name)
   director.send(Server.people.invite("unsure-{name}", "unsure-{name}@example.com", :singer))
   director.send(Server.people.withdraw(id_of(director, "unsure-{name}")))
+  director.send(Server.choosing.set_key(ready_id, Seen.of(KeyChoice {}), 2))
   Customer {
     people: [arranger, user],
     staff: [copy director],
-    staff_only: ["/_calls/people/* /_calls/casting/* /_calls/roster/set_singing"],
+    staff_only: [
+      "/_calls/people/* /_calls/casting/* /_calls/choosing/* /_calls/roster/set_singing",
+    ],
     refused: [(signed_out, "/_calls/account/me")],
     leavers: [(leaver, director.new_call(Server.people.set_disabled(leaver_id, true)))],
   }
+}
+
+// Only a ready song can be given a key, and the test wouldn't come upon one by itself.
+fn add_ready_song(director: TestClient, name: Str) -> Text {
+  solo = Arrangement {
+    title: name,
+    parts: [Part { id: alto, name: "Solo", range: notes("C4-C4") }],
+  }
+
+  (id, soloist) = (director.send(Server.songs.add(solo)), new_singer("solo-{name}", "C1-C7"))
+  director.send(Server.casting.place(id, soloist.id, Seen.of(none), alto))
+  id
 }

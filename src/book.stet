@@ -6,6 +6,7 @@ import server/backend { User }
 import ../share/arrangement { Arrangement, Part, PartId }
 import ../share/clash
 import ../share/fit { Section, Shift, Singer, Status }
+import ../share/key_choice { KeyChoice }
 import ../share/keys { SongKey }
 import ../share/pitch { Range }
 import ./access
@@ -21,6 +22,7 @@ pub data Song {
   available: List<Singer>,  // all of this year's singers
   status: Status,
   suggested_shift: Shift?,
+  key_choice: KeyChoice,
   changed_by: Text,
   changed_at: Moment,
   may_edit: Bool,
@@ -43,6 +45,7 @@ export query song(user: User, db: State, id: Text) -> Song {
     arrangement: saved.arrangement,
     status: fit.status(sections),
     suggested_shift: fit.suggested_shift(sections),
+    key_choice: saved.key_choice,
     sections,
     available: roster.singing(db, user).map(member => member.singer),
     changed_by: account.name_of(db, saved.changed_by),

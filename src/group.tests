@@ -4,6 +4,7 @@ import server/scenarios { TestClient }
 import ../share/advice
 import ../share/arrangement { Arrangement, Part, PartId }
 import ../share/examples { notes }
+import ../share/fit { Shift }
 import ../share/lineup { Lineup }
 import ../share/proposal { Choices, Proposal }
 import ./account { signed_in }
@@ -12,6 +13,7 @@ import ./people { invited }
 import ./voices
 import ./songs
 import ./casting
+import ./choosing
 
 pub const soprano = 1
 pub const alto = 2
@@ -77,6 +79,19 @@ pub fn Group.uncast() -> Group {
   }
 }
 
+// Adds a song with the same key, parts and cast, and returns the group with that as its song.
+pub fn Group.with_copy(self, title: Str) -> Group {
+  shown = @song()
+  song_id = @arranger.send(Server.songs.add(Arrangement { ..shown.arrangement, title }))
+  for section in shown.sections {
+    for singer in section.singers {
+      @director.send(Server.casting.place(song_id, singer.id, Seen.of(none), section.id))
+    }
+  }
+
+  Group { ..self, song_id }
+}
+
 pub fn Group.placing(self, singer: Member, from: PartId?, to: PartId?) -> ExportCall<()> {
   Server.casting.place(@song_id, singer.id, Seen.of(from), to)
 }
@@ -103,6 +118,13 @@ pub fn Group.proposed(self) -> Proposal {
 pub fn Group.applying(self, idea: Proposal) -> ExportCall<()> {
   Server.casting.apply_proposal(@song_id, Seen.of(idea))
 }
+
+// The call that chooses or clears the key, from a screen that shows the song as it now stands.
+pub fn Group.choosing(self, shift: Shift?) -> ExportCall<()> {
+  Server.choosing.set_key(@song_id, Seen.of(@song().key_choice), shift)
+}
+
+pub fn Group.choose(self, shift: Shift?) { @director.send(@choosing(shift)) }
 
 pub fn Group.song(self) -> book.Song { @director.send(Server.book.song(@song_id)) }
 

@@ -1,4 +1,4 @@
-// A book that was saved before names had to differ.
+// A book that was saved before names had to differ, and before keys could be chosen.
 import calls { Edit, Seen }
 import server/members
 import server/private_rows { Private }
@@ -12,16 +12,18 @@ import ./account { signed_in }
 import ./group { Group, Member, alto, bass, new_arranger, shenandoah, soprano }
 import ./main { play }
 import ./naming { name_is_taken, part_name_is_taken, renaming }
-import ./state { AssignmentIndexes, Song, UserName, Voice }
+import ./state { AssignmentIndexes, UserName, Voice }
 import ./songs
 
 with scenarios
+
+data OldSong { arrangement: Arrangement, added_by: Text, changed_by: Text, changed_at: Moment }
 
 // The same tables as State, with none of its rules.
 type OldState {
   names: store.Table<Text, UserName> = store.Table(),
   voices: store.Table<Text, Private<Voice>> = store.Table(),
-  songs: store.Table<Text, Song> = store.Table(),
+  songs: store.Table<Text, OldSong> = store.Table(),
   roster: store.Table<Text, ()> = store.Table(),
   assignments: store.Table<(Text, Text), PartId, store.InMemory, AssignmentIndexes> = store.Table(),
 }
@@ -47,7 +49,7 @@ fn write_old_book(
   var arrangement = shenandoah(), ids = List<Text>()
   arrangement.parts[0].name = "Alto 1"
   arrangement.parts[1].name = "Alto  1"
-  db.songs.insert("song", Song { arrangement, added_by: "", changed_by: "", changed_at: tx.now })
+  db.songs.insert("song", OldSong { arrangement, added_by: "", changed_by: "", changed_at: tx.now })
   for (login, name, range, part) in [
     ("sue", "Sam", "G3-F5", soprano),
     ("ali", "Sam", "F3-D5", alto),
@@ -123,5 +125,14 @@ test "a repeat is refused when that name or that song is next saved" {
     mended.parts[1].name = "Alto 2"
     _ = choir.arranger.send(Server.songs.correct(choir.song_id, Edit.of(saved, mended)))
     expect choir.cast() == ["Alto 1: Sam K.", "Alto 2: SAM", "Bass: bob"]
+  })
+}
+
+test "a song that was saved before keys could be chosen has none, and can be given one" {
+  play(autostart: false, () => {
+    choir = open_old_book()
+    expect choir.song().key_choice.shift is none
+    choir.choose(-3)
+    expect choir.song().key_choice.shift == -3
   })
 }

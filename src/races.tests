@@ -140,6 +140,18 @@ test "of a proposal and a placing that arrive at once, one is refused and moves 
   })
 }
 
+test "of two directors who choose a key at once, one is told that it has changed" (_order: u32) {
+  play(() => {
+    (choir, (dee, _)) = (Group(), invited("dee", :director))
+    (down_three, down_two) = (choir.choosing(-3), choir.choosing(-2))
+    (first, second) =
+      at_once(() => choir.director.post_call(down_three), () => dee.post_call(down_two))
+    (winner, loser) = if first.status() == 200 { (first, second) } else { (second, first) }
+    expect winner.status() == 200 and loser.contains("has just been changed")
+    expect choir.song().key_choice.shift == if first.status() == 200 { -3 } else { -2 }
+  })
+}
+
 test "of two directors who remove each other at once, one is left" (
   is_disabled: Bool,
   _order: u32,

@@ -5,6 +5,7 @@ import ./account
 import ./account_mail
 import ./book
 import ./casting
+import ./choosing
 import ./people
 import ./reset
 import ./roster
@@ -24,6 +25,7 @@ pub fn add(edit router: backend.Router) {
   account.add_routes(edit router)
   book.add_routes(edit router)
   casting.add_routes(edit router)
+  choosing.add_routes(edit router)
   people.add_routes(edit router)
   reset.add_routes(edit router)
   roster.add_routes(edit router)

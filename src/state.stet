@@ -5,6 +5,7 @@ import server/private_rows { Private }
 import server/saved_state
 import server/store
 import ../share/arrangement { Arrangement, PartId }
+import ../share/key_choice { KeyChoice }
 import ../share/pitch { Range }
 import ../share/roles { Role }
 import ./naming
@@ -16,7 +17,14 @@ pub type UserName = Text
 // A singer's comfortable range, and when she last said that it was right.
 pub data Voice { range: Range, checked_at: Moment }
 
-pub data Song { arrangement: Arrangement, added_by: Text, changed_by: Text, changed_at: Moment }
+// `changed_by` and `changed_at` are about the arrangement.
+pub data Song {
+  arrangement: Arrangement,
+  added_by: Text,
+  changed_by: Text,
+  changed_at: Moment,
+  key_choice: KeyChoice = KeyChoice {},
+}
 
 pub data AssignmentIndexes { singer: store.Index<Text> }
 
@@ -161,6 +169,15 @@ pub State is saved_state.Stored {
     kept_deletion =
       tx.keeps_rule("only a director or whoever added a song deletes it", only_own_songs)
     proved require kept_deletion
+
+    choices_are_kept = songs.all_changes(before.songs, (_, old_song, new_song) => {
+      song = new_song else return true
+      song.key_choice == (old_song?.key_choice else KeyChoice {})
+    })
+
+    kept_choices =
+      tx.keeps_rule("only a director chooses or clears a key", is_director or choices_are_kept)
+    proved require kept_choices
 
     only_removed_parts = assignments.all_changes(before.assignments, (key, old_part, new_part) => {
       new_part is none and old_part is some(part_id) and not after.has_part(key.0, part_id)

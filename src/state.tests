@@ -90,6 +90,18 @@ test "only a director or whoever added a song deletes it" {
   expect not start.allows("bo", arranger, current => current.songs.put("new", song_by("ari")))
 }
 
+test "only a director chooses or clears a key" (role: Role) {
+  var start = Start()
+  (rank, is_director) = (role.rank(), role is :director)
+  chosen = Song { ..song_by("ari"), key_choice: KeyChoice { shift: -3 } }
+  expect start.allows("ari", rank, current => current.songs.put("song", chosen)) == is_director
+  expect start.allows("ari", rank, current => current.songs.put("new", chosen)) == is_director
+
+  start.state.songs.put("song", chosen)
+  expect start.allows("ari", rank, current => current.songs.put("song", song_by("ari")))
+    == is_director
+}
+
 fn song_by(id: Str) -> Song {
   Song { arrangement: shenandoah(), added_by: id, changed_by: id, changed_at: Moment.epoch() }
 }

@@ -1,0 +1,108 @@
+// What the server does when it's asked to choose or clear a song's key.
+import calls { Edit }
+import server/scenarios { kill, start }
+import ../share/arrangement { Arrangement }
+import ./group { Group, alto, bass, new_singer, shenandoah }
+import ./main { play }
+import ./people { invited }
+import ./songs
+
+with scenarios
+
+test "a choice is replaced or cleared, lasts through a restart, and changes nothing else" {
+  play(() => {
+    choir = Group()
+    water_night = choir.with_copy("Water Night")
+    (before, other) = (choir.song(), water_night.song())
+    shifts: List<Shift?> = [-3, -2, none]
+    for shift in shifts {
+      choir.choose(shift)
+      kill()
+      start([])
+      after = choir.song()
+      expect after.key_choice.shift == shift
+      expect after == book.Song { ..before, key_choice: after.key_choice }
+      expect water_night.song() == other
+    }
+  })
+}
+
+test "a shift that doesn't suit everyone can't be chosen" {
+  play(() => {
+    choir = Group()
+    for shift in [-72, -4, -1, 0, 72] {
+      expect choir.choose(shift) fails e and e.message == "That key would put someone out of range."
+    }
+
+    expect choir.song().key_choice == KeyChoice {}
+  })
+}
+
+test "a song that isn't ready can have its key cleared, but not chosen" {
+  set_time_limit(120s)
+  play(() => {
+    choir = Group()
+    choir.choose(-3)
+    match each(0..3) {
+      0 => choir.place(choir.bob, bass, none)
+      1 => choir.place(new_singer("pia", "?"), none, alto)
+      else => choir.bob.set_range("A2-E4")
+    }
+
+    expect choir.song().key_choice.shift == -3
+    choir.choose(none)
+    expect choir.choose(-2) fails e
+      and e.message == "A key can only be chosen for a song that's ready."
+    expect choir.song().key_choice.shift is none
+  })
+}
+
+test "a singer or an arranger can't choose a key, or clear one" {
+  play(() => {
+    choir = Group()
+    client = each(copy choir.sue.client, copy choir.arranger)
+    expect client.send(choir.choosing(-3)) fails e and e.kind is :forbidden
+    choir.choose(-3)
+    expect client.send(choir.choosing(none)) fails e and e.kind is :forbidden
+    expect choir.song().key_choice.shift == -3
+  })
+}
+
+test "nothing is saved if the choice has changed since it was shown, even if it has changed back" {
+  play(() => {
+    (choir, (dee, _)) = (Group(), invited("dee", :director))
+    (down_two, clearing) = (choir.choosing(-2), choir.choosing(none))
+    choir.choose(-3)
+    for stale in [copy down_two, clearing] {
+      expect dee.send(stale) fails e and e.code == "changed_elsewhere"
+      expect choir.song().key_choice.shift == -3
+    }
+
+    choir.choose(none)
+    expect dee.send(down_two) fails e and e.code == "changed_elsewhere"
+    expect choir.song().key_choice.shift is none
+  })
+}
+
+test "choosing the same key again, or correcting the song, doesn't stop another director" {
+  play(() => {
+    (choir, (dee, _)) = (Group(), invited("dee", :director))
+    choir.choose(-3)
+    down_two = choir.choosing(-2)
+    choir.choose(-3)
+    retitled = Arrangement { ..shenandoah(), title: "Oh Shenandoah" }
+    _ = choir.arranger.send(Server.songs.correct(choir.song_id, Edit.of(shenandoah(), retitled)))
+    dee.send(down_two)
+    expect choir.song().key_choice.shift == -2
+  })
+}
+
+test "the arranger who added a song can still delete it once its key is chosen" {
+  play(() => {
+    choir = Group()
+    choir.choose(-3)
+    clearing = choir.choosing(none)
+    choir.arranger.send(Server.songs.delete(choir.song_id, Seen.of(shenandoah())))
+    expect choir.director.send(clearing) fails e and e.kind is :not_found
+  })
+}
