@@ -165,6 +165,24 @@ pub fn suggested_shift(sections: [Section]) -> Shift? {
   if window.highest < 0 { window.highest } else { max(window.lowest, 0) }
 }
 
+// The shift that the group is told to sing at. A director's choice is set aside while it would put
+// someone out of range.
+pub fn sung_shift(sections: [Section], chosen: Shift?) -> Shift? {
+  claim result
+    == if chosen is some(shift) and suits_everyone(sections, shift) {
+      chosen
+    } else {
+      suggested_shift(sections)
+    }
+
+  // Whatever was chosen, nobody has to strain, and no song loses or gains a key by it.
+  claim if result is some(shift) { suits_everyone(sections, shift) }
+  claim (result is none) == (suggested_shift(sections) is none)
+
+  if chosen is some(shift) and song_window(sections).has(shift) { return shift }
+  suggested_shift(sections)
+}
+
 // The order is how a list of songs is sorted.
 pub type Status = ready | needs_ranges | needs_singers | no_key
 

@@ -14,6 +14,13 @@ test "every singer of every part counts" {
   expect suggested_shift(sections) == -2 and status(sections) is :ready
 }
 
+test "a chosen shift is sung while it suits everyone, and the suggestion otherwise" {
+  sections = [sung_by("C4-G5", ["G3-F5", "?"]), sung_by("G2-C4", ["E2-E4"]), sung_by("C3-C4", [])]
+  expect sung_shift(sections, -3) == -3 and sung_shift(sections, none) == -2
+  expect sung_shift(sections, -4) == -2 and sung_shift(sections, -1) == -2
+  expect sung_shift([sung_by("C4-C5", ["C4-B4"])], 0) is none
+}
+
 test "a song isn't ready with an empty part, an unknown range or no parts" {
   cast = sung_by("C4-C5", ["G3-G5"])
   expect status([cast, sung_by("C3-C4", [])]) is :needs_singers

@@ -11,7 +11,7 @@ import ../share/keys { SongKey }
 import ../share/pitch { Range }
 import ./access
 import ./account
-import ./book_spec { are_gathered, is_her_part, is_listed_verdict, is_verdict }
+import ./book_spec { are_gathered, is_her_part, is_listed_verdict, is_suggestion, is_verdict, saved_choice }
 import ./roster
 import ./state { State }
 
@@ -21,6 +21,7 @@ pub data Song {
   sections: List<Section>,
   available: List<Singer>,  // all of this year's singers
   status: Status,
+  shift: Shift?,  // the one to sing it at
   suggested_shift: Shift?,
   key_choice: KeyChoice,
   changed_by: Text,
@@ -33,7 +34,9 @@ pub data Song {
 export query song(user: User, db: State, id: Text) -> Song {
   claim succeeds == db.songs.has(id)
   claim if succeeds and db.is_valid() {
-    is_verdict(db, id, result.status, result.suggested_shift)
+    is_verdict(db, id, result.status, result.shift)
+      and is_suggestion(db, id, result.suggested_shift)
+      and db.songs.row(id)?.key_choice == result.key_choice
       and db.songs.row(id)?.arrangement == result.arrangement
       and are_gathered(result.sections, db, id, result.arrangement.parts)
   }
@@ -44,6 +47,7 @@ export query song(user: User, db: State, id: Text) -> Song {
     id,
     arrangement: saved.arrangement,
     status: fit.status(sections),
+    shift: fit.sung_shift(sections, saved.key_choice.shift),
     suggested_shift: fit.suggested_shift(sections),
     key_choice: saved.key_choice,
     sections,
@@ -63,14 +67,17 @@ pub data Entry {
   credit: Text,
   written_key: SongKey?,
   status: Status,
-  shift: Shift?,        // It's also none while no singer's range is known.
+  shift: Shift?,        // It's also none while none is chosen and no singer's range is known.
+  chosen_shift: Shift?,
   holdups: List<Text>,  // the names of the parts or the singers that the status is about
   my_part: Text?,
 }
 
 pub Entry is fields.Fields
 
-spec fn Entry.is_right(self, db: State) -> Bool { is_listed_verdict(db, @id, @status, @shift) }
+spec fn Entry.is_right(self, db: State) -> Bool {
+  is_listed_verdict(db, @id, @status, @shift) and @chosen_shift == saved_choice(db, @id)
+}
 
 export query contents(user: User, db: State) -> List<Entry> {
   claim succeeds and every id: Text {
@@ -94,7 +101,8 @@ fn entry(db: State, user: User, id: Str) -> Entry {
   claim if succeeds { result.id == id }
   claim if succeeds and db.is_valid() { result.is_right(db) }
 
-  written = access.song(db, user, id, :read).arrangement
+  saved = access.song(db, user, id, :read)
+  (written, chosen_shift) = (saved.arrangement, saved.key_choice.shift)
   sections = sections_of(db, user, id, written)
   Entry {
     id,
@@ -102,7 +110,8 @@ fn entry(db: State, user: User, id: Str) -> Entry {
     credit: written.credit,
     written_key: written.written_key,
     status: fit.status(sections),
-    shift: if fit.has_known_range(sections) { fit.suggested_shift(sections) } else { none },
+    shift: if fit.has_known_range(sections) { fit.sung_shift(sections, chosen_shift) } else { chosen_shift },
+    chosen_shift,
     holdups: holdups(sections),
     my_part: fit.section_of(sections, user.id)?.name,
   }
@@ -123,13 +132,14 @@ pub data MyPart {
   written_key: SongKey?,
   status: Status,
   shift: Shift?,
+  chosen_shift: Shift?,
   nearest_miss: Shift?,  // if the song has no key
   name: Text,
   range: Range,  // as written
 }
 
 spec fn MyPart.is_right(self, db: State, user: User) -> Bool {
-  is_verdict(db, @song_id, @status, @shift) and is_her_part(db, @song_id, user.id, @name, @range)
+  is_verdict(db, @song_id, @status, @shift) and @chosen_shift == saved_choice(db, @song_id) and is_her_part(db, @song_id, user.id, @name, @range)
 }
 
 export query my_parts(user: User, db: State) -> List<MyPart> {
@@ -153,7 +163,8 @@ fn my_part(db: State, user: User, song_id: Str) -> MyPart {
   claim if succeeds { result.song_id == song_id }
   claim if succeeds and db.is_valid() { result.is_right(db, user) }
 
-  written = access.song(db, user, song_id, :read).arrangement
+  saved = access.song(db, user, song_id, :read)
+  (written, chosen_shift) = (saved.arrangement, saved.key_choice.shift)
   sections = sections_of(db, user, song_id, written)
   section =
     fit.section_of(sections, user.id) else panic("every assignment is to a part that exists")
@@ -162,7 +173,8 @@ fn my_part(db: State, user: User, song_id: Str) -> MyPart {
     title: written.title,
     written_key: written.written_key,
     status: fit.status(sections),
-    shift: fit.suggested_shift(sections),
+    shift: fit.sung_shift(sections, chosen_shift),
+    chosen_shift,
     nearest_miss: if fit.status(sections) is :no_key {
       clash.nearest_miss(sections).shift
     } else {

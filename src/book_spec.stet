@@ -88,15 +88,33 @@ spec fn status_of(db: State, song_id: Str, parts: [Part]) -> Status {
   if lacks_a_range(db, song_id, parts) { :needs_ranges } else { :ready }
 }
 
-pub spec fn is_verdict(db: State, song_id: Str, status: Status, shift: Shift?) -> Bool {
-  parts = db.songs.row(song_id)?.arrangement.parts else return false
-  status == status_of(db, song_id, parts) and is_best_shift(db, song_id, parts, shift)
+pub spec fn saved_choice(db: State, song_id: Str) -> Shift? {
+  db.songs.row(song_id)?.key_choice.shift
 }
 
-// The table of contents gives no shift until one of the song's singers has a range.
+spec fn is_sung_shift(db: State, song_id: Str, parts: [Part], sung: Shift?) -> Bool {
+  if saved_choice(db, song_id) is some(chosen) and works(db, song_id, parts, chosen) {
+    return sung == chosen
+  }
+
+  is_best_shift(db, song_id, parts, sung)
+}
+
+pub spec fn is_suggestion(db: State, song_id: Str, shift: Shift?) -> Bool {
+  parts = db.songs.row(song_id)?.arrangement.parts else return false
+  is_best_shift(db, song_id, parts, shift)
+}
+
+// `shift` is the one that the group is told to sing at.
+pub spec fn is_verdict(db: State, song_id: Str, status: Status, shift: Shift?) -> Bool {
+  parts = db.songs.row(song_id)?.arrangement.parts else return false
+  status == status_of(db, song_id, parts) and is_sung_shift(db, song_id, parts, shift)
+}
+
+// The table of contents gives no shift until one is chosen, or one of the song's singers has a range.
 pub spec fn is_listed_verdict(db: State, song_id: Str, status: Status, shift: Shift?) -> Bool {
   parts = db.songs.row(song_id)?.arrangement.parts else return false
-  if has_a_range(db, song_id, parts) { return is_verdict(db, song_id, status, shift) }
+  if has_a_range(db, song_id, parts) or saved_choice(db, song_id) is not none { return is_verdict(db, song_id, status, shift) }
   status == status_of(db, song_id, parts) and shift is none
 }
 
@@ -112,6 +130,7 @@ pub spec fn is_her_part(db: State, song_id: Str, singer_id: Str, name: Str, rang
 // What share/fit.stet works out from the sections is true of the saved rows.
 pub spec fn stand_for_rows(sections: [Section], db: State, song_id: Str, parts: [Part]) -> Bool {
   is_best_shift(db, song_id, parts, fit.suggested_shift(sections))
+    and (every shift: Int { fit.suits_everyone(sections, shift) == works(db, song_id, parts, shift) })
     and fit.status(sections) == status_of(db, song_id, parts)
     and fit.has_known_range(sections) == has_a_range(db, song_id, parts)
 }
@@ -140,7 +159,7 @@ pub proof fn gathered_sections_stand_for_rows(
 }
 
 // The harm to rule out: a song is called ready on the strength of someone who has left, or in a key
-// that one of its singers can't sing.
+// that one of its singers can't sing, whether that was suggested or chosen.
 pub proof fn each_singer_can_sing_a_ready_song(
   db: State,
   song_id: Str,

@@ -21,7 +21,7 @@ test "a choice is replaced or cleared, lasts through a restart, and changes noth
       start([])
       after = choir.song()
       expect after.key_choice.shift == shift
-      expect after == book.Song { ..before, key_choice: after.key_choice }
+      expect after == book.Song { ..before, shift: shift else -2, key_choice: after.key_choice }
       expect water_night.song() == other
     }
   })

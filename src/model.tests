@@ -14,7 +14,7 @@ pub data Person {
 }
 
 // `cast` has each singer's part, by her id.
-pub data Song { id: Text, written: Arrangement, cast: Map<Text, PartId> = Map() }
+pub data Song { id: Text, written: Arrangement, cast: Map<Text, PartId> = Map(), chosen: fit.Shift? = none }
 
 pub data Model { people: List<Person> = [], songs: List<Song> = [] }
 
@@ -52,6 +52,15 @@ pub fn Model.shift(self, song: Song) -> fit.Shift? {
   }
 
   none
+}
+
+pub fn Model.suits_everyone(self, song: Song, shift: Int) -> Bool {
+  song.written.parts.all(part => @shifts_for(song, part).has(shift))
+}
+
+pub fn Model.sung_shift(self, song: Song) -> fit.Shift? {
+  chosen = song.chosen else return @shift(song)
+  if @suits_everyone(song, chosen) { chosen } else { @shift(song) }
 }
 
 // The shift that asks least of the singer who is worst off, and then the nearer the written key.
@@ -121,11 +130,12 @@ pub fn Model.contents(self, reader_id: Str) -> List<Entry> {
       credit: song.written.credit,
       written_key: song.written.written_key,
       status,
-      shift: if @people.any(it => song.cast.has(it.id) and it.range is not none) {
-        @shift(song)
+      shift: if song.chosen is not none or @people.any(it => song.cast.has(it.id) and it.range is not none) {
+        @sung_shift(song)
       } else {
         none
       },
+      chosen_shift: song.chosen,
       holdups,
       my_part: song.part_of(reader_id)?.name,
     }
@@ -140,7 +150,8 @@ pub fn Model.my_parts(self, reader_id: Str) -> List<MyPart> {
       title: song.written.title,
       written_key: song.written.written_key,
       status: @standing(song).0,
-      shift: @shift(song),
+      shift: @sung_shift(song),
+      chosen_shift: song.chosen,
       nearest_miss: @nearest_miss(song),
       name: part.name,
       range: part.range,

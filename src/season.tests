@@ -13,6 +13,7 @@ import ../share/proposal { Choices }
 import ./account { signed_in }
 import ./book
 import ./casting
+import ./choosing
 import ./main { play }
 import ./model { Model, Person, Song }
 import ./people { id_of, invited }
@@ -43,6 +44,8 @@ table Change    | weight: Int {
   take_off      | 1
   follow_advice | 3
   propose       | 3
+  choose_key    | 8
+  clear_key     | 1
 }
 
 type Season {
@@ -52,7 +55,7 @@ type Season {
   clients: Map<Text, TestClient> = Map(),  // of the singers who have joined, by id
   model: Model = Model {},
   turn: Int = 0,
-  // the names of the changes that were made, and the statuses that came up
+  // the names of the changes that were made, and the statuses and kinds of key that came up
   seen: Set<Text> = Set(),
 }
 
@@ -92,6 +95,7 @@ fn Season.make(edit self, change: Change) -> Bool {
     :place | :take_off => @place(is_taken_off: change is :take_off)
     :follow_advice => @follow_advice()
     :propose => @apply_proposal()
+    :choose_key | :clear_key => @set_key(is_cleared: change is :clear_key)
   }
 }
 
@@ -271,6 +275,19 @@ fn Season.apply_proposal(edit self) -> Bool {
   true
 }
 
+// It draws a shift near the suggestion, which may or may not suit everyone.
+fn Season.set_key(edit self, is_cleared: Bool) -> Bool {
+  at = @pick_song() else return false
+  song = copy @model.songs[at]
+  near = (@model.shift(song) else 0) + @rng.below(5) - 2
+  shift: fit.Shift? = if is_cleared { none } else { near }
+  is_valid = is_cleared or (@model.standing(song).0 is :ready and @model.suits_everyone(song, near))
+  seen = Seen.of(@director.send(Server.book.song(song.id)).key_choice)
+  expect is_accepted(@director, Server.choosing.set_key(song.id, seen, shift)) == is_valid
+  if is_valid { @model.songs[at].chosen = shift }
+  true
+}
+
 // ## Comparing
 
 fn Season.compare(edit self) {
@@ -279,9 +296,12 @@ fn Season.compare(edit self) {
     shown = @director.send(Server.book.song(song.id))
     expect shown.arrangement == song.written and shown.sections == @model.sections(song)
     expect shown.suggested_shift == @model.shift(song) and shown.status == @model.standing(song).0
+    expect shown.shift == @model.sung_shift(song) and shown.key_choice.shift == song.chosen
     expect shown.available.size == singing.size
       and singing.all(it => shown.available.has(it.as_singer()))
     @seen.add(shown.status.name)
+    if shown.shift != shown.suggested_shift { @seen.add("chosen over the suggestion") }
+    if song.chosen is not none and shown.shift != song.chosen { @seen.add("set aside") }
   }
 
   listed = @arranger.send(Server.roster.everyone()).singing
@@ -306,6 +326,7 @@ test "through a season of changes, the server agrees with trying every shift" {
     season.play_turns(900)
     for change in Change.all { expect season.seen.has(change.name) }
     for status in Status.all { expect season.seen.has(status.name) }
+    expect season.seen.has("chosen over the suggestion") and season.seen.has("set aside")
   })
 }
 
