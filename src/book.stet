@@ -11,7 +11,9 @@ import ../share/keys { SongKey }
 import ../share/pitch { Range }
 import ./access
 import ./account
-import ./book_spec { are_gathered, is_her_part, is_listed_verdict, is_suggestion, is_verdict, saved_choice }
+import ./book_spec {
+  are_gathered, is_her_part, is_listed_verdict, is_suggestion, is_verdict, saved_choice,
+}
 import ./roster
 import ./state { State }
 
@@ -67,7 +69,7 @@ pub data Entry {
   credit: Text,
   written_key: SongKey?,
   status: Status,
-  shift: Shift?,        // It's also none while none is chosen and no singer's range is known.
+  shift: Shift?,  // It's also none while none is chosen and no singer's range is known.
   chosen_shift: Shift?,
   holdups: List<Text>,  // the names of the parts or the singers that the status is about
   my_part: Text?,
@@ -110,7 +112,11 @@ fn entry(db: State, user: User, id: Str) -> Entry {
     credit: written.credit,
     written_key: written.written_key,
     status: fit.status(sections),
-    shift: if fit.has_known_range(sections) { fit.sung_shift(sections, chosen_shift) } else { chosen_shift },
+    shift: if fit.has_known_range(sections) {
+      fit.sung_shift(sections, chosen_shift)
+    } else {
+      chosen_shift
+    },
     chosen_shift,
     holdups: holdups(sections),
     my_part: fit.section_of(sections, user.id)?.name,
@@ -139,7 +145,9 @@ pub data MyPart {
 }
 
 spec fn MyPart.is_right(self, db: State, user: User) -> Bool {
-  is_verdict(db, @song_id, @status, @shift) and @chosen_shift == saved_choice(db, @song_id) and is_her_part(db, @song_id, user.id, @name, @range)
+  is_verdict(db, @song_id, @status, @shift)
+    and @chosen_shift == saved_choice(db, @song_id)
+    and is_her_part(db, @song_id, user.id, @name, @range)
 }
 
 export query my_parts(user: User, db: State) -> List<MyPart> {

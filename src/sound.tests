@@ -43,6 +43,20 @@ test "the pitch and a part's notes are in the key that's shown" {
   })
 }
 
+test "a song sounds in its chosen key, until another shift is tried" {
+  play(() => {
+    choir = Group()
+    choir.choose(-3)
+    tab = choir.sue.client.open_tab(choir.song_address())
+    expect notes_heard(() => tab.click("Give the pitch")) == ["B4"]
+    expect notes_heard(() => tab.click(hear_soprano)) == ["B3", "E5"]
+
+    tab.click("down 2 semitones: suits everyone")
+    expect notes_heard(() => tab.click("Give the pitch")) == ["C4"]
+    expect notes_heard(() => tab.click(hear_soprano)) == ["C4", "F5"]
+  })
+}
+
 test "a piano key sounds its own note, by mouse or by keyboard" {
   play(() => {
     tab = joined("ann").open_tab("/voice")

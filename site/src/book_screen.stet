@@ -6,7 +6,7 @@ import ../../src/account
 import ../../src/book { Entry }
 import ../../src/voices
 import ./layout { Shell }
-import ./wording { StatusBadge }
+import ./wording { ChoiceBadge, StatusBadge }
 
 view BookScreen(
   edit search: Text = "",
@@ -67,7 +67,7 @@ view SongTable(entries: List<Entry>, query: Query, on.query: Query) {
   live columns = [
     data_table.column("title", "Song", cell_class: "wrap", also_shows: ["credit"]),
     data_table.column("status", "Status", options: @statuses, cell_class: "wrap"),
-    data_table.column("key", "Suggested key", has_data: false),
+    data_table.column("key", "Key", has_data: false),
     data_table.column("my_part", "Your part"),
   ]
   live table = data_table.table(
@@ -102,13 +102,13 @@ view EntryCell(entry: Entry, field: Str) {
         <StatusBadge status={entry.status}/>
         if not entry.holdups.is_empty() { <small class="muted">{entry.holdups.join(", ")}</small> }
       }
-      "key" => <SuggestedKey entry={entry}/>
+      "key" => <SungKey entry={entry}/>
       else => <span>{entry.my_part else "—"}</span>
     }
   </div>
 }
 
-view SuggestedKey(entry: Entry) {
+view SungKey(entry: Entry) {
   if entry.shift is some(shift) {
     if entry.written_key is some(written) { <strong>{written.shifted(shift).label}</strong> }
     <small class="muted">
@@ -118,4 +118,5 @@ view SuggestedKey(entry: Entry) {
   } else {
     <span>"—"</span>
   }
+  <ChoiceBadge chosen={entry.chosen_shift} sung={entry.shift}/>
 }

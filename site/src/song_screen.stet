@@ -18,7 +18,7 @@ import ./verdict { Verdict }
 // `shift` is one that's being tried out. It's in the address, so a link shows others the same.
 view SongScreen(id: Text, edit shift: Shift? = none) at "/songs/{id}" in Shell {
   live song = await Server.book.song(id)
-  live shown = @shift else @song.suggested_shift else clash.nearest_miss(@song.sections).shift
+  live shown = @shift else @song.shift else clash.nearest_miss(@song.sections).shift
 
   <title>{@song.arrangement.title}</title>
   <SongHeader song={@song}/>

@@ -2,6 +2,7 @@
 .verdict[data-status=ready] { background: var(--success-soft) }
 .verdict[data-status=no_key] { background: var(--destructive-soft) }
 .verdict :global(.badge) { background: var(--card) }
+.row { gap: .4rem }
 h2, p { max-width: none; margin: 0 }
 h2 { font-size: clamp(1.4rem, 4vw, 1.9rem) }
 

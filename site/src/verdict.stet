@@ -2,26 +2,34 @@
 import icons { Icon }
 import locale
 import ../../share/clash { Pull }
-import ../../share/fit { Section }
+import ../../share/fit { Section, Shift }
 import ../../share/pitch { note_name }
 import ../../src/book { Song }
-import ./wording { StatusBadge, in_key, signed }
+import ./wording { ChoiceBadge, StatusBadge, in_key, signed }
 
 pub view Verdict(song: Song) {
   <div class="verdict" data-status={song.status.name}>
-    <StatusBadge status={song.status}/>
-    match song.suggested_shift {
+    <div class="row">
+      <StatusBadge status={song.status}/>
+      <ChoiceBadge chosen={song.key_choice.shift} sung={song.shift}/>
+    </div>
+    match song.shift {
       some(shift) if song.status is :ready => {
         <h2>"Sing it {in_key(song.arrangement.written_key, shift)}"</h2>
         <p>{choices(song)}</p>
       }
       some(shift) => {
         <h2>"Not ready yet"</h2>
-        if fit.has_known_range(song.sections) {
+        if song.key_choice.shift == shift {
+          <p>"So far, it's to be sung {in_key(song.arrangement.written_key, shift)}."</p>
+        } else if fit.has_known_range(song.sections) {
           <p>"The singers so far could sing it {in_key(song.arrangement.written_key, shift)}."</p>
         }
       }
       none => <Clash song={song}/>
+    }
+    if song.key_choice.shift is some(chosen) and chosen != song.shift {
+      <p>{why_set_aside(song, chosen)}</p>
     }
     <WhatsMissing sections={song.sections}/>
   </div>
@@ -31,6 +39,15 @@ fn choices(song: Song) -> Text {
   window = fit.song_window(song.sections)
   if window.lowest == window.highest { return "It's the only key that keeps everyone in range." }
   "Any shift from {signed(window.lowest)} to {signed(window.highest)} keeps everyone in range."
+}
+
+fn why_set_aside(song: Song, chosen: Shift) -> Text {
+  strained = song.sections.flat_map(section => section.singers.filter(singer => {
+    singer.range is some(voice) and not fit.voice_window(section.range, voice).has(chosen)
+  }))
+
+  "A director chose to sing it {in_key(song.arrangement.written_key, chosen)}, but that would put "
+    + "{locale.list(strained.map(it => it.name))} out of range. It's set aside until it suits everyone."
 }
 
 view WhatsMissing(sections: [Section]) {

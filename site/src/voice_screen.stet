@@ -11,7 +11,7 @@ import ./layout { Shell }
 import ./note_field { NoteField }
 import ./piano { Keyboard, Scale }
 import ./range_chart { PartOverVoice, StrainBadge }
-import ./wording
+import ./wording { ChoiceBadge }
 
 view VoiceScreen() at "/voice" in Shell {
   live range = await Server.voices.mine()
@@ -124,6 +124,9 @@ view MyParts(parts: [MyPart], voice: Range?) {
               if part.status is not :ready { ", so far" }
             }
           </small>
+          if part.chosen_shift is not none {
+            <p><ChoiceBadge chosen={part.chosen_shift} sung={part.shift}/></p>
+          }
         </div>
         <PartOverVoice scale={@scale} part={part.range} voice={voice} shift={shift}/>
       </div>

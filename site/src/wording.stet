@@ -36,3 +36,12 @@ pub table tone(status: Status) -> Literal {
 pub view StatusBadge(status: Status) {
   <span class="badge {tone(status)}">{status_name(status)}</span>
 }
+
+// Goes beside the key that a song is sung in, to say whether a director chose it.
+pub view ChoiceBadge(chosen: Shift?, sung: Shift?) {
+  match chosen {
+    none => {}
+    some(shift) if shift == sung => <span class="badge primary">"Chosen key"</span>
+    else => <span class="badge warning">"Chosen key doesn't fit"</span>
+  }
+}
