@@ -31,6 +31,7 @@ pub data Song {
   may_edit: Bool,
   may_delete: Bool,
   may_cast: Bool,
+  may_choose_key: Bool,
 }
 
 export query song(user: User, db: State, id: Text) -> Song {
@@ -59,6 +60,7 @@ export query song(user: User, db: State, id: Text) -> Song {
     may_edit: access.may_arrange(user),
     may_delete: access.may_delete(user, saved),
     may_cast: access.may_direct(user),
+    may_choose_key: access.may_direct(user),
   }
 }
 

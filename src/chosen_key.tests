@@ -2,11 +2,12 @@
 // `Group.new`. choosing.tests has what the server accepts.
 import calls { Edit }
 import test_tabs { BrowserTab, css }
-import server/scenarios { kill, start }
+import server/scenarios { becomes_true, kill, start, wait }
 import ../share/arrangement { Arrangement }
 import ../share/examples { notes }
 import ./group { Group, alto, bass, new_singer, shenandoah, soprano }
 import ./main { play }
+import ./people { invited }
 import ./songs
 
 with scenarios, test_tabs
@@ -168,5 +169,137 @@ test "a song that lacks singers or ranges isn't ready, and has its chosen key so
     expect tab.is_visible("So far, it's to be sung in B major, down 3 semitones.")
     tab.visit("/voice")
     expect tab.is_visible("Needs singers · in B major, down 3 semitones, so far")
+  })
+}
+
+// ## The director's controls
+
+const choose = "Sing it in this key"
+const clear = "Use the suggestion"
+const down_three = "down 3 semitones: suits everyone"
+const down_two = "down 2 semitones: suits everyone"
+
+fn offered(tab: BrowserTab) -> (Bool, Bool) { (tab.is_visible(choose), tab.is_visible(clear)) }
+
+test "a director chooses a key and clears it, while a singer only tries another" {
+  set_time_limit(120s)
+  play(() => {
+    choir = Group()
+    tab = choir.director.open_tab(choir.song_address())
+    expect offered(tab) == (true, false)
+    tab.click(down_three)
+    tab.click(choose)
+    expect offered(tab) == (true, true) and star(tab) == "−2"
+
+    hers = choir.sue.client.open_tab(choir.song_address())
+    hers.click(down_two)
+    expect hers.is_visible("Soprano C4–F5")
+      and hers.is_visible("Sing it in B major, down 3 semitones")
+    expect told(choir) == chosen_b
+
+    tab.click(clear)
+    expect offered(tab) == (true, false) and tab.is_visible("Parts in C major, down 2 semitones")
+    expect told(choir) == suggested_c
+
+    tab.click(choose)
+    expect told(choir) == chosen_c
+  })
+}
+
+test "a director is offered just the shifts that suit everyone, and only on a ready song" {
+  set_time_limit(120s)
+  play(() => {
+    choir = Group()
+    tab = choir.director.open_tab(choir.song_address())
+    for shift in -6..=6 {
+      tab.click(css(".shift:nth-child({shift + 7})"))
+      expect offered(tab) == (shift == -3 or shift == -2, false)
+    }
+
+    if each(false, true) {
+      choir.place(choir.bob, bass, none)
+    } else {
+      choir.place(new_singer("pia", "?"), none, alto)
+    }
+
+    tab.reload()
+    tab.click("{down_two} so far")
+    expect offered(tab) == (false, false)
+  })
+}
+
+test "a singer and an arranger are offered neither control" {
+  play(() => {
+    choir = Group()
+    choir.choose(-3)
+    for client in [copy choir.sue.client, copy choir.arranger] {
+      tab = client.open_tab(choir.song_address())
+      expect tab.is_visible("Chosen key") and offered(tab) == (false, false)
+    }
+  })
+}
+
+test "a director can clear the key of a song that has lost all of its singers" {
+  play(() => {
+    choir = Group()
+    choir.choose(-3)
+    tab = choir.director.open_tab(choir.song_address())
+    for place in ["sue off Soprano", "ali off Alto", "bob off Bass"] { tab.click("Take {place}") }
+    expect offered(tab) == (false, true)
+    tab.click(clear)
+    expect offered(tab) == (false, false) and tab.is_visible("Parts in D major, as written")
+  })
+}
+
+test "a director whose screen hasn't seen another's choice is refused, and told why" {
+  play(() => {
+    (choir, (dee, _)) = (Group(), invited("dee", :director))
+    tab = dee.open_tab(choir.song_address())
+    tab.set_network(:late_request(2s))
+    tab.click(choose)
+    choir.choose(-3)
+    expect becomes_true(10s, () => tab.has_text(css("body"), "key has just been changed"))
+    expect becomes_true(15s, () => tab.is_visible("Sing it in B major, down 3 semitones"))
+    expect choir.song().shift == -3
+  })
+}
+
+test "a press is stopped once if another director's choice has arrived under it" {
+  play(() => {
+    (choir, (dee, _)) = (Group(), invited("dee", :director))
+    tab = dee.open_tab(choir.song_address())
+    tab.click(down_two)
+    choir.choose(-3)
+    expect becomes_true(15s, () => tab.is_visible("Chosen key"))
+    tab.click(choose)
+    expect choir.song().shift == -3 and tab.has_text(css("body"), "changed this")
+    tab.click(choose)
+    expect choir.song().shift == -2
+  })
+}
+
+test "a director whose reply is lost isn't told that someone else changed the key" {
+  play(() => {
+    choir = Group()
+    tab = choir.director.open_tab(choir.song_address())
+    tab.set_network(:lost_reply(1))
+    tab.click(choose)
+    wait(10s)
+    expect tab.is_visible("Chosen key") and not tab.has_text(css("body"), "just been changed")
+    tab.click(clear)
+    expect choir.song().key_choice.shift is none
+  })
+}
+
+test "a director chooses a key and clears it with no mouse" {
+  play(() => {
+    choir = Group()
+    tab = choir.director.open_tab(choir.song_address())
+    tab.press_in(down_three, "enter")
+    tab.press_in("up 6 semitones: 3 out of range", "tab")
+    tab.press("enter")
+    expect choir.song().shift == -3 and tab.is_focused(choose)
+    for key in ["tab", "enter"] { tab.press(key) }
+    expect choir.song().key_choice.shift is none and tab.is_focused("Choice of key")
   })
 }

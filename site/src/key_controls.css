@@ -1,0 +1,2 @@
+.controls:focus { outline: 0 }
+.controls:not(:has(button)) { margin: 0 }
