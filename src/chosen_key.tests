@@ -117,7 +117,7 @@ test "a chosen key is set aside while it would put someone out of range, and the
       else => choir.place(tom, none, bass)
     }
 
-    expect told(choir) == chosen_c.map(it => it.replace("Chosen key", "Chosen key doesn't fit"))
+    expect told(choir) == chosen_c.map(it => it.replace("Chosen key", "Not the chosen key"))
     expect choir.sue.client.open_tab(choir.song_address()).is_visible(
       "A director chose to sing it in B major, down 3 semitones, but that would put "
         + "{["bob", "bob", "tom"][cause]} out of range. It's set aside until it suits everyone."

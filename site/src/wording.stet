@@ -39,9 +39,10 @@ pub view StatusBadge(status: Status) {
 
 // Goes beside the key that a song is sung in, to say whether a director chose it.
 pub view ChoiceBadge(chosen: Shift?, sung: Shift?) {
-  match chosen {
-    none => {}
-    some(shift) if shift == sung => <span class="badge primary">"Chosen key"</span>
-    else => <span class="badge warning">"Chosen key doesn't fit"</span>
+  match (chosen, sung) {
+    (none, _) => {}
+    (_, none) => <span class="badge warning">"Chosen key doesn't fit"</span>
+    _ if chosen == sung => <span class="badge primary">"Chosen key"</span>
+    else => <span class="badge warning">"Not the chosen key"</span>
   }
 }
