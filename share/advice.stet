@@ -5,7 +5,7 @@ import ./fit { Section, Shift, Singer, Status }
 // `to` is none if she leaves the song.
 pub data Move { singer: Singer, to: PartId? }
 
-// Some moves, and how the song would stand after them.
+// Some moves, and how the song would stand after them. `shift` is the one that it would be sung at.
 pub data Advice { moves: List<Move>, status: Status, shift: Shift }
 
 // ## What advice has to keep to
@@ -43,10 +43,10 @@ spec fn Advice.helps(self, sections: [Section]) -> Bool {
     })
 }
 
-spec fn Advice.keeps_its_promise(self, sections: [Section]) -> Bool {
+spec fn Advice.keeps_its_promise(self, sections: [Section], chosen: Shift?) -> Bool {
   every after: List<Section> {
     if are_recast(sections, @moves, after) {
-      fit.status(after) == @status and fit.suggested_shift(after) == @shift
+      fit.status(after) == @status and fit.sung_shift(after, chosen) == @shift
     }
   }
 }
@@ -57,11 +57,12 @@ spec fn only_moves(singers: [Singer], moves: [Move]) -> Bool {
 
 // ## Finding it
 
-// The best comes first: it gets the song ready, drops nobody, and stays near the written key.
-pub fn for_song(sections: [Section], available: [Singer]) -> List<Advice> {
+// The best comes first: it gets the song ready, drops nobody, suits the chosen shift, and stays
+// near the written key.
+pub fn for_song(sections: [Section], available: [Singer], chosen: Shift?) -> List<Advice> {
   claim every advice in result { advice.empties_no_part(sections) }
   claim every advice in result { advice.helps(sections) }
-  claim every advice in result { advice.keeps_its_promise(sections) }
+  claim every advice in result { advice.keeps_its_promise(sections, chosen) }
   claim every advice in result { advice.moves.all_distinct(move => move.singer.id) }
   claim every advice in result {
     every move in advice.moves { available.has(move.singer) and move.singer.range is not none }
@@ -73,9 +74,15 @@ pub fn for_song(sections: [Section], available: [Singer]) -> List<Advice> {
   known = available.filter(singer => singer.range is not none)
   changes = single_moves(sections, known) + swaps(sections, known)
   changes
-    .filter_map(moves => advice_if_helpful(sections, moves))
+    .filter_map(moves => advice_if_helpful(sections, moves, chosen))
     .sorted_by(
-      it => (Int(it.status), it.moves.count(move => move.to is none), it.shift.abs(), it.shift)
+      it => (
+        Int(it.status),
+        it.moves.count(move => move.to is none),
+        it.shift != chosen,
+        it.shift.abs(),
+        it.shift,
+      )
     )
 }
 
@@ -112,14 +119,14 @@ fn swaps(sections: [Section], singers: [Singer]) -> List<List<Move>> {
   changes
 }
 
-fn advice_if_helpful(sections: [Section], moves: [Move]) -> Advice? {
+fn advice_if_helpful(sections: [Section], moves: [Move], chosen: Shift?) -> Advice? {
   claim if result is some(advice) { advice.moves == moves }
   claim if result is some(advice) { advice.empties_no_part(sections) }
   claim if result is some(advice) { advice.helps(sections) }
-  claim if result is some(advice) { advice.keeps_its_promise(sections) }
+  claim if result is some(advice) { advice.keeps_its_promise(sections, chosen) }
 
   recast = sections.map(section => after_moves(section, moves))
-  shift = try fit.suggested_shift(recast)
+  shift = try fit.sung_shift(recast, chosen)
   var fills_a_part = false
   for i, section in sections {
     match (section.singers.is_empty(), recast[i].singers.is_empty()) {
@@ -132,7 +139,7 @@ fn advice_if_helpful(sections: [Section], moves: [Move]) -> Advice? {
   if not fills_a_part and fit.status(sections) is not :no_key { return none }
   prove every after: List<Section> {
     if are_recast(sections, moves, after) {
-      fit.status(after) == fit.status(recast) and fit.suggested_shift(after) == shift
+      fit.status(after) == fit.status(recast) and fit.sung_shift(after, chosen) == shift
     }
   } by {
     fit.order_of_singers_makes_no_difference(after, recast)

@@ -2,9 +2,9 @@ import ./examples { singer_with, sung_by }
 import ./pitch { Range }
 
 // Writes each piece of advice as its moves and its shift, with 0 for leaving the song.
-fn advise(sections: [Section], spare: [Str]) -> List<Text> {
+fn advise(sections: [Section], spare: [Str], chosen: Shift? = none) -> List<Text> {
   available = sections.flat_map(it => it.singers) + spare.map(singer_with)
-  for_song(sections, available).map(advice => {
+  for_song(sections, available, chosen).map(advice => {
     moves = advice.moves.map(move => "{move.singer.name} to {move.to else 0}")
     "{moves.join(", ")}: {advice.shift}"
   })
@@ -14,6 +14,12 @@ test "an empty part is offered to those who leave a key, the smallest shift firs
   sections = [sung_by("C4-C5", [], id: 1), sung_by("C3-C4", ["A2-E4"], id: 2)]
   expect advise(sections, ["D4-G5", "G3-B♭4", "G3-D5", "G4-C6", "?"])
     == ["G3-D5 to 1: 0", "G3-B♭4 to 1: -2", "D4-G5 to 1: 2"]
+}
+
+test "advice that suits the chosen shift promises that, and comes before a smaller one" {
+  sections = [sung_by("C4-C5", [], id: 1), sung_by("C3-C4", ["A2-E4"], id: 2)]
+  expect advise(sections, ["D4-G5", "G3-B♭4", "G3-D5"], chosen: 4)
+    == ["D4-G5 to 1: 4", "G3-D5 to 1: 0", "G3-B♭4 to 1: -2"]
 }
 
 test "two singers who have each other's parts are told to swap" {
@@ -65,7 +71,9 @@ fn DrawnRange.as_voice(self) -> Range { Range { low: 59 + @start, high: 62 + @st
 type Place = Int where 0 <= it <= 3
 data DrawnSinger { voice: DrawnRange?, place: Place }
 
-data DrawnSong { parts: List<DrawnRange>, singers: List<DrawnSinger> }
+type NearShift = Int where -4 <= it <= 4
+
+data DrawnSong { parts: List<DrawnRange>, singers: List<DrawnSinger>, chosen: NearShift? }
   where 1 <= parts.size <= 3 and singers.size <= 5
 
 // Each singer's part, if she has one.
@@ -86,6 +94,7 @@ fn DrawnSong.works(self, cast: Cast, shift: Int) -> Bool {
 }
 
 fn DrawnSong.shift(self, cast: Cast) -> Int? {
+  if @chosen is some(chosen) and @works(cast, chosen) { return chosen }
   for size in 0..20 {
     if @works(cast, -size) { return -size }
     if @works(cast, size) { return size }
@@ -155,7 +164,7 @@ fn DrawnSong.advised(self) -> List<Outcome> {
     singers: singers.filter(it => now[number_of(it)] == part),
   })
 
-  for_song(sections, singers).map(advice => {
+  for_song(sections, singers, @chosen).map(advice => {
     var cast = copy now
     for move in advice.moves { cast[number_of(move.singer)] = move.to }
     Outcome { cast, status: advice.status, shift: advice.shift }
@@ -164,11 +173,11 @@ fn DrawnSong.advised(self) -> List<Outcome> {
 
 fn number_of(singer: Singer) -> Int { singer.id.to_int() else panic("ids are numbers here") }
 
-fn DrawnSong.rank(self, outcome: Outcome) -> (Int, Bool, Int, Int) {
+fn DrawnSong.rank(self, outcome: Outcome) -> (Int, Bool, Bool, Int, Int) {
   now = @cast()
   drops = List.filled_by(now.size, i => now[i] is not none and outcome.cast[i] is none).has(true)
   shift = outcome.shift else panic("advice has a key")
-  (Int(outcome.status), drops, shift.abs(), shift)
+  (Int(outcome.status), drops, @chosen != shift, shift.abs(), shift)
 }
 
 test "the advice is each move or swap that helps, once, and the best first" (song: DrawnSong) {

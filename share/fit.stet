@@ -238,6 +238,7 @@ pub proof fn order_of_singers_makes_no_difference(a: [Section], b: [Section]) {
   require a.size == b.size and every i in 0..a.size { are_alike(a[i], b[i]) }
 
   claim suggested_shift(a) == suggested_shift(b) and status(a) == status(b)
+  claim every chosen: Shift? { sung_shift(a, chosen) == sung_shift(b, chosen) }
 
   prove every shift: Int { suits_everyone(a, shift) == suits_everyone(b, shift) }
   prove suggested_shift(a) == suggested_shift(b)

@@ -72,9 +72,11 @@ export mutation recast(
     assign(edit db, id, move.singer.id, move.to)
   }
 
-  // `seen` doesn't have the range of a singer who is brought in, and that may have changed too.
+  // `seen` doesn't have the range of a singer who is brought in, and that may have changed too. So
+  // may the chosen key.
   sections = book.sections_of(db, user, id, song.arrangement)
-  if fit.status(sections) != idea.status or fit.suggested_shift(sections) != idea.shift {
+  if fit.status(sections) != idea.status
+      or fit.sung_shift(sections, song.key_choice.shift) != idea.shift {
     fail out_of_date()
   }
 }

@@ -184,3 +184,34 @@ test "advice is followed after its new singer's range has changed, only if its k
     expect choir.cast()[0] == "Soprano: viv" and choir.song().suggested_shift == 0
   })
 }
+
+test "advice promises the chosen key if that would fit, and leaves the choice alone"
+    with test_tabs {
+  play(() => {
+    (choir, _) = (Group(), new_singer("viv", "C4-A5"))
+    choir.choose(-3)
+    choir.place(choir.sue, soprano, none)
+    tab = choir.director.open_tab(choir.song_address())
+    expect tab.texts(css(".advice div > *")) == [
+      "sue sings Soprano",
+      "It would be ready in B major, down 3 semitones. That's the chosen key.",
+      "viv sings Soprano",
+      "It would be ready in D major, as written. The chosen key wouldn't fit.",
+    ]
+    (name, key) = each(("sue", "B major, down 3 semitones"), ("viv", "D major, as written"))
+    tab.click("Apply: {name} sings Soprano")
+    expect tab.is_visible("Sing it in {key}") and choir.song().key_choice.shift == -3
+  })
+}
+
+test "advice moves nobody if the chosen key that it promised has been cleared" {
+  play(() => {
+    choir = Group()
+    choir.choose(-3)
+    choir.place(choir.sue, soprano, none)
+    following = choir.following_advice()  // Sue sings Soprano, down 3.
+    choir.choose(none)
+    expect choir.director.send(following) fails e and e.code == "changed_elsewhere"
+    expect choir.cast()[0] == "Soprano: "
+  })
+}

@@ -103,7 +103,7 @@ pub fn Group.place(self, singer: Member, from: PartId?, to: PartId?) {
 // The call that applies the best advice for the song as it now stands.
 pub fn Group.following_advice(self) -> ExportCall<()> {
   shown = @song()
-  ideas = advice.for_song(shown.sections, shown.available)
+  ideas = advice.for_song(shown.sections, shown.available, shown.key_choice.shift)
   Server.casting.recast(@song_id, Seen.of(shown.sections), ideas[0])
 }
 

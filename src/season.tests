@@ -248,14 +248,14 @@ fn Season.follow_advice(edit self) -> Bool {
   at = @pick_song() else return false
   edit song = @model.songs[at]
   shown = @director.send(Server.book.song(song.id))
-  ideas = advice.for_song(shown.sections, shown.available)
+  ideas = advice.for_song(shown.sections, shown.available, shown.key_choice.shift)
   if ideas.is_empty() { return false }
   idea = ideas[@rng.below(ideas.size)]
   @director.send(Server.casting.recast(song.id, Seen.of(shown.sections), idea))
   for move in idea.moves { recast(edit song, move.singer.id, move.to) }
 
   after = @director.send(Server.book.song(song.id))
-  expect after.status == idea.status and after.suggested_shift == idea.shift
+  expect after.status == idea.status and after.shift == idea.shift
   true
 }
 

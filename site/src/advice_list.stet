@@ -10,7 +10,7 @@ import ./wording
 const most_shown = 3
 
 pub view AdviceList(song: Song) {
-  live ideas = advice.for_song(song.sections, song.available)
+  live ideas = advice.for_song(song.sections, song.available, song.key_choice.shift)
 
   if not @ideas.is_empty() {
     <div class="stack">
@@ -42,6 +42,9 @@ view AdviceRow(song: Song, idea: Advice) {
           "It would be ready {@sung}."
         } else {
           "It wouldn't be ready yet, but would work so far {@sung}."
+        }
+        if song.key_choice.shift is some(chosen) {
+          if chosen == idea.shift { " That's the chosen key." } else { " The chosen key wouldn't fit." }
         }
       </small>
     </div>
