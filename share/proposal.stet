@@ -10,7 +10,8 @@ import ./search
 // apply, such as keeping an empty part, has no effect.
 pub data Choices { kept: Set<PartId> = Set(), left_out: Set<Text> = Set() }
 
-// A cast for the whole song, and how the song would stand with it.
+// A cast for the whole song, and how the song would stand with it. `shift` is the one that it would
+// be sung at.
 pub data Proposal { before: Lineup, cast: Cast, status: Status, shift: Shift }
 
 pub fn Proposal.changes_nothing(self) -> Bool { @cast == @before.cast }
@@ -36,6 +37,11 @@ pub fn for_song(before: Lineup, singers: [Singer], choices: Choices) -> Outcome 
 
   spec brief = Brief { before, singers, choices }
   claim if result is :found(idea) { idea.before == before and brief.works(idea.cast, idea.shift) }
+
+  // It keeps the chosen key if its cast can sing that.
+  claim if result is :found(idea) and before.chosen_shift is some(chosen) {
+    (idea.shift == chosen) == strains_nobody(idea.cast, before.parts, singers, chosen)
+  }
 
   // No working cast lets more people sing, and there's a proposal if any cast works.
   claim every other: Cast {
@@ -112,7 +118,8 @@ pub fn for_song(before: Lineup, singers: [Singer], choices: Choices) -> Outcome 
   }
 
   sections = lineup.gather(before.parts, singers, cast)
-  shift = fit.suggested_shift(sections) else panic("the cast works at the shift it was found for")
+  shift = fit.sung_shift(sections, before.chosen_shift)
+    else panic("the cast works at the shift it was found for")
   :found(Proposal { before, cast, status: fit.status(sections), shift })
 }
 

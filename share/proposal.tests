@@ -197,8 +197,9 @@ fn World.rank(self, seats: Seats) -> List<Int>? {
 }
 
 // Asks the real code. The parts' ids aren't their positions.
-fn World.outcome(self) -> Outcome {
-  var before = Lineup { written_key: none, parts: [], cast: Cast() }, choices = Choices {}
+fn World.outcome(self, chosen_shift: Shift? = none) -> Outcome {
+  var before = Lineup { written_key: none, chosen_shift, parts: [], cast: Cast() }
+  var choices = Choices {}
   for j, range in @parts {
     before.parts.push(Part { id: 9 - j, name: "Part {j}", range })
     if @is_kept[j] { choices.kept.add(9 - j) }
@@ -254,6 +255,27 @@ test "in 1,500 songs, the proposal is as good as the best of all casts" {
 // `stet test --for` keeps drawing new ones.
 test "in any drawn song, the proposal is as good as the best of all casts" (seed: u32) {
   _ = World(seed).compare()
+}
+
+test "a chosen shift makes no difference to the cast, and is given if that can sing it" (
+  seed: u32,
+) {
+  world = World(seed)
+  plain = world.outcome()
+  for chosen in -4..=4 {
+    :found(idea) = world.outcome(chosen_shift: chosen) else {
+      expect world.outcome(chosen_shift: chosen) == plain
+      continue
+    }
+
+    can_sing = world.singing(world.seats_in(idea)).all(((voice, j)) => {
+      voice.low <= world.parts[j].low + chosen and world.parts[j].high + chosen <= voice.high
+    })
+
+    expect plain is :found(usual)
+      and idea.cast == usual.cast
+      and idea.shift == if can_sing { chosen } else { usual.shift }
+  }
 }
 
 // ## A whole group, which has too many casts to try

@@ -3,6 +3,7 @@ import calls { Edit, Seen }
 import server/scenarios
 import ../share/arrangement { Arrangement, Part }
 import ../share/examples { notes }
+import ../share/fit { Shift }
 import ./account
 import ./group { Group, alto, bass, new_singer, shenandoah, soprano }
 import ./main { play }
@@ -63,6 +64,30 @@ test "a proposal that's out of date moves nobody" {
     before = choir.cast()
     expect choir.director.send(applying) fails e and e.code == "changed_elsewhere"
     expect choir.cast() == before
+  })
+}
+
+test "a proposal is refused if a key has been chosen or cleared since it was shown" {
+  play(() => {
+    (choir, _) = (Group(), new_singer("tia", "C4-A5"))
+    (was, now): (Shift?, Shift?) = each((none, some(-3)), (some(-3), none))
+    choir.choose(was)
+    applying = choir.applying(choir.proposed())  // Tia joins, down 2 in either case.
+    choir.choose(now)
+    expect choir.director.send(applying) fails e and e.code == "changed_elsewhere"
+    expect choir.cast()[0] == "Soprano: sue"
+  })
+}
+
+test "a proposal is refused if a narrower range would lose the chosen key that it showed" {
+  play(() => {
+    (choir, tia) = (Group(), new_singer("tia", "A3-A5"))
+    choir.choose(-3)
+    idea = choir.proposed()
+    tia.set_range("C4-A5")
+    expect idea.shift == -3
+    expect choir.director.send(choir.applying(idea)) fails e and e.code == "changed_elsewhere"
+    expect choir.cast()[0] == "Soprano: sue"
   })
 }
 

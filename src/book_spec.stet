@@ -32,6 +32,7 @@ pub spec fn is_lineup(db: State, song_id: Str, shown: Lineup) -> Bool {
   written = db.songs.row(song_id)?.arrangement else return false
   shown.parts == written.parts
     and shown.written_key == written.written_key
+    and shown.chosen_shift == saved_choice(db, song_id)
     and every singer_id: Text {
       shown.cast.get(singer_id) == db.assignments.row((song_id, singer_id))
     }

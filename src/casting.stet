@@ -2,7 +2,7 @@
 import calls { Seen }
 import server/backend { User }
 import ../share/advice { Advice }
-import ../share/arrangement { Arrangement, PartId }
+import ../share/arrangement { PartId }
 import ../share/fit { Section }
 import ../share/lineup { Cast, Lineup }
 import ../share/proposal { Proposal }
@@ -10,7 +10,7 @@ import ../share/roles { Role }
 import ./access
 import ./book
 import ./book_spec { is_lineup, is_verdict }
-import ./state { State }
+import ./state { Song, State }
 
 // Puts a singer on a part, or takes her out of the song if `to` is none. `from` is the part that
 // the director saw her on, so that an old screen can't quietly empty another.
@@ -102,28 +102,29 @@ export mutation apply_proposal(user: User, edit db: State, id: Text, seen: Seen<
     key.0 == id or db.assignments.row(key) == (old db).assignments.row(key)
   }
 
-  // Its parts and its cast were still those that she saw, so nobody else's work is undone.
+  // Its parts, its keys and its cast were still those that she saw, so nobody else's work is undone.
   claim if succeeds and (old db).is_valid() { is_lineup(old db, id, seen.value.before) }
 
-  written = access.song(db, user, id, :cast).arrangement
+  song = access.song(db, user, id, :cast)
   shown = seen.value
-  before = lineup_of(db, user, id, written)
+  before = lineup_of(db, user, id, song)
   seen.check_unchanged(Proposal { ..shown, before }, message: song_has_changed)
   if not shown.cast.all((singer_id, _) => db.roster.has(singer_id)) { fail out_of_date() }
 
   replace_cast(edit db, id, shown.cast)
-  sections = book.sections_of(db, user, id, written)
-  if fit.status(sections) != shown.status or fit.suggested_shift(sections) != shown.shift {
+  sections = book.sections_of(db, user, id, song.arrangement)
+  if fit.status(sections) != shown.status or fit.sung_shift(sections, song.key_choice.shift) != shown.shift {
     fail out_of_date()
   }
 }
 
-fn lineup_of(db: State, user: User, song_id: Str, written: Arrangement) -> Lineup {
-  proved require db.songs.row(song_id) is some(song) and identical(song.arrangement, written)
+fn lineup_of(db: State, user: User, song_id: Str, song: Song) -> Lineup {
+  proved require db.songs.row(song_id) is some(saved) and identical(saved, song)
 
   claim if db.is_valid() { is_lineup(db, song_id, result) }
 
-  Lineup.of(written, book.sections_of(db, user, song_id, written))
+  sections = book.sections_of(db, user, song_id, song.arrangement)
+  Lineup.of(song.arrangement, song.key_choice.shift, sections)
 }
 
 fn replace_cast(edit db: State, song_id: Str, cast: Cast) {

@@ -110,7 +110,7 @@ pub fn Group.following_advice(self) -> ExportCall<()> {
 // What's proposed for the song as it now stands, if she makes no choices.
 pub fn Group.proposed(self) -> Proposal {
   shown = @song()
-  before = Lineup.of(shown.arrangement, shown.sections)
+  before = Lineup.of(shown.arrangement, shown.key_choice.shift, shown.sections)
   :found(idea) = proposal.for_song(before, shown.available, Choices {}) else panic("no cast works")
   idea
 }

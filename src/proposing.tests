@@ -99,6 +99,25 @@ test "a proposal marks who is new and who moves, and says whom no part fits" {
   })
 }
 
+test "a proposal gives the chosen key if its cast can sing that, and says so if not" {
+  set_time_limit(120s)
+  play(() => {
+    in_b = "in B major, down 3 semitones"
+    (range, key, mark) = each(
+      ("A3-A5", in_b, "Chosen key"),
+      ("C4-A5", "in C major, down 2 semitones", "Not the chosen key"),
+    )
+    (choir, _) = (without_arranger(Group()), new_singer("tia", range))
+    choir.choose(-3)
+    tab = open_proposal(choir)
+    expect standings(tab) == "Now | Ready | {in_b} | Chosen key | Proposed | Ready | {key} | {mark}"
+    tab.click("Apply this cast")
+    expect tab.texts(css(".verdict :is(.badge, h2)")) == ["Ready", mark, "Sing it {key}"]
+    expect tab.is_visible("Parts {key}") and choir.cast()[0] == "Soprano: sue tia"
+    expect choir.song().key_choice.shift == -3
+  })
+}
+
 test "a song with no written key is proposed in semitones, and follows who is left out" {
   play(() => {
     choir = without_arranger(Group.uncast())

@@ -265,13 +265,13 @@ fn Season.apply_proposal(edit self) -> Bool {
   shown = @director.send(Server.book.song(song.id))
   left_out = @model.people[@rng.below(@model.people.size)].id
   choices = Choices { kept: Set.of([@rng.below(4)]), left_out: Set.of([left_out]) }
-  before = Lineup.of(shown.arrangement, shown.sections)
+  before = Lineup.of(shown.arrangement, shown.key_choice.shift, shown.sections)
   :found(idea) = proposal.for_song(before, shown.available, choices) else return false
   @director.send(Server.casting.apply_proposal(song.id, Seen.of(idea)))
   song.cast = idea.cast
 
   after = @director.send(Server.book.song(song.id))
-  expect after.status == idea.status and after.suggested_shift == idea.shift
+  expect after.status == idea.status and after.shift == idea.shift
   true
 }
 

@@ -26,7 +26,7 @@ view ProposalDialog(song: Song, on.close, on.apply) {
   var choices = Choices {}
   var choice_count = 0
   var was_refused = false
-  live before = Lineup.of(song.arrangement, song.sections)
+  live before = Lineup.of(song.arrangement, song.key_choice.shift, song.sections)
   live singers = song.available
   live outcome = proposal.for_song(@before, @singers, @choices)
 

@@ -1,11 +1,10 @@
 // What a proposal would do to a song, or why there's none.
 import locale
 import ../../share/fit { Section, Shift, Singer, Status }
-import ../../share/keys { SongKey }
-import ../../share/lineup
+import ../../share/lineup { Lineup }
 import ../../share/proposal { Absence, Choices, Outcome, Proposal }
 import ../../src/book { Song }
-import ./wording { StatusBadge }
+import ./wording { ChoiceBadge, StatusBadge }
 
 pub view OutcomeView(song: Song, choices: Choices, outcome: Outcome) {
   <div role="status">
@@ -42,19 +41,10 @@ view ProposedCast(song: Song, choices: Choices, idea: Proposal) {
   live singers = by_name(song.available)
   live sections = lineup.gather(idea.before.parts, @singers, idea.cast)
   live absent = @singers.filter(singer => not idea.cast.has(singer.id))
-  live written_key = idea.before.written_key
 
   <dl class="standings">
-    <Standing
-      label="Now"
-      status={song.status}
-      key_words={key_words(@written_key, song.sections, song.status, song.suggested_shift)}
-    />
-    <Standing
-      label="Proposed"
-      status={idea.status}
-      key_words={key_words(@written_key, @sections, idea.status, idea.shift)}
-    />
+    <Standing label="Now" before={idea.before} sections={song.sections} status={song.status} shift={song.shift}/>
+    <Standing label="Proposed" before={idea.before} sections={@sections} status={idea.status} shift={idea.shift}/>
   </dl>
   <div class="parts">
     for section in @sections {
@@ -100,19 +90,21 @@ pub fn by_name(take singers: List<Singer>) -> List<Singer> {
   singers
 }
 
-view Standing(label: Str, status: Status, key_words: Str) {
+view Standing(label: Str, before: Lineup, sections: [Section], status: Status, shift: Shift?) {
   <div>
     <dt>{label}</dt>
     <dd><StatusBadge status={status}/></dd>
-    if not key_words.is_empty() { <dd>{key_words}</dd> }
+    // As elsewhere, there's no key to give until one is chosen, or one of the singers has a range.
+    if shift is some(sung) and (before.chosen_shift is not none or fit.has_known_range(sections)) {
+      <dd>
+        {wording.in_key(before.written_key, sung)}
+        if status is not :ready { ", so far" }
+      </dd>
+    }
+    if before.chosen_shift is not none {
+      <dd><ChoiceBadge chosen={before.chosen_shift} sung={shift}/></dd>
+    }
   </div>
-}
-
-// As elsewhere, there's no key to give until one of the singers has a range.
-fn key_words(written_key: SongKey?, sections: [Section], status: Status, shift: Shift?) -> Text {
-  if not fit.has_known_range(sections) { return "" }
-  words = wording.in_key(written_key, shift else return "")
-  if status is :ready { words } else { "{words}, so far" }
 }
 
 table reason(absence: Absence) -> Str {

@@ -25,7 +25,7 @@ view SongScreen(id: Text, edit shift: Shift? = none) at "/songs/{id}" in Shell {
   <SongHeader song={@song}/>
   <Verdict song={@song}/>
   if @song.may_cast {
-    // The chart then goes back to the suggested shift, which is the one that was proposed.
+    // The chart then goes back to the song's own shift, which is the one that was proposed.
     <div><ProposeButton song={@song} on.apply={@shift = none}/></div>
     <AdviceList song={@song}/>
   }
