@@ -8,7 +8,12 @@ import ./keys { SongKey }
 pub type Cast = Map<Text, PartId>
 
 // What a proposal starts from. It has no singer's name or range, since those may change harmlessly.
-pub data Lineup { written_key: SongKey?, chosen_shift: Shift? = none, parts: List<Part>, cast: Cast }
+pub data Lineup {
+  written_key: SongKey?,
+  chosen_shift: Shift? = none,
+  parts: List<Part>,
+  cast: Cast,
+}
 
 pub fn Lineup.of(written: Arrangement, chosen_shift: Shift?, sections: [Section]) -> Lineup {
   claim result.parts == written.parts and result.written_key == written.written_key

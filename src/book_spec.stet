@@ -112,11 +112,20 @@ pub spec fn is_verdict(db: State, song_id: Str, status: Status, shift: Shift?) -
   status == status_of(db, song_id, parts) and is_sung_shift(db, song_id, parts, shift)
 }
 
-// The table of contents gives no shift until one is chosen, or one of the song's singers has a range.
+// The table of contents gives no shift until one is chosen, or one of the song's singers has a
+// range.
 pub spec fn is_listed_verdict(db: State, song_id: Str, status: Status, shift: Shift?) -> Bool {
   parts = db.songs.row(song_id)?.arrangement.parts else return false
-  if has_a_range(db, song_id, parts) or saved_choice(db, song_id) is not none { return is_verdict(db, song_id, status, shift) }
+  if has_a_range(db, song_id, parts) or saved_choice(db, song_id) is not none {
+    return is_verdict(db, song_id, status, shift)
+  }
+
   status == status_of(db, song_id, parts) and shift is none
+}
+
+pub spec fn is_ready_at(db: State, song_id: Str, shift: Shift) -> Bool {
+  parts = db.songs.row(song_id)?.arrangement.parts else return false
+  status_of(db, song_id, parts) is :ready and works(db, song_id, parts, shift)
 }
 
 pub spec fn is_her_part(db: State, song_id: Str, singer_id: Str, name: Str, range: Range) -> Bool {
@@ -131,7 +140,9 @@ pub spec fn is_her_part(db: State, song_id: Str, singer_id: Str, name: Str, rang
 // What share/fit.stet works out from the sections is true of the saved rows.
 pub spec fn stand_for_rows(sections: [Section], db: State, song_id: Str, parts: [Part]) -> Bool {
   is_best_shift(db, song_id, parts, fit.suggested_shift(sections))
-    and (every shift: Int { fit.suits_everyone(sections, shift) == works(db, song_id, parts, shift) })
+    and (every shift: Int {
+      fit.suits_everyone(sections, shift) == works(db, song_id, parts, shift)
+    })
     and fit.status(sections) == status_of(db, song_id, parts)
     and fit.has_known_range(sections) == has_a_range(db, song_id, parts)
 }
@@ -180,4 +191,20 @@ pub proof fn each_singer_can_sing_a_ready_song(
           voice.low <= note + steps <= voice.high
         }
     }
+}
+
+// Another harm: two people read about one song, on the same screen or on different ones, and come
+// to the rehearsal in different keys.
+pub proof fn everyone_is_told_the_same_key(
+  db: State,
+  song_id: Str,
+  one: (Status, Shift?),
+  other: (Status, Shift?),
+) {
+  require is_verdict(db, song_id, one.0, one.1)
+
+  claim if is_verdict(db, song_id, other.0, other.1) { other == one }
+  claim if is_listed_verdict(db, song_id, other.0, other.1) {
+    other == one or (other.0 == one.0 and other.1 is none and saved_choice(db, song_id) is none)
+  }
 }

@@ -102,7 +102,8 @@ export mutation apply_proposal(user: User, edit db: State, id: Text, seen: Seen<
     key.0 == id or db.assignments.row(key) == (old db).assignments.row(key)
   }
 
-  // Its parts, its keys and its cast were still those that she saw, so nobody else's work is undone.
+  // Its parts, its keys and its cast were still those that she saw, so nobody else's work is
+  // undone.
   claim if succeeds and (old db).is_valid() { is_lineup(old db, id, seen.value.before) }
 
   song = access.song(db, user, id, :cast)
@@ -113,7 +114,8 @@ export mutation apply_proposal(user: User, edit db: State, id: Text, seen: Seen<
 
   replace_cast(edit db, id, shown.cast)
   sections = book.sections_of(db, user, id, song.arrangement)
-  if fit.status(sections) != shown.status or fit.sung_shift(sections, song.key_choice.shift) != shown.shift {
+  if fit.status(sections) != shown.status
+      or fit.sung_shift(sections, song.key_choice.shift) != shown.shift {
     fail out_of_date()
   }
 }

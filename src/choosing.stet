@@ -3,8 +3,10 @@ import calls { Seen }
 import server/backend { User }
 import ../share/fit { Section, Shift }
 import ../share/key_choice { KeyChoice }
+import ../share/roles { Role }
 import ./access
 import ./book
+import ./book_spec { is_ready_at, is_verdict, saved_choice }
 import ./state { Song, State }
 
 // Chooses a shift, or goes back to the suggestion if `shift` is none.
@@ -15,6 +17,30 @@ export mutation set_key(
   seen: Seen<KeyChoice>,
   shift: Shift?,
 ) {
+  claim if (old db).is_valid() {
+    succeeds
+      == (user.role >= Role.director.rank()
+        and (old db).songs.row(id)?.key_choice == seen.value
+        and if shift is some(wanted) { is_ready_at(old db, id, wanted) })
+  }
+
+  // The group is then told that key, and a screen from before a change can't pass for a fresh one.
+  claim if succeeds { saved_choice(db, id) == shift }
+  claim if succeeds and (old db).is_valid() and shift is not none {
+    is_verdict(db, id, :ready, shift)
+  }
+
+  claim if succeeds and shift != seen.value.shift {
+    db.songs.row(id) is some(song) and song.key_choice.revision > seen.value.revision
+  }
+
+  // Nothing else changes, in this song or anywhere else.
+  claim identical(db, State { ..old db, songs: db.songs })
+  claim db.songs.differs_only_at((old db).songs, id)
+  claim if (old db).songs.row(id) is some(was) {
+    db.songs.row(id) is some(song) and song == Song { ..was, key_choice: song.key_choice }
+  }
+
   saved = access.song(db, user, id, :choose_key)
   seen.check_unchanged(
     saved.key_choice,

@@ -14,7 +14,12 @@ pub data Person {
 }
 
 // `cast` has each singer's part, by her id.
-pub data Song { id: Text, written: Arrangement, cast: Map<Text, PartId> = Map(), chosen: fit.Shift? = none }
+pub data Song {
+  id: Text,
+  written: Arrangement,
+  cast: Map<Text, PartId> = Map(),
+  chosen: fit.Shift? = none,
+}
 
 pub data Model { people: List<Person> = [], songs: List<Song> = [] }
 
@@ -130,7 +135,8 @@ pub fn Model.contents(self, reader_id: Str) -> List<Entry> {
       credit: song.written.credit,
       written_key: song.written.written_key,
       status,
-      shift: if song.chosen is not none or @people.any(it => song.cast.has(it.id) and it.range is not none) {
+      shift: if song.chosen is not none
+          or @people.any(it => song.cast.has(it.id) and it.range is not none) {
         @sung_shift(song)
       } else {
         none

@@ -209,9 +209,11 @@ pub State is saved_state.Stored {
       checks.keeps_rule("only this year's singers are assigned, to parts that exist", are_real)
     proved require kept_real
 
-    // A new song has had no part removed, and `are_real` covers whoever is assigned to it.
-    parts_are_kept = songs.all_changes(before.songs, (id, old_song, _) => {
-      old_song is none or after.has_each_assigned_part(id)
+    // No part has been removed from a new song, or from one whose arrangement is as it was.
+    // `are_real` covers whoever is assigned to those.
+    parts_are_kept = songs.all_changes(before.songs, (id, old_song, new_song) => {
+      was = old_song else return true
+      new_song?.arrangement == was.arrangement or after.has_each_assigned_part(id)
     })
 
     kept_parts = checks.keeps_rule("nobody is left on a part that's removed", parts_are_kept)

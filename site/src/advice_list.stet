@@ -44,7 +44,11 @@ view AdviceRow(song: Song, idea: Advice) {
           "It wouldn't be ready yet, but would work so far {@sung}."
         }
         if song.key_choice.shift is some(chosen) {
-          if chosen == idea.shift { " That's the chosen key." } else { " The chosen key wouldn't fit." }
+          if chosen == idea.shift {
+            " That's the chosen key."
+          } else {
+            " The chosen key wouldn't fit."
+          }
         }
       </small>
     </div>

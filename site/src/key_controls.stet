@@ -25,7 +25,11 @@ pub view KeyControls(song: Song, shown: Shift, on.save) {
 
   // It takes the focus when the button that was pressed goes.
   <div class="row controls" role="group" aria-label="Choice of key" tabindex="-1">
-    if @can_be_chosen { <button on.click={await save(shown)}>"Sing it in this key"</button> }
-    if song.key_choice.shift is not none { <button on.click={await save(none)}>"Use the suggestion"</button> }
+    if @can_be_chosen {
+      <button on.click={await save(shown)}>"Sing it in this key"</button>
+    }
+    if song.key_choice.shift is not none {
+      <button on.click={await save(none)}>"Use the suggestion"</button>
+    }
   </div>
 }

@@ -43,8 +43,20 @@ view ProposedCast(song: Song, choices: Choices, idea: Proposal) {
   live absent = @singers.filter(singer => not idea.cast.has(singer.id))
 
   <dl class="standings">
-    <Standing label="Now" before={idea.before} sections={song.sections} status={song.status} shift={song.shift}/>
-    <Standing label="Proposed" before={idea.before} sections={@sections} status={idea.status} shift={idea.shift}/>
+    <Standing
+      label="Now"
+      before={idea.before}
+      sections={song.sections}
+      status={song.status}
+      shift={song.shift}
+    />
+    <Standing
+      label="Proposed"
+      before={idea.before}
+      sections={@sections}
+      status={idea.status}
+      shift={idea.shift}
+    />
   </dl>
   <div class="parts">
     for section in @sections {

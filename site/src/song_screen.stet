@@ -42,8 +42,11 @@ view SongScreen(id: Text, edit shift: Shift? = none) at "/songs/{id}" in Shell {
       <ShiftStrip song={@song} shown={@shown} on.pick={@shift = value}/>
     </div>
   }
+
   // The strip needs a singer with a range, but a chosen key can be cleared without one.
-  if @song.may_choose_key { <KeyControls song={@song} shown={@shown} on.save={@shift = none}/> }
+  if @song.may_choose_key {
+    <KeyControls song={@song} shown={@shown} on.save={@shift = none}/>
+  }
   <RangeChart song={@song} shift={@shown}/>
   if not @song.arrangement.remarks.is_blank() {
     <section>
