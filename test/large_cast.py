@@ -1,5 +1,6 @@
 #!/usr/bin/env python3
-"""Times proposals for 60 singers and 24 parts on the built page in Chromium, and applies them."""
+"""Times proposals for 60 singers and 24 parts on the built page in Chromium, applies them,
+and chooses a key for each."""
 import http.cookiejar
 import json
 import random
@@ -72,7 +73,17 @@ def propose_and_apply(tab, title, ranges):
     print(f"{title}: applied in {press(tab, 'Apply this cast', '.verdict[data-status=ready]'):.2f} s")
     song = tab.call("book/song", id=song_id)
     assert casts[0] == casts[1] == [sorted(it["name"] for it in part["singers"]) for part in song["sections"]]
+    choose_key(tab, title, song_id)
     return sorted(map(len, casts[0])), song["suggested_shift"]
+
+
+def choose_key(tab, title, song_id):
+    sections = tab.call("book/song", id=song_id)["sections"]
+    highest = min(it["range"]["high"] - part["range"]["high"] for part in sections for it in part["singers"])
+    tab.visit(f"/songs/{song_id}?shift={highest}")
+    print(f"{title}: chose {highest:+} in {press(tab, 'Sing it in this key', '.verdict .badge.primary'):.2f} s")
+    entry = next(it for it in tab.call("book/contents") if it["id"] == song_id)
+    assert entry["shift"] == entry["chosen_shift"] == highest
 
 
 with tempfile.NamedTemporaryFile() as log, browser.directors_tab(seconds=300, log=log) as tab:
