@@ -2,6 +2,8 @@
 
 An a cappella group's song book. Arrangers write down each part's lowest and highest notes, singers find their own ranges on a piano that plays, and the director assigns the parts. Each song then shows the shifts that suit everyone, and suggests the smallest. If there's none, it names the parts that pull apart, and offers the director changes of cast that would help. On any song she can also have a whole cast proposed, keeping some parts as they are and leaving some singers out.
 
+On a ready song, a director can choose any shift that suits everyone, and the group is then told that key in place of the suggestion. If it stops suiting someone, it's set aside until it does again, and every screen says so.
+
     ADMIN_EMAIL=you@example.com ADMIN_PASSWORD=a-long-password stet run --watch
 
 Open http://127.0.0.1:8081, sign in with those as the director, and invite the group under People. Until mail is set up, each invitation's link is printed in the terminal. The server also starts with no settings, but nobody can sign in until it has a director.
@@ -16,8 +18,9 @@ People's names have to differ, and so do those of a song's parts. Case, extra sp
 The proofs take Stet's store at its word, and say nothing of a call that panics. They end at the server's answers and at the functions in share/, so putting those on the screen is only tested.
 
 **Keys, from the saved data** (src/book.stet and src/book_spec.stet). These hold alike for a song's own screen, the table of contents and My parts:
-- The suggested shift keeps in range every assigned singer who has saved a range. No smaller shift does, and nor does an equally small one that's lower. There's a suggestion whenever any shift works, except that the contents give none until one of the song's singers has a range.
-- A song has no key exactly when no shift works. Otherwise it needs singers if a part is empty, or else needs ranges if a singer has none, or else is ready. So each singer of a ready song is singing this year, and can reach every note of her part.
+- The suggested shift keeps in range every assigned singer who has saved a range. No smaller shift does, and nor does an equally small one that's lower. There's a suggestion whenever any shift works.
+- A song is to be sung at its chosen shift if that keeps those singers in range, and otherwise at the suggested one. So the three never give different shifts, though the contents give none until one is chosen or one of the song's singers has a range. Each also gives the saved choice. Marking a key as chosen, and naming whom it wouldn't suit, are only tested.
+- A song has no key exactly when no shift works. Otherwise it needs singers if a part is empty, or else needs ranges if a singer has none, or else is ready. So each singer of a ready song is singing this year, and can reach every note of her part in the key that she's told.
 - A song comes with every part, and each part with just its assigned singers, once each, with their saved ranges. The contents have every song, and My parts has just the reader's parts. The nearest miss that My parts gives is only tested.
 
 **What's said about a song's parts and singers** (share/):
@@ -30,19 +33,22 @@ The proofs take Stet's store at its word, and say nothing of a call that panics.
 - It respects her choices, leaves singers with no range as they are, fills every open part, and puts nobody out of range at the shift that it gives. The cast comes from a library that isn't proved, so it's checked on every call, and the page would show an error in place of a bad one. That this never happens is only tested.
 - No working cast that respects her choices lets more people sing.
 - She's told that no cast works only if none does, and that the kept parts have no key only if no cast that respects her choices has one. No cast fills more open parts than she's told. That one fills as many is only tested.
-- The other four tests of which cast is best are only tested. So are the status that's shown, the reasons why people wouldn't sing, and gathering this year's singers for it.
+- It gives the song's chosen shift exactly when its cast can sing that.
+- The other four tests of which cast is best are only tested. So are the shift that it gives otherwise, the status that's shown, the reasons why people wouldn't sing, and gathering this year's singers for it.
 
 **Every change that the server can make** (src/state.stet):
 - Only a singer changes her own range. That goes by who is signed in, so package.stet forbids the calls with which a director could set her password or her address.
 - Nobody is given a name that another account has. Telling when two names are the same (src/naming.stet) is only tested.
 - Only arrangers and directors change songs, and only a director or whoever added a song deletes it.
+- Only a director chooses or clears a song's key, though it goes with the song if that's deleted.
 - Only a director says who sings this year, or changes who sings a part, except that removing a part frees its singers.
 - Every assignment is always of one of this year's singers, to a part that exists. So nobody is left on a part that's removed, and a singer who leaves keeps no parts. Rows that another release saved are checked when the server starts.
 
 **Particular changes:**
 - Placing a singer is accepted exactly when a director asks, the singer is on this year's list, the song and the part exist, and she hasn't been moved since the director looked. It puts her there, and moves nobody else.
+- Choosing a key is accepted exactly when a director asks, the song is ready, the shift suits everyone, and the choice is still the one that she saw. Clearing it needs only the first and the last of those. The choice is then as she asked, and nothing else in the book changes, whether a cast, a range, the arrangement or another song.
 - If the server accepts advice, it makes each of its moves, and moves nobody else. The song then has the promised status and shift, since that's checked on every call, and the advice is refused otherwise.
-- If the server accepts a proposal, a director sent it, and the song's parts, written key and cast were still those that she saw. The song then has exactly the proposed cast, and no other song's cast changes. It also has the status and shift that were shown, since that's checked on every call, and the proposal is refused otherwise. That a proposal which is still good is accepted is only tested.
+- If the server accepts a proposal, a director sent it, and the song's parts, written key, chosen shift and cast were still those that she saw. The song then has exactly the proposed cast, and no other song's cast changes. It also has the status and shift that were shown, since that's checked on every call, and the proposal is refused otherwise. That a proposal which is still good is accepted is only tested.
 - The range that a singer is told was saved is the one that the keys are worked out from.
 - Disabling an account, or withdrawing an invitation, takes her off this year's list.
 
@@ -53,14 +59,14 @@ That the right people's other changes go through is only tested, and so are sign
 ## What isn't proved
 - **Checked on every change:** no disabled or withdrawn account is on this year's list, and only a director sets someone else's name. A range that's upside down is refused as it comes in.
 - **Tested:** who can see email addresses, that a song's parts have different names, the question that People asks, which notes sound, the order of lists, the names of keys, and the screens' words, figures and bars. So are unsaved drafts, using it with no mouse, old screens, lost replies, restarts and crashes.
-  - src/season.tests makes random changes to songs, parts, people and casts. After each, it compares every song, and each singer's contents and parts, with a model that tries every shift.
+  - src/season.tests makes random changes to songs, parts, people, casts and chosen keys. After each, it compares every song, and each singer's contents and parts, with a model that tries every shift.
   - share/advice.tests compares the advice for drawn casts with a model that tries every move and swap.
   - share/proposal.tests compares the proposals for drawn songs of up to three parts and six singers with a model that tries every cast. For groups of 16, it tries every move and swap.
-  - test/large_cast.py has the built page propose casts for 60 singers and 24 parts in Chromium, and fails if one takes two seconds.
+  - test/large_cast.py has the built page propose casts for 60 singers and 24 parts in Chromium, and fails if one takes two seconds. It then chooses a key for each.
   - src/directors.tests has drawn directors make drawn changes to the accounts, and compares every role with a model. package.stet keeps the calls that can remove a director in src/people.stet.
-  - src/naming.tests types people's and parts' names in drawn ways, and src/old_book.tests opens a book that has repeats.
+  - src/naming.tests types people's and parts' names in drawn ways, and src/old_book.tests opens a book that has repeats, and was saved before keys could be chosen.
   - src/sound.tests compares what each control sounds with the words on the screen, in drawn keys and shifts. test/sound.py measures the pitch of four notes that the built page plays in Chromium.
-  - src/races.tests has nine pairs of changes that arrive at once, and reads the lists of people during a change. `--thorough` runs each test in about 200 orders.
+  - src/races.tests has ten pairs of changes that arrive at once, and reads the lists of people during a change. `--thorough` runs each test in about 200 orders.
 - **Neither:** how loud or pleasant the notes are, and sound in any browser but Chromium.
 
 ## Reading the code
@@ -76,7 +82,7 @@ The page uses Stet's look, data_table, sortable, dialog, menus, combobox, toasts
 ## Putting it online
 Stet's pages are experimental, and `stet doc KNOWN.pages` lists their known bugs.
 
-For a hosting service, run `stet release --verify --target x86_64-linux-gnu` and then `stet deploy docker`, which adds a Dockerfile and out/backup. Ship everything in out/, and give it these settings. `stet doc DEPLOY BACKUPS` has the rest.
+For a hosting service, run `stet release --verify --target x86_64-linux-gnu` and then `stet deploy docker`, which adds a Dockerfile and out/backup. Ship everything in out/, and give it these settings. `stet doc DEPLOY BACKUPS` has the rest. Once a key has been chosen, a release from before that was possible won't start on the data (`stet doc STORE-MIGRATIONS.back`).
 - HOST=0.0.0.0 serves other machines, and PORT is 8080 by default. HOSTS lists the names that people call it by, separated by commas, such as notes.example.com or a router's nas.lan or nas.fritz.box. The server refuses any other, apart from an address or a local name such as localhost.
 - STET_BEHIND_PROXY=https says that a proxy in front of it handles TLS. With no proxy, as on a local network, set it to `none`. Passwords and cookies then travel unencrypted.
 - DATA is the folder that it saves in, which has to be on a disk that lasts. After the first start, set DATA_THERE=1, so that it won't start empty if that disk is missing. Back it up with `out/backup --from FOLDER --to NEW_FOLDER`, and never with cp.
