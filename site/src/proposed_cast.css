@@ -1,4 +1,4 @@
-p, dl, dd, h3, ul, .parts, .absent { margin: 0 }
+p, dl, dd, h3, ul, [role=status], .parts, .absent { margin: 0 }
 ul { display: grid; gap: .25rem; padding: 0; list-style: none }
 li .badge, .standings :global(.badge) { white-space: normal }
 h3 { margin-bottom: .35rem; font-size: 1rem }
