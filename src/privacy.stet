@@ -56,6 +56,7 @@ pub fn song_keeps_secret(
   before = outcome(() => book.song(user, db, id))
   change_if_hidden(edit db, user, singer_id, other)
   proof sections_are_the_same(old db, db, user)
+  prove identical(roster.singing(old db, user), roster.singing(db, user))
   after = outcome(() => book.song(user, db, id))
   proof_only(identical(before, after))
 }
