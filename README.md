@@ -15,29 +15,31 @@ People's names have to differ, and so do those of a song's parts. Case, extra sp
 `stet prove --thorough` and `stet test --thorough --scripts` check it. The tests and `--watch` need Node 22.15 or later, and some tests need Chromium.
 
 ## What's proved
-The proofs take Stet's store at its word, and say nothing of a call that panics. They end at the server's answers and at the functions in share/, so putting those on the screen is only tested.
+The proofs take Stet's store at its word, and say nothing of a call that panics. They cover the server's answers and the functions in share/. What the page passes to those, and how it shows their answers, is only tested.
 
-**Keys, from the saved data** (src/book.stet and src/book_spec.stet). These hold alike for a song's own screen, the table of contents and My parts:
+**Keys, from the saved data** (src/book.stet and src/book_spec.stet). These are about shifts. The name of a key, such as "B major", is only tested, and so is giving each song its title and each singer her name. The first three hold alike for a song's own screen, the table of contents and My parts.
 - The suggested shift keeps in range every assigned singer who has saved a range. No smaller shift does, and nor does an equally small one that's lower. There's a suggestion whenever any shift works.
-- A song is to be sung at its chosen shift if that keeps those singers in range, and otherwise at the suggested one. So the three never give different shifts, though the contents give none until one is chosen or one of the song's singers has a range. Each also gives the saved choice. Marking a key as chosen, and naming whom it wouldn't suit, are only tested.
-- A song has no key exactly when no shift works. Otherwise it needs singers if a part is empty, or else needs ranges if a singer has none, or else is ready. So each singer of a ready song is singing this year, and can reach every note of her part in the key that she's told.
-- A song comes with every part, and each part with just its assigned singers, once each, with their saved ranges. The contents have every song, and My parts has just the reader's parts. The nearest miss that My parts gives is only tested.
+- A song is to be sung at its chosen shift if that keeps those singers in range, and otherwise at the suggested one. So the three screens are never given different shifts for the same saved data. The contents give none until one is chosen, or one of the song's singers has a range.
+- A song has no key exactly when no shift works. Otherwise it needs singers if a part is empty, or else needs ranges if a singer has none, or else is ready. So each singer of a ready song is singing this year, and can reach every note of her part at the shift that she's told.
+- A song's own screen gets every part, and each part has just its assigned singers, once each, with their saved ranges.
+- The contents have every song, and My parts has just the reader's parts. The "Your part" column of the contents, and the nearest miss under My parts, are only tested.
 
 **What's said about a song's parts and singers** (share/):
-- The count of singers who are out of range at a shift is exact. The parts that are named as empty, and the singers who are named as having no range, are just the right ones.
-- If there's no key, one part is found to pull up and another down, or else a part is found that no shift suits by itself. If there's a key, no part is blamed. Listing those names in the contents is only tested.
+- The count of singers who are out of range at a shift is exact. The parts that are named as empty, and the singers who are named as having no range, are just the right ones. Listing any names in the contents is only tested, and so is naming whom a chosen key wouldn't suit.
+- If there's no key, one part is found to pull up and another down, or else a part is found that no shift suits by itself. If there's a key, no part is blamed.
 - At the nearest miss, no singer is out by more than it says, and no shift asks less. Any other that asks as little is further from the written key.
-- Advice never empties a part, and only moves available singers who have a range, each once. It brings back a key or fills a part, and the song then has the status and the shift that it promised. That every helpful move is offered, in the right order, is only tested.
+- Advice never empties a part, and only moves available singers who have a range, each once. It brings back a key or fills a part, and the song then has the status and the shift that it promised. That no helpful move is missed, and that the best come first, is only tested.
 
-**A proposed cast** (share/proposal.stet and share/proposal_spec.stet), given a song's parts and cast, this year's singers and the director's choices:
-- It respects her choices, leaves singers with no range as they are, fills every open part, and puts nobody out of range at the shift that it gives. The cast comes from a library that isn't proved, so it's checked on every call, and the page would show an error in place of a bad one. That this never happens is only tested.
-- No working cast that respects her choices lets more people sing.
-- She's told that no cast works only if none does, and that the kept parts have no key only if no cast that respects her choices has one. No cast fills more open parts than she's told. That one fills as many is only tested.
-- It gives the song's chosen shift exactly when its cast can sing that.
-- The other four tests of which cast is best are only tested. So are the shift that it gives otherwise, the status that's shown, the reasons why people wouldn't sing, and gathering this year's singers for it.
+**A proposed cast** (share/proposal.stet and share/proposal_spec.stet). These hold for the singers and the choices that the page passes in. Gathering this year's singers and remembering the director's choices aren't proved, and the page can forget that she left someone out (REVIEWS.md).
+- A proposal respects those choices, leaves singers with no range as they are, fills every open part, and puts nobody out of range at the shift that it gives. No other such cast lets more people sing.
+- The cast comes from a library that isn't proved, so the rule above is checked on every call. The page would show an error in place of a bad cast, and that this never happens is only tested.
+- She's told that no cast works only if none does. She's told that the kept parts have no key only if no cast with those choices has one.
+- When she's told how many open parts can be filled at best, no cast fills more. That some cast fills as many is only tested.
+- A proposal gives the song's chosen shift exactly when its cast can sing that. Otherwise, that it gives the smallest shift is only tested.
+- Which of the largest casts is proposed is only tested: that it moves the fewest singers, has the most even parts, is nearest the written key, and suits the voices best. So are the status that it shows, and its reasons why people wouldn't sing.
 
 **Every change that the server can make** (src/state.stet):
-- Only a singer changes her own range. That goes by who is signed in, so package.stet forbids the calls with which a director could set her password or her address.
+- Nobody but a singer herself changes her range. That goes by who is signed in, so package.stet forbids the calls with which a director could set her password or her address.
 - Nobody is given a name that another account has. Telling when two names are the same (src/naming.stet) is only tested.
 - Only arrangers and directors change songs, and only a director or whoever added a song deletes it.
 - Only a director chooses or clears a song's key, though it goes with the song if that's deleted.
@@ -45,20 +47,21 @@ The proofs take Stet's store at its word, and say nothing of a call that panics.
 - Every assignment is always of one of this year's singers, to a part that exists. So nobody is left on a part that's removed, and a singer who leaves keeps no parts. Rows that another release saved are checked when the server starts.
 
 **Particular changes:**
-- Placing a singer is accepted exactly when a director asks, the singer is on this year's list, the song and the part exist, and she hasn't been moved since the director looked. It puts her there, and moves nobody else.
-- Choosing a key is accepted exactly when a director asks, the song is ready, the shift suits everyone, and the choice is still the one that she saw. Clearing it needs only the first and the last of those. The choice is then as she asked, and nothing else in the book changes, whether a cast, a range, the arrangement or another song.
-- If the server accepts advice, it makes each of its moves, and moves nobody else. The song then has the promised status and shift, since that's checked on every call, and the advice is refused otherwise.
-- If the server accepts a proposal, a director sent it, and the song's parts, written key, chosen shift and cast were still those that she saw. The song then has exactly the proposed cast, and no other song's cast changes. It also has the status and shift that were shown, since that's checked on every call, and the proposal is refused otherwise. That a proposal which is still good is accepted is only tested.
-- The range that a singer is told was saved is the one that the keys are worked out from.
-- Disabling an account, or withdrawing an invitation, takes her off this year's list.
+- Placing a singer is accepted exactly when a director asks, the singer is on this year's list, the song and the part exist, and she's where the director last saw her. It puts her on the part, and moves nobody else.
+- Clearing a song's key is accepted exactly when a director asks, and the choice is still the one that she saw. To choose one, the song also has to be ready, and the shift has to suit everyone. The choice is then as she asked, and nothing else in the book changes, whether a cast, a range, the arrangement or another song.
+- If the server accepts advice, it makes each of its moves, and moves nobody else.
+- If the server accepts a proposal, a director sent it, and the song's parts, written key, chosen shift and cast were still those that she saw. The song then has exactly the proposed cast, and no other song's cast changes.
+- After advice or a proposal, the song has the status and shift that were shown. That's checked on every call, and the change is refused otherwise.
+- When a singer saves her range, the server answers with the one that the keys will be worked out from.
+- Disabling an account, or withdrawing an invitation, takes that person off this year's list.
 
-That the right people's other changes go through is only tested, and so are signing in, giving roles, and what removing a director does to the waiting invitations.
+It's only tested that a range or a song is saved as it was entered. Apart from placing a singer and choosing or clearing a key, it's also only tested that a change which should be accepted is. So are signing in, giving roles, and what removing a director does to the waiting invitations.
 
-**A secret** (src/privacy.stet): the range of someone who isn't singing this year makes no difference to what anyone else gets for a song, the contents, My parts, this year's list or their own range, refusals included. The other routes, and the list of those who are resting, are only tested for that. A director may put her back on the list without asking, and the group then sees it.
+**A secret** (src/privacy.stet): if someone isn't singing this year, her range makes no difference to what anyone else gets for a song, the contents, My parts, this year's list or their own range, refusals included. For the other routes, and the list of those who aren't singing, that's only tested. A director may put her back on the list without asking, and the group then sees her range.
 
 ## What isn't proved
 - **Checked on every change:** no disabled or withdrawn account is on this year's list, and only a director sets someone else's name. A range that's upside down is refused as it comes in.
-- **Tested:** who can see email addresses, that a song's parts have different names, the question that People asks, which notes sound, the order of lists, the names of keys, and the screens' words, figures and bars. So are unsaved drafts, using it with no mouse, old screens, lost replies, restarts and crashes.
+- **Tested:** that a visitor sees nothing, who can see email addresses, that a song's parts have different names, the question that People asks, which notes sound, the order of lists, and the screens' words, marks, figures and bars. So are unsaved drafts, using it with no mouse, old screens, lost replies, restarts and crashes.
   - src/season.tests makes random changes to songs, parts, people, casts and chosen keys. After each, it compares every song, and each singer's contents and parts, with a model that tries every shift.
   - share/advice.tests compares the advice for drawn casts with a model that tries every move and swap.
   - share/proposal.tests compares the proposals for drawn songs of up to three parts and six singers with a model that tries every cast. For groups of 16, it tries every move and swap.
