@@ -3,9 +3,9 @@
 import calls { Edit }
 import test_tabs { BrowserTab, css }
 import server/scenarios { becomes_true, kill, start, wait }
-import ../share/arrangement { Arrangement }
+import ../share/arrangement { Arrangement, Part }
 import ../share/examples { notes }
-import ./group { Group, alto, bass, new_singer, shenandoah, soprano }
+import ./group { Group, alto, bass, move_parts, new_singer, shenandoah, soprano }
 import ./main { play }
 import ./people { invited }
 import ./songs
@@ -301,5 +301,145 @@ test "a director chooses a key and clears it with no mouse" {
     expect choir.song().shift == -3 and tab.is_focused(choose)
     for key in ["tab", "enter"] { tab.press(key) }
     expect choir.song().key_choice.shift is none and tab.is_focused("Choice of key")
+  })
+}
+
+// ## When the song is rewritten higher or lower
+
+fn rewrite_in_c(choir: Group) {
+  correct(choir, it => {
+    move_parts(edit it, -2)
+    it.written_key = :c_major
+  })
+}
+
+const chosen_b_down_one: List<Text> =
+  chosen_b.map(it => it.replace("down 3 semitones", "down 1 semitone"))
+
+fn as_written(lines: [Text]) -> List<Text> {
+  lines.map(it => it.replace("down 2 semitones", "as written"))
+}
+
+test "a song that's rewritten in its chosen key stays in that key, even after a restart" {
+  set_time_limit(120s)
+  play(() => {
+    choir = Group()
+    choir.bob.set_range(each("E2-E4", "C2-E4"))
+    choir.choose(-2)
+    rewrite_in_c(choir)
+    for _ in 0..2 {
+      expect told(choir) == as_written(chosen_c)
+      expect choir.cast() == ["Soprano: sue", "Alto: ali", "Bass: bob"]
+      kill()
+      start([])
+    }
+  })
+}
+
+test "a song that's rewritten in another key keeps the chosen one, or still has none" {
+  set_time_limit(120s)
+  play(() => {
+    (choir, is_chosen) = (Group(), each(true, false))
+    if is_chosen { choir.choose(-3) }
+    rewrite_in_c(choir)
+    expect told(choir) == if is_chosen { chosen_b_down_one } else { as_written(suggested_c) }
+  })
+}
+
+test "a rewrite goes by the parts that stay, and not by their names or the written key" {
+  set_time_limit(120s)
+  play(() => {
+    (choir, has_tenor) = (Group(), each(false, true))
+    choir.choose(-3)
+    correct(choir, it => {
+      move_parts(edit it, -2)
+      if has_tenor {
+        it.parts[1].name = "Mezzo"
+        it.parts.insert(2, Part { id: 4, name: "Tenor", range: notes("C3-G4") })
+      }
+    })
+
+    expect choir.song().key_choice.shift == -1 and told(choir)[2].starts_with("Soprano B3–E5")
+    if has_tenor { return }
+    correct(choir, it => { it.written_key = :c_major })
+    expect told(choir) == chosen_b_down_one
+  })
+}
+
+test "a chosen key that's set aside comes back with the same notes after a rewrite" {
+  set_time_limit(120s)
+  play(() => {
+    choir = Group()
+    choir.choose(-3)
+    choir.bob.set_range("F2-E4")
+    rewrite_in_c(choir)
+    expect told(choir)[1] == "Ready | C major | as written | Not the chosen key"
+    choir.bob.set_range("E2-E4")
+    expect told(choir) == chosen_b_down_one
+  })
+}
+
+test "any other correction leaves the chosen shift alone, even if several add up to a rewrite" {
+  set_time_limit(120s)
+  play(() => {
+    choir = Group()
+    choir.choose(-3)
+    chosen = choir.song().key_choice
+    match each(0..4) {
+      0 => correct(choir, it => { it.parts[0].range = notes("C4-F5") })
+      1 => correct(choir, it => { it.written_key = :e_flat_major })
+      2 => correct(choir, it => {
+        move_parts(edit it, -2)
+        for edit part in it.parts { part.id += 10 }
+      })
+      else => for i, range in ["C4-F5", "G3-A4", "F2-A3"] {
+        correct(choir, it => { it.parts[i].range = notes(range) })
+      }
+    }
+
+    expect choir.song().key_choice == chosen
+  })
+}
+
+test "a rewrite that would take the chosen shift past six octaves is refused" {
+  set_time_limit(120s)
+  play(() => {
+    (choir, sign) = (Group(), each(-1, 1))
+    choir.sue.set_range("C1-C7")
+    choir.ali.set_range("C1-C7")
+    choir.bob.set_range("C1-C7")
+    one_note = notes(if sign == 1 { "C1-C1" } else { "C7-C7" })
+    correct(choir, it => {
+      for edit part in it.parts { part.range = one_note }
+    })
+
+    choir.choose(sign * 70)
+    correct(choir, it => {
+      for edit part in it.parts { part.range = notes("C4-D4") }
+    })
+
+    correct(choir, it => move_parts(edit it, -sign * 2))
+    before = choir.song()
+    expect before.key_choice.shift == sign * 72
+
+    expect correct(choir, it => move_parts(edit it, -sign)) fails e
+      and e.message.contains("more than six octaves")
+    expect choir.song() == before
+  })
+}
+
+test "a director whose screen hasn't seen a rewrite is refused, and told why" {
+  set_time_limit(120s)
+  play(() => {
+    // With nothing chosen, her press would otherwise choose B♭ major, which Bob can now reach.
+    (choir, is_chosen) = (Group(), each(true, false))
+    choir.bob.set_range("C2-E4")
+    if is_chosen { choir.choose(-3) }
+    tab = choir.director.open_tab(choir.song_address())
+    tab.set_network(:late_request(2s))
+    tab.click(if is_chosen { clear } else { choose })
+    rewrite_in_c(choir)
+    expect becomes_true(10s, () => tab.has_text(css("body"), "key has just been changed"))
+    expect choir.song().key_choice.shift == if is_chosen { some(-1) } else { none }
   })
 }

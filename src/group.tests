@@ -6,6 +6,7 @@ import ../share/arrangement { Arrangement, Part, PartId }
 import ../share/examples { notes }
 import ../share/fit { Shift }
 import ../share/lineup { Lineup }
+import ../share/pitch { Range }
 import ../share/proposal { Choices, Proposal }
 import ./account { signed_in }
 import ./book
@@ -29,6 +30,13 @@ pub fn shenandoah() -> Arrangement {
       Part { id: alto, name: "Alto", range: notes("A3-B4") },
       Part { id: bass, name: "Bass", range: notes("G2-B3") },
     ],
+  }
+}
+
+// Moves both ends of every part up by `semitones`.
+pub fn move_parts(edit written: Arrangement, semitones: Int) {
+  for edit part in written.parts {
+    part.range = Range { low: part.range.low + semitones, high: part.range.high + semitones }
   }
 }
 
