@@ -35,3 +35,36 @@ fn have_distinct_ids(parts: [Part]) -> Bool {
 }
 
 pub fn Arrangement.has_part(self, id: Int) -> Bool { @parts.any(part => part.id == id) }
+
+// `after` has both ends of every part that stays this much higher, and at least one part stays. The
+// claims use this definition, and the code doesn't.
+pub spec fn is_rewrite(before: Arrangement, after: Arrangement, semitones: Int) -> Bool {
+  semitones != 0
+    and (any was in before.parts {
+      any now in after.parts { now.id == was.id }
+    })
+    and every was in before.parts {
+      every now in after.parts {
+        if now.id == was.id {
+          now.range.low == was.range.low + semitones
+            and now.range.high == was.range.high + semitones
+        }
+      }
+    }
+}
+
+// By how many semitones a correction raises the song, or none if it isn't a rewrite.
+pub fn rewrite_distance(before: Arrangement, after: Arrangement) -> Int? {
+  claim every semitones: Int {
+    (result == semitones) == is_rewrite(before, after, semitones)
+  }
+
+  moves = before.parts.flat_map(was => {
+    after.parts.filter(now => now.id == was.id).map(now => distances(was.range, now.range))
+  })
+
+  (semitones, _) = try moves.first()
+  if semitones != 0 and moves.all(it => it == (semitones, semitones)) { semitones } else { none }
+}
+
+fn distances(from: Range, to: Range) -> (Int, Int) { (to.low - from.low, to.high - from.high) }

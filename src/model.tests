@@ -32,6 +32,19 @@ pub fn Model.tidy_casts(edit self) {
   }
 }
 
+// Saves a correction. If it's a rewrite, the chosen shift becomes the one that gives the same
+// notes.
+pub fn Song.correct(edit self, corrected: Arrangement) {
+  var moves = Set<Int>()
+  for now in corrected.parts {
+    was = @written.parts.first_where(it => it.id == now.id) else continue
+    moves.extend([now.range.low - was.range.low, now.range.high - was.range.high])
+  }
+
+  if moves.size == 1 and @chosen is some(shift) { @chosen = shift - moves.keys()[0] }
+  @written = corrected
+}
+
 pub fn Person.as_singer(self) -> Singer { Singer { id: @id, name: @name, range: @range } }
 
 // ## A song's key

@@ -14,6 +14,7 @@ import ./account { signed_in }
 import ./book
 import ./casting
 import ./choosing
+import ./group { move_parts }
 import ./main { play }
 import ./model { Model, Person, Song }
 import ./people { id_of, invited }
@@ -40,6 +41,7 @@ table Change    | weight: Int {
   remove_part   | 2
   correct_part  | 3
   reverse_parts | 1
+  rewrite       | 4
   place         | 18
   take_off      | 1
   follow_advice | 3
@@ -92,6 +94,7 @@ fn Season.make(edit self, change: Change) -> Bool {
     :add_song => @add_song()
     :delete_song => @delete_song()
     :add_part | :remove_part | :correct_part | :reverse_parts => @correct_song(change)
+    :rewrite => @rewrite_song()
     :place | :take_off => @place(is_taken_off: change is :take_off)
     :follow_advice => @follow_advice()
     :propose => @apply_proposal()
@@ -223,7 +226,29 @@ fn Season.correct_song(edit self, change: Change) -> Bool {
 
   corrected = Arrangement { ..song.written, parts }
   _ = editor.send(Server.songs.correct(song.id, Edit.of(song.written, corrected)))
-  song.written = corrected
+  song.correct(corrected)
+  true
+}
+
+// Moves all the parts together. It may also replace one, or move an end of one a little further.
+fn Season.rewrite_song(edit self) -> Bool {
+  at = @pick_song() else return false
+  var corrected = copy @model.songs[at].written
+  move_parts(edit corrected, @rng.below(5) - 2)
+  (i, fresh, editor) = (@rng.below(corrected.parts.size), @new_part(@rng.below(4)), @pick_editor())
+  Range { low, high } = corrected.parts[i].range
+  match @rng.below(6) {
+    0 if not corrected.has_part(fresh.id) => corrected.parts[i] = fresh
+    1 => corrected.parts[i].range = Range { low: low - 1, high }
+    2 => corrected.parts[i].range = Range { low, high: high + 1 }
+    else => {}
+  }
+
+  edit song = @model.songs[at]
+  _ = editor.send(Server.songs.correct(song.id, Edit.of(song.written, corrected)))
+  chosen = song.chosen
+  song.correct(corrected)
+  if song.chosen != chosen { @seen.add("moved by a rewrite") }
   true
 }
 
@@ -327,6 +352,7 @@ test "through a season of changes, the server agrees with trying every shift" {
     for change in Change.all { expect season.seen.has(change.name) }
     for status in Status.all { expect season.seen.has(status.name) }
     expect season.seen.has("chosen over the suggestion") and season.seen.has("set aside")
+    expect season.seen.has("moved by a rewrite")
   })
 }
 

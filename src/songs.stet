@@ -1,7 +1,7 @@
 // What arrangers do to the song book.
 import calls { Edit, Seen }
 import server/backend { Tx, User }
-import ../share/arrangement { Arrangement, Part }
+import ../share/arrangement { Arrangement, Part, is_rewrite }
 import ./access
 import ./casting
 import ./naming
@@ -33,6 +33,39 @@ export mutation correct(
   id: Text,
   change: Edit<Arrangement>,
 ) -> Arrangement {
+  spec was = (old db).songs.row(id)
+
+  // After a rewrite, each part that stays has the notes that the director chose for it.
+  claim every semitones: Int {
+    if succeeds
+        and was is some(before)
+        and before.key_choice.shift is some(chosen)
+        and is_rewrite(before.arrangement, result, semitones) {
+      db.songs.row(id) is some(after)
+        and after.key_choice.shift is some(shift)
+        and every old_part in before.arrangement.parts {
+          every part in after.arrangement.parts {
+            if part.id == old_part.id {
+              part.range.low + shift == old_part.range.low + chosen
+                and part.range.high + shift == old_part.range.high + chosen
+            }
+          }
+        }
+    }
+  }
+
+  // A screen from before a rewrite can't pass for a fresh one. Any other correction leaves the
+  // choice alone, and none makes one.
+  claim if succeeds and was is some(before) {
+    db.songs.row(id) is some(after)
+      and (after.key_choice.shift is none) == (before.key_choice.shift is none)
+      and if any semitones: Int { is_rewrite(before.arrangement, result, semitones) } {
+        after.key_choice.revision > before.key_choice.revision
+      } else {
+        after.key_choice == before.key_choice
+      }
+  }
+
   saved = access.song(db, user, id, :correct)
   corrected = change.over(saved.arrangement)
   check_part_names(corrected.parts)

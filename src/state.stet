@@ -4,7 +4,7 @@ import server/members
 import server/private_rows { Private }
 import server/saved_state
 import server/store
-import ../share/arrangement { Arrangement, PartId }
+import ../share/arrangement { Arrangement, PartId, rewrite_distance }
 import ../share/key_choice { KeyChoice }
 import ../share/pitch { Range }
 import ../share/roles { Role }
@@ -172,12 +172,26 @@ pub State is saved_state.Stored {
 
     choices_are_kept = songs.all_changes(before.songs, (_, old_song, new_song) => {
       song = new_song else return true
-      song.key_choice == (old_song?.key_choice else KeyChoice {})
+      was = old_song else return song.key_choice == KeyChoice {}
+      song.key_choice == was.key_choice
+        or (rewrite_distance(was.arrangement, song.arrangement) is not none
+          and (song.key_choice.shift is none) == (was.key_choice.shift is none))
     })
 
     kept_choices =
       tx.keeps_rule("only a director chooses or clears a key", is_director or choices_are_kept)
     proved require kept_choices
+
+    // This binds directors too.
+    notes_are_kept = songs.all_changes(before.songs, (_, old_song, new_song) => {
+      (some(was), some(now)) = (old_song, new_song) else return true
+      semitones = rewrite_distance(was.arrangement, now.arrangement) else return true
+      chosen = was.key_choice.shift else return true
+      now.key_choice.shift is some(shift) and semitones + shift == chosen
+    })
+
+    kept_notes = tx.keeps_rule("a rewrite never changes the chosen notes", notes_are_kept)
+    proved require kept_notes
 
     only_removed_parts = assignments.all_changes(before.assignments, (key, old_part, new_part) => {
       new_part is none and old_part is some(part_id) and not after.has_part(key.0, part_id)

@@ -1,6 +1,8 @@
 // These tests break each rule in `State.rules` on purpose. The mutations never do, so nothing else
 // would notice if a rule were weakened or removed.
-import ./group { alto, shenandoah, soprano }
+import ../share/examples { notes }
+import ../share/fit { Shift }
+import ./group { alto, move_parts, shenandoah, soprano }
 
 // Ann has a range, and sings alto in a song that Ari added. `ann` is her account's id, and
 // `resting` is that of someone who isn't singing this year.
@@ -100,6 +102,35 @@ test "only a director chooses or clears a key" (role: Role) {
   start.state.songs.put("song", chosen)
   expect start.allows("ari", rank, current => current.songs.put("song", song_by("ari")))
     == is_director
+}
+
+test "a rewrite never changes the chosen notes, and doesn't make or clear a choice" (role: Role) {
+  var start = Start()
+  var lowered = song_by("ari")
+  move_parts(edit lowered.arrangement, -2)
+  shifts: List<Shift?> = [none, -3, -1, 0]
+  for was in shifts {
+    start.state.songs.put("song", Song { ..song_by("ari"), key_choice: KeyChoice { shift: was } })
+    for now in shifts {
+      rewritten = Song { ..lowered, key_choice: KeyChoice { shift: now, revision: 1 } }
+      is_right = match (was, now) {
+        (some(-3), some(-1)) | (none, none) => role is not :singer
+        (none, _) => role is :director
+        else => false
+      }
+
+      expect start.allows("ari", role.rank(), current => current.songs.put("song", rewritten))
+        == is_right
+    }
+  }
+}
+
+test "an arranger can't move the chosen shift by a correction that isn't a rewrite" {
+  var start = Start()
+  start.state.songs.put("song", Song { ..song_by("ari"), key_choice: KeyChoice { shift: -3 } })
+  var corrected = Song { ..song_by("ari"), key_choice: KeyChoice { shift: -1 } }
+  corrected.arrangement.parts[0].range = notes("C4-F5")
+  expect not start.allows("ari", Role.arranger.rank(), it => it.songs.put("song", corrected))
 }
 
 fn song_by(id: Str) -> Song {
