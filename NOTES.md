@@ -48,13 +48,13 @@ Proposed casts
 
 Chosen keys
 
-17. Only a director chooses or clears a song's key, and doing so changes no cast, range or other song.
+17. Only a director chooses or clears a song's key, and doing so changes no cast, range or other song. Rewriting a song higher or lower never changes the notes that she chose for it.
 18. Everyone is told the same key for a song, on its own screen, in the song book and under My parts.
 19. Nobody is told to sing a song in a key that puts one of its singers out of range, even if it was chosen.
 
 ## Other rules that a user would notice
 - Notes run from C1 to C7, and C4 is middle C. A range includes both of its ends.
-- Shifts have no limit. One of over an octave is suggested if it's the smallest that works.
+- A shift can be as large as those six octaves. One of over an octave is suggested if it's the smallest that works.
 - There's no cap on songs or calls.
 - Nobody joins without a director's invitation.
 - Two names are the same if they differ only in case, in spaces at either end, in how many spaces come in a row, or in how an accented letter was typed. A tab or a no-break space counts as a space. This one rule serves for people and for a song's parts.
@@ -72,8 +72,10 @@ Chosen keys
 - A part "pulls both ways" if no shift suits its own singers. It's "caught in between" if it's too low for one part's keys and too high for another's.
 - The nearest miss is the shift that asks least of the singer who is worst off, and of two such, the one nearer the written key. It's never called a suggestion. A song with no key is drawn there, on its own screen and under My parts, and both say so.
 - A song has one chosen key at most. A director can choose any shift that suits everyone on a ready song, even the suggested one, and can clear the choice whatever state the song is in. It's the shift that is saved, so the key's name follows the written key. Choosing doesn't count as changing the arrangement.
+- A correction is a *rewrite* if at least one part stays, and it moves both ends of every part that stays by the same number of semitones, other than 0. Added and removed parts, names and the written key make no difference.
+- A rewrite moves the chosen shift by the opposite amount, in the same change, even if it's set aside. It's refused if that would take the shift past six octaves. That's the only way that an arranger affects the choice, and any other correction leaves the shift alone.
 - A song is sung at its chosen shift while that suits every assigned singer who has a range, and otherwise at the suggested one. The chart opens there, and the star stays on the suggestion. A chosen key makes no difference to a song's status, and is given "so far" while singers or ranges are missing, even if it has no singers at all.
-- Choosing or clearing is refused if the choice has changed since it was shown, even if it has changed back. If an open screen has followed such a change, the next press is refused once, since the director may not have noticed.
+- Choosing or clearing is refused if the choice has changed since it was shown, even if it has changed back. A rewrite counts as such a change, even if nothing is chosen, since the shift that she saw then means other notes. If an open screen has followed such a change, the next press is refused once, since the director may not have noticed.
 - Advice and proposals never change the choice. Each gives the key that the song would then be sung in, and says if that's the chosen one, or if the chosen one wouldn't fit. The choice makes no difference to which cast is proposed.
 - Advice is one move or one swap. It never empties a part, or moves a singer with no range, and the song then stands as it promised. If a change since it was shown would break that promise, nobody is moved. Only directors are offered it. What gets the song ready comes first, and then what leaves no part empty. Among equals, what drops nobody comes first, then what suits the chosen key, and then the smaller shift.
 - Before a cast is proposed, the director may keep any part that has singers. Nobody joins or leaves it, and its singers still limit the key. The other parts are open. A singer with no range stays as she is, and neither fills an open part nor counts below. The rest of this year's singers are free, and any of them may be left out.

@@ -4,6 +4,8 @@ An a cappella group's song book. Arrangers write down each part's lowest and hig
 
 On a ready song, a director can choose any shift that suits everyone, and the group is then told that key in place of the suggestion. If it stops suiting someone, it's set aside until it does again, and every screen says so.
 
+If an arranger rewrites a song higher or lower, its chosen shift moves the other way, so the group keeps the same notes. **Move all the parts in one correction,** each by the same amount. Any other correction leaves the shift alone, even if several add up to a rewrite, and a director then has to choose again.
+
     ADMIN_EMAIL=you@example.com ADMIN_PASSWORD=a-long-password stet run --watch
 
 Open http://127.0.0.1:8081, sign in with those as the director, and invite the group under People. Until mail is set up, each invitation's link is printed in the terminal. The server also starts with no settings, but nobody can sign in until it has a director.
@@ -42,13 +44,15 @@ The proofs take Stet's store at its word, and say nothing of a call that panics.
 - Nobody but a singer herself changes her range. That goes by who is signed in, so package.stet forbids the calls with which a director could set her password or her address.
 - Nobody is given a name that another account has. Telling when two names are the same (src/naming.stet) is only tested.
 - Only arrangers and directors change songs, and only a director or whoever added a song deletes it.
-- Only a director chooses or clears a song's key, though it goes with the song if that's deleted.
+- Only a director chooses or clears a song's key, though it goes with the song if that's deleted. An arranger can only move a chosen shift by rewriting the song.
+- A rewrite never changes the notes that were chosen, whoever makes it.
 - Only a director says who sings this year, or changes who sings a part, except that removing a part frees its singers.
 - Every assignment is always of one of this year's singers, to a part that exists. So nobody is left on a part that's removed, and a singer who leaves keeps no parts. Rows that another release saved are checked when the server starts.
 
 **Particular changes:**
 - Placing a singer is accepted exactly when a director asks, the singer is on this year's list, the song and the part exist, and she's where the director last saw her. It puts her on the part, and moves nobody else.
 - Clearing a song's key is accepted exactly when a director asks, and the choice is still the one that she saw. To choose one, the song also has to be ready, and the shift has to suit everyone. The choice is then as she asked, and nothing else in the book changes, whether a cast, a range, the arrangement or another song.
+- If the server accepts a rewrite, a choice of key from a screen that hasn't seen it is refused. Any other correction leaves the choice as it was. That a rewrite is only refused for its shift when that would pass six octaves is only tested.
 - If the server accepts advice, it makes each of its moves, and moves nobody else.
 - If the server accepts a proposal, a director sent it, and the song's parts, written key, chosen shift and cast were still those that she saw. The song then has exactly the proposed cast, and no other song's cast changes.
 - After advice or a proposal, the song has the status and shift that were shown. That's checked on every call, and the change is refused otherwise.
@@ -62,14 +66,14 @@ It's only tested that a range or a song is saved as it was entered. Apart from p
 ## What isn't proved
 - **Checked on every change:** no disabled or withdrawn account is on this year's list, and only a director sets someone else's name. A range that's upside down is refused as it comes in.
 - **Tested:** that a visitor sees nothing, who can see email addresses, that a song's parts have different names, the question that People asks, which notes sound, the order of lists, and the screens' words, marks, figures and bars. So are unsaved drafts, using it with no mouse, old screens, lost replies, restarts and crashes.
-  - src/season.tests makes random changes to songs, parts, people, casts and chosen keys. After each, it compares every song, and each singer's contents and parts, with a model that tries every shift.
+  - src/season.tests makes random changes to songs, parts, people, casts and chosen keys, and rewrites songs. After each, it compares every song, and each singer's contents and parts, with a model that tries every shift.
   - share/advice.tests compares the advice for drawn casts with a model that tries every move and swap.
   - share/proposal.tests compares the proposals for drawn songs of up to three parts and six singers with a model that tries every cast. For groups of 16, it tries every move and swap.
   - test/large_cast.py has the built page propose casts for 60 singers and 24 parts in Chromium, and fails if one takes two seconds. It then chooses a key for each.
   - src/directors.tests has drawn directors make drawn changes to the accounts, and compares every role with a model. package.stet keeps the calls that can remove a director in src/people.stet.
   - src/naming.tests types people's and parts' names in drawn ways, and src/old_book.tests opens a book that has repeats, and was saved before keys could be chosen.
   - src/sound.tests compares what each control sounds with the words on the screen, in drawn keys and shifts. test/sound.py measures the pitch of four notes that the built page plays in Chromium.
-  - src/races.tests has ten pairs of changes that arrive at once, and reads the lists of people during a change. `--thorough` runs each test in about 200 orders.
+  - src/races.tests has eleven pairs of changes that arrive at once, and reads the lists of people during a change. `--thorough` runs each test in about 200 orders.
 - **Neither:** how loud or pleasant the notes are, and sound in any browser but Chromium.
 
 ## Reading the code

@@ -8,7 +8,7 @@ import ../share/roles { Role }
 import ./account { signed_in }
 import ./book
 import ./casting
-import ./group { Group, alto, bass, new_singer, shenandoah, soprano }
+import ./group { Group, alto, bass, move_parts, new_singer, shenandoah, soprano }
 import ./main { play }
 import ./people { id_of, invited }
 import ./roster
@@ -149,6 +149,27 @@ test "of two directors who choose a key at once, one is told that it has changed
     (winner, loser) = if first.status() == 200 { (first, second) } else { (second, first) }
     expect winner.status() == 200 and loser.contains("has just been changed")
     expect choir.song().key_choice.shift == if first.status() == 200 { -3 } else { -2 }
+  })
+}
+
+test "a key that's chosen just as the song is rewritten keeps its notes, or is refused" (
+  _order: u32,
+) {
+  play(() => {
+    choir = Group()
+    choir.bob.set_range("C2-E4")  // so that down 2 suits everyone afterwards too
+    var lowered = shenandoah()
+    move_parts(edit lowered, -2)
+    down_two = choir.choosing(-2)
+    rewriting = Server.songs.correct(choir.song_id, Edit.of(shenandoah(), lowered))
+    (chosen, rewritten) =
+      at_once(() => choir.director.post_call(down_two), () => choir.arranger.post_call(rewriting))
+    expect rewritten.status() == 200
+    if chosen.status() == 200 {
+      expect choir.song().key_choice.shift == 0
+    } else {
+      expect chosen.contains("has just been changed") and choir.song().key_choice.shift is none
+    }
   })
 }
 

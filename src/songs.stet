@@ -1,7 +1,9 @@
 // What arrangers do to the song book.
 import calls { Edit, Seen }
 import server/backend { Tx, User }
-import ../share/arrangement { Arrangement, Part, is_rewrite }
+import ../share/arrangement { Arrangement, Part, is_rewrite, rewrite_distance }
+import ../share/fit { Shift }
+import ../share/key_choice { KeyChoice }
 import ./access
 import ./casting
 import ./naming
@@ -59,7 +61,7 @@ export mutation correct(
   claim if succeeds and was is some(before) {
     db.songs.row(id) is some(after)
       and (after.key_choice.shift is none) == (before.key_choice.shift is none)
-      and if any semitones: Int { is_rewrite(before.arrangement, result, semitones) } {
+      and if rewrite_distance(before.arrangement, result) is not none {
         after.key_choice.revision > before.key_choice.revision
       } else {
         after.key_choice == before.key_choice
@@ -75,10 +77,26 @@ export mutation correct(
     arrangement: corrected,
     changed_by: user.id,
     changed_at: tx.now,
+    key_choice: match rewrite_distance(saved.arrangement, corrected) {
+      some(semitones) => after_rewrite(saved.key_choice, semitones)
+      none => saved.key_choice
+    },
   })
 
   casting.release_removed_parts(edit db, id)
   corrected
+}
+
+const too_far = "That would leave the chosen key more than six octaves from the written notes. "
+  + "A director has to clear it first."
+
+// Gives the choice that stands for the same notes once they're written `semitones` higher. It's a
+// new revision even if nothing is chosen, since a shift on an older screen now means other notes.
+fn after_rewrite(choice: KeyChoice, semitones: Int) -> KeyChoice {
+  revision = choice.revision + 1
+  chosen = choice.shift else return KeyChoice { revision }
+  shift = Shift.of(chosen - semitones) else fail calls.invalid(too_far)
+  KeyChoice { shift, revision }
 }
 
 export mutation delete(user: User, edit db: State, id: Text, seen: Seen<Arrangement>) {
