@@ -7,6 +7,7 @@ import ../share/arrangement { Arrangement, Part }
 import ../share/examples { notes }
 import ./account { UserName, mailed_code, signed_in }
 import ./group { new_arranger }
+import ./inviting { already_invited }
 import ./main { play }
 import ./people { accept, id_of, invited, send_invitation }
 import ./songs
@@ -143,7 +144,9 @@ fn is_accepted<T: Owned>(client: TestClient, call: ExportCall<T>, message: Str) 
   true
 }
 
-test "a person's name is refused just when another account has it, however it's typed" (seed: u32) {
+test "a name is refused just when it's another account's or not the invited one's, however it's typed" (
+  seed: u32,
+) {
   set_time_limit(5m)
   play(() => {
     director = signed_in("director")
@@ -154,18 +157,20 @@ test "a person's name is refused just when another account has it, however it's 
     for _ in 0..40 {
       (who, (name, typed)) = (rng.below(5), draw_name(edit rng))
       is_free = held.all((other, its_name) => other == who or its_name != name)
+      is_someone_else = who >= singers.size and held.get(who) is some(hers) and hers != name
       before = director.send(Server.people.list())
+      waiting = before.first_where(it => it.email == "p{who}@example.com")?.name else ""
       is_saved = if singers.get(who) is some((client, _)) {
         is_accepted(client, renaming(client, typed), name_is_taken)
       } else {
         is_accepted(
           director,
           Server.people.invite(typed, "p{who}@example.com", :singer),
-          name_is_taken,
+          if is_free { already_invited(waiting) } else { name_is_taken },
         )
       }
 
-      expect is_saved == is_free
+      expect is_saved == (is_free and not is_someone_else)
       if not is_saved {
         expect director.send(Server.people.list()) == before
         continue

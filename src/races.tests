@@ -278,7 +278,7 @@ fn prepare(director: TestClient, change: PersonChange) -> ExportCall<()> {
   if change is :come_back { director.send(Server.roster.set_singing(id, false)) }
   match change {
     :invite => Server.people.invite("viv", "viv@example.com", :singer)
-    :invite_again => Server.people.invite("Oona", "una@example.com", :arranger)
+    :invite_again => Server.people.invite("UNA", "una@example.com", :arranger)
     :withdraw => Server.people.withdraw(id)
     :disable | :enable => Server.people.set_disabled(id, change is :disable)
     :rest | :come_back => Server.roster.set_singing(id, change is :come_back)

@@ -141,6 +141,16 @@ pub State is saved_state.Stored {
     only_own_name = names.all_changes(before.names, (member_id, _, _) => member_id == tx.user_id)
     tx.guard_rule("only a director can set someone else's name", only_own_name or is_director)
 
+    // Parts and a place on this year's list go with the account, so it has to stay the same
+    // person's.
+    is_same_person = names.all_changes(before.names, (member_id, old_name, new_name) => {
+      (some(was), some(now)) = (old_name, new_name) else return true
+      member_id == tx.user_id or naming.key(now) == naming.key(was)
+    })
+
+    kept_people = tx.keeps_rule("only its owner gives an account a different name", is_same_person)
+    proved require kept_people
+
     // This isn't an invariant, since an earlier release may have saved repeats.
     are_free = names.all_changes(before.names, (member_id, _, new_name) => {
       name = new_name else return true

@@ -44,6 +44,15 @@ test "only a director can set someone else's name" {
   expect start.allows("bo", Role.director.rank(), current => current.names.put(start.ann, "Ann"))
 }
 
+test "only its owner gives an account a different name, though a director may respell it" {
+  var start = Start()
+  start.state.names.insert(start.ann, "Ann Lee")
+  rank = Role.director.rank()
+  expect not start.allows("dee", rank, current => current.names.put(start.ann, "Ben"))
+  expect start.allows("dee", rank, current => current.names.put(start.ann, "ANN  LEE"))
+  expect start.allows(start.ann, current => current.names.put(start.ann, "Annie"))
+}
+
 test "nobody is given a name that another account has, though old repeats may stay" {
   var start = Start()
   for id in ["sam1", "sam2"] { start.state.names.insert(id, "Sam Lee") }
