@@ -35,7 +35,7 @@ Secrets
 Accounts
 
 12. Once a director is removed, no invitation that was waiting lets anyone in as a director, unless a director gives that role again afterwards.
-13. No change gives someone a name that another account has, even one that's invited, resting or disabled.
+13. No change gives someone a name that another account has, even one that's invited, resting or disabled. Nobody else gives an account a different name, so an invitation never gives one person another's place or parts.
 
 Sound
 
@@ -62,7 +62,8 @@ Chosen keys
 - A director who is added by the server's settings gets the first free name of "Director", "Director 2" and so on.
 - Repeats that an earlier release saved still open and work. They're refused when that name or that song is next saved, even if it's saved unchanged.
 - Whoever is invited counts as one of this year's singers, and can be cast before she accepts. The first director doesn't, until she adds herself under Singers.
-- Inviting someone again replaces her link, name and role, and puts her back on this year's list.
+- Inviting someone again under the same name replaces her link, her name's spelling and her role, and puts her back on this year's list. She keeps her parts.
+- Until an invitation is accepted or withdrawn, even once it has expired, inviting at its address under a different name is refused at the email field, and nothing is saved or mailed. If that name is another account's, it's refused at the name field instead.
 - When a director who can sign in is disabled or given a lower role, every director's invitation that isn't yet accepted becomes a singer's, in the same change, whoever sent it and whenever. Those people keep their links, their parts and their place on this year's list. Enabling her again doesn't undo it.
 - Starting the server changes no roles, even if a director was removed before rule 12 came in.
 - People asks before disabling or demoting such a director. It gives the names and addresses of the invitations that will become a singer's, and of the directors who will still be able to sign in. If she is still such a director when the answer arrives, but the directors have changed, nothing is done, and the page says so.

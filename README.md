@@ -42,7 +42,7 @@ The proofs take Stet's store at its word, and say nothing of a call that panics.
 
 **Every change that the server can make** (src/state.stet):
 - Nobody but a singer herself changes her range. That goes by who is signed in, so package.stet forbids the calls with which a director could set her password or her address.
-- Nobody is given a name that another account has. Telling when two names are the same (src/naming.stet) is only tested.
+- Nobody is given a name that another account has, and nobody but its owner changes an account's name to a different one. So inviting someone can't put her in another's place. Telling when two names are the same (src/naming.stet) is only tested.
 - Only arrangers and directors change songs, and only a director or whoever added a song deletes it.
 - Only a director chooses or clears a song's key, though it goes with the song if that's deleted. An arranger can only move a chosen shift by rewriting the song.
 - A rewrite never changes the notes that were chosen, whoever makes it.
@@ -73,7 +73,7 @@ It's only tested that a range or a song is saved as it was entered. Apart from p
   - src/directors.tests has drawn directors make drawn changes to the accounts, and compares every role with a model. package.stet keeps the calls that can remove a director in src/people.stet.
   - src/naming.tests types people's and parts' names in drawn ways, and src/old_book.tests opens a book that has repeats, and was saved before keys could be chosen.
   - src/sound.tests compares what each control sounds with the words on the screen, in drawn keys and shifts. test/sound.py measures the pitch of four notes that the built page plays in Chromium.
-  - src/races.tests has eleven pairs of changes that arrive at once, and reads the lists of people during a change. `--thorough` runs each test in about 200 orders.
+  - src/races.tests has twelve pairs of changes that arrive at once, and reads the lists of people during a change. `--thorough` runs each test in about 200 orders.
 - **Neither:** how loud or pleasant the notes are, and sound in any browser but Chromium.
 
 ## Reading the code

@@ -11,6 +11,7 @@ import server/password_reset
 import ./account
 import ./account { UserName }
 import ./account_mail
+import ./naming
 import ../share/roles
 import ../share/roles { Role }
 import ./roster
@@ -84,7 +85,17 @@ Invitation is backend.Change {
   fn save(self, staff: Staff, edit db: State, edit tx: Tx) {
     member = password_reset.invite(edit tx, @email, members.as_staff(staff), database)
     members.set_role(edit tx, member.id, @role.rank(), members.as_staff(staff), database)
+    waiting = db.names.get(member.id)
     account.save_name(edit db, member.id, @name)
+
+    // This comes second, so that another account's name is refused as that.
+    if waiting is some(her_name) and naming.key(her_name) != naming.key(@name) {
+      fail calls.invalid(
+        "{her_name} is already invited at this address. Use another, or withdraw that invitation.",
+        field: "email",
+      )
+    }
+
     db.roster.put(member.id, ())
   }
 }

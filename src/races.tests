@@ -235,6 +235,21 @@ test "of two people who take one name at once, one is refused" (is_invited: Bool
   })
 }
 
+test "of two people who are invited at one address at once, one is refused" (_order: u32) {
+  play(() => {
+    (director, (dee, _)) = (signed_in("director"), invited("dee", :director))
+    (amy, ben) = at_once(
+      () => director.post_call(Server.people.invite("Amy", "family@example.com", :singer)),
+      () => dee.post_call(Server.people.invite("Ben", "family@example.com", :singer)),
+    )
+    (winner, loser) = if amy.status() == 200 { (amy, ben) } else { (ben, amy) }
+    name = if amy.status() == 200 { "Amy" } else { "Ben" }
+    expect winner.status() == 200 and loser.contains("{name} is already invited")
+    expect director.send(Server.people.list()).filter(it => it.is_invited).map(it => it.name)
+      == [name]
+  })
+}
+
 test "a singer who is taken off the list just as it's read is shown once" (_order: u32) {
   play(() => {
     (director, tom) = (signed_in("director"), new_singer("tom", "?"))
