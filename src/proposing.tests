@@ -170,6 +170,33 @@ test "a proposal follows her choices, and forgets them when it's closed" {
   })
 }
 
+test "a singer stays left out through a time when that doesn't apply" {
+  set_time_limit(120s)
+  play(() => {
+    (choir, tia) = (without_arranger(Group()), new_singer("tia", "C4-A5"))
+    (_, (dee, _)) = (new_singer("viv", "F3-D5"), invited("dee", :director))
+    choir.place(tia, none, soprano)
+    (tab, is_kept) = (open_proposal(choir), each(true, false))
+    leave_out(tab, "tia")
+    for is_free in [false, true] {
+      if is_kept {
+        tab.click("Keep Soprano")
+      } else {
+        dee.send(Server.roster.set_singing(tia.id, is_free))
+        wait(15s)
+      }
+
+      if not is_free { leave_out(tab, "viv") }
+    }
+
+    expect parts(tab) == "Soprano | sue | Alto | ali | Bass | bob"
+    expect absent(tab).map(it => it.replace(" loses Soprano", ""))
+      == ["dee (no range yet)", "tia (left out)", "viv (left out)"]
+    for label in ["Close", "Propose a cast"] { tab.click(label) }
+    expect absent(tab) == ["dee (no range yet)"]
+  })
+}
+
 test "a proposal marks whoever would lose a part" {
   play(() => {
     (choir, _) = (without_arranger(Group()), new_singer("tia", "C4-A5"))
