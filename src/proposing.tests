@@ -1,10 +1,15 @@
 // "Propose a cast" on a song's screen. share/proposal.tests has more on which cast is the best.
 import calls { Edit }
+import random
 import test_tabs { BrowserTab, css, role }
 import server/scenarios { becomes_true, kill, start, wait }
 import ../share/arrangement { Arrangement, Part }
 import ../share/examples { notes }
-import ./group { Group, alto, new_singer, shenandoah, soprano }
+import ../share/fit
+import ../share/lineup { Lineup }
+import ../share/proposal { Choices, Outcome }
+import ./book
+import ./group { Group, Member, alto, new_singer, shenandoah, soprano }
 import ./main { play }
 import ./people { id_of, invited }
 import ./roster
@@ -387,5 +392,104 @@ test "a director whose reply is lost isn't told that nobody was moved" {
     tab.click("Apply this cast")
     wait(10s)
     expect tab.count(css("dialog")) == 0 and tab.is_visible("Sing it in C major, down 2 semitones")
+  })
+}
+
+// ## Any run of her choices and other people's changes
+
+// An open proposal, and the choices that she has made in it and not taken back.
+type Sitting {
+  rng: random.Rng,
+  choir: Group,
+  singers: List<Member>,
+  tab: BrowserTab,
+  choices: Choices = Choices {},
+}
+
+fn Sitting.new(seed: Int) -> Sitting {
+  choir = without_arranger(Group())
+  (tia, viv) = (new_singer("tia", "C4-A5"), new_singer("viv", "F3-D5"))
+  singers: List<Member> = [choir.sue, choir.ali, choir.bob, tia, viv]
+  Sitting { rng: random.new(seed), tab: open_proposal(choir), choir, singers }
+}
+
+fn Sitting.outcome(self, song: book.Song) -> Outcome {
+  before = Lineup.of(song.arrangement, song.key_choice.shift, song.sections)
+  proposal.for_song(before, song.available, @choices)
+}
+
+fn Sitting.free_singers(self, song: book.Song) -> List<fit.Singer> {
+  song.available.filter(singer => {
+    not song.sections.any(it => @choices.kept.has(it.id) and it.has_singer(singer.id))
+  })
+}
+
+// Each of these makes a choice, or takes it back, if the dialog offers it.
+fn Sitting.choose_singer(edit self, song: book.Song) {
+  free = @free_singers(song)
+  if free.is_empty() { return }
+  singer = free[@rng.below(free.size)]
+  if @choices.left_out.add(singer.id) { return leave_out(@tab, singer.name) }
+  @choices.left_out.swap_remove(singer.id)
+  @tab.click("Remove: {singer.name}")
+}
+
+fn Sitting.choose_part(edit self, song: book.Song) {
+  section = song.sections[@rng.below(song.sections.size)]
+  if section.singers.is_empty() { return }
+  if not @choices.kept.add(section.id) { @choices.kept.swap_remove(section.id) }
+  @tab.click("Keep {section.name}")
+}
+
+fn Sitting.change_elsewhere(edit self, song: book.Song) {
+  singer = @singers[@rng.below(@singers.size)]
+  if not song.available.any(it => it.id == singer.id) {
+    @choir.director.send(Server.roster.set_singing(singer.id, true))
+  } else {
+    from = song.sections.first_where(it => it.has_singer(singer.id))?.id
+    match @rng.below(4) {
+      0 => @choir.director.send(Server.roster.set_singing(singer.id, false))
+      1 => @choir.place(singer, from, song.sections.get(@rng.below(4))?.id)
+      else => singer.set_range(["E2-A5", "E2-E4", "A2-F5", "G3-A5"][@rng.below(4)])
+    }
+  }
+
+  wait(15s)
+}
+
+fn Sitting.check_screen(self, song: book.Song) {
+  left_out = @free_singers(song).filter(it => @choices.left_out.has(it.id))
+  expect @tab.texts(css(".left-out .chip")) == left_out.map(it => "{it.name} ×").sorted()
+  for section in song.sections {
+    if section.singers.is_empty() { continue }
+    expect @tab.is_checked("Keep {section.name}") == @choices.kept.has(section.id)
+  }
+
+  :found(idea) = @outcome(song) else {
+    expect headline(@tab).starts_with("No cast works")
+    return
+  }
+
+  for section in song.sections {
+    shown = @tab.texts(css("[aria-label='Proposed for {section.name}'] li"))
+    names = song.available.filter(it => idea.cast.get(it.id) == section.id).map(it => it.name)
+    expect shown.map(it => Text(it.cut(' ').0)) == names.sorted()
+  }
+}
+
+test "a proposal respects each choice that she hasn't taken back, whatever else happens" {
+  set_time_limit(5m)
+  play(() => {
+    var sitting = Sitting(each(0..6))
+    for _ in 0..60 {
+      song = sitting.choir.song()
+      match sitting.rng.below(4) {
+        0 => sitting.choose_singer(song)
+        1 => sitting.choose_part(song)
+        else => sitting.change_elsewhere(song)
+      }
+
+      sitting.check_screen(sitting.choir.song())
+    }
   })
 }
