@@ -43,7 +43,7 @@ Sound
 
 Proposed casts
 
-15. A proposal puts nobody out of her range, and respects the director's choices. Once applied, it leaves the song exactly as shown, and no other song is touched.
+15. A proposal puts nobody out of her range, and respects every choice that the director hasn't taken back. Once applied, it leaves the song exactly as shown, and no other song is touched.
 16. No working cast that respects her choices lets more people sing, and she's told that there's none only when there's none.
 
 Chosen keys
@@ -80,7 +80,7 @@ Chosen keys
 - Advice and proposals never change the choice. Each gives the key that the song would then be sung in, and says if that's the chosen one, or if the chosen one wouldn't fit. The choice makes no difference to which cast is proposed.
 - Advice is one move or one swap. It never empties a part, or moves a singer with no range, and the song then stands as it promised. If a change since it was shown would break that promise, nobody is moved. Only directors are offered it. What gets the song ready comes first, and then what leaves no part empty. Among equals, what drops nobody comes first, then what suits the chosen key, and then the smaller shift.
 - Before a cast is proposed, the director may keep any part that has singers. Nobody joins or leaves it, and its singers still limit the key. The other parts are open. A singer with no range stays as she is, and neither fills an open part nor counts below. The rest of this year's singers are free, and any of them may be left out.
-- Those choices aren't saved, and go when the proposal is closed. One is ignored while it doesn't apply: keeping a part that has no singers, or leaving out someone who isn't free, as when she's on a kept part.
+- Those choices aren't saved. Each lasts until she takes it back or closes the proposal. It's only ignored while it doesn't apply: keeping a part that has no singers, or leaving out someone who isn't free, as when she's on a kept part or off this year's list.
 - A cast works if every open part has a singer, and one shift keeps everyone in range. Of those, the proposal has the most singers, then the most who stay on their parts, then the least sum of the squares of the open parts' sizes, then the shift nearest the written key, the downward one first, and then the least sum of distances between the middles of voices and of their shifted parts. The same book and choices always give the same one.
 - A proposal gives the song's key, shift and status, now and as they would be, each part's singers, and why each other singer wouldn't sing. Its first line counts its singers, and any who would lose a part. Moving to another isn't losing one. If the present cast is the best, it says below that line that there's nothing to apply. If no cast works, it says that the kept parts have no key, or else how many open parts can be filled at best. It comes within two seconds for 60 singers and 24 parts.
 - Applying a proposal is refused if the song's parts, written key, chosen key or cast have changed since it was shown, if someone in it has left this year's list, or if the song wouldn't have the status and shift shown. Any other change, such as to a range, a singer's name or the title, doesn't stop it. After a refusal the page says so, and proposes afresh.

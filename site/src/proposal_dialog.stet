@@ -116,6 +116,12 @@ view LeftOutSingers(free: [Singer], left_out: Set<Text>, on.change: Set<Text>) {
   var search = ""
   live options = free.map(singer => Option { value: singer.id, label: singer.name })
 
+  // The field only lists the free singers, so it has nothing to say about the rest.
+  fn set_left_out(picked: [Option]) {
+    unlisted = left_out.keys().filter(id => not free.any(singer => singer.id == id))
+    on.change(Set.of(unlisted + picked.map(it => it.value)))
+  }
+
   <div class="left-out">
     <label for="left-out">"Singers to leave out"</label>
     <MultiSelect
@@ -124,7 +130,7 @@ view LeftOutSingers(free: [Singer], left_out: Set<Text>, on.change: Set<Text>) {
       chosen={@options.filter(it => left_out.has(it.value))}
       options={@options.filter(it => text_search.contains(it.label, @search))}
       on.search={@search = value}
-      on.change={on.change(Set.of(value.map(it => it.value)))}
+      on.change={set_left_out(value)}
     />
   </div>
 }
