@@ -39,7 +39,9 @@ fn standings(tab: BrowserTab) -> Text { tab.texts(css(".standings :is(dt, dd)"))
 fn parts(tab: BrowserTab) -> Text { tab.texts(css(".parts :is(h3, li)")).join(" | ") }
 fn absent(tab: BrowserTab) -> List<Text> { tab.texts(css(".absent li")) }
 
-fn is_refused(tab: BrowserTab) -> Bool { tab.has_text(css("dialog"), "Nobody was moved") }
+fn is_refused(tab: BrowserTab) -> Bool {
+  tab.count(css("dialog"), showing: "Nobody was moved") == 1
+}
 
 const present_is_best = "The present cast is the best, so there's nothing to apply."
 
@@ -382,6 +384,116 @@ test "a press is stopped once if someone else's change has altered the proposal 
     expect is_refused(tab) and choir.cast()[0] == "Soprano: "
     tab.click("Apply this cast")
     expect tab.is_visible("Sing it in B major, down 3 semitones")
+  })
+}
+
+const first_cast: List<Text> = ["Soprano: sue", "Alto: ali", "Bass: bob"]
+
+test "a press is stopped once if the proposal has changed by way of no cast working" {
+  set_time_limit(120s)
+  play(() => {
+    (choir, _) = (without_arranger(Group()), new_singer("tia", "C4-A5"))
+    if each(false, true) { choir.bob.set_range("E2-E3") }
+    tab = open_proposal(choir)
+    choir.bob.set_range("E2-E3")
+    expect becomes_true(15s, () => headline(tab).starts_with("No cast works"))
+    choir.bob.set_range("A2-E4")
+    expect becomes_true(15s, () => standings(tab).ends_with("in E major, up 2 semitones"))
+    tab.click("Apply this cast")
+    expect is_refused(tab) and choir.cast() == first_cast
+    tab.click("Apply this cast")
+    expect choir.cast() == ["Soprano: tia", "Alto: ali sue", "Bass: bob"]
+  })
+}
+
+test "a change by way of nothing to apply stops a press too, unless she has chosen since" {
+  set_time_limit(120s)
+  play(() => {
+    (choir, tia) = (without_arranger(Group()), new_singer("tia", "C4-A5"))
+    (tab, (dee, _)) = (open_proposal(choir), invited("dee", :director))
+    dee.send(choir.placing(tia, none, soprano))
+    expect becomes_true(15s, () => tab.is_visible(present_is_best))
+    dee.send(choir.placing(choir.sue, soprano, none))
+    expect becomes_true(
+      15s,
+      () => standings(tab).ends_with("Proposed | Ready | in D major, as written"),
+    )
+    if each(false, true) {
+      leave_out(tab, "sue")
+      tab.click("Remove: sue")
+    } else {
+      tab.click("Apply this cast")
+      expect is_refused(tab) and choir.cast() == ["Soprano: tia", "Alto: ali", "Bass: bob"]
+    }
+
+    tab.click("Apply this cast")
+    expect choir.cast() == ["Soprano: tia", "Alto: ali sue", "Bass: bob"]
+  })
+}
+
+test "a press is stopped once if no cast worked when she was last refused" {
+  play(() => {
+    choir = Group.uncast()
+    tab = open_proposal(choir)
+    apply_behind(tab, () => choir.sue.set_range("G3-C5"))
+    expect is_refused(tab) and headline(tab).starts_with("No cast works")
+    choir.sue.set_range("G3-F5")
+    expect becomes_true(15s, () => tab.is_visible("Apply this cast"))
+    tab.click("Apply this cast")
+    expect is_refused(tab) and choir.cast()[0] == "Soprano: "
+    tab.click("Apply this cast")
+    expect choir.cast() == first_cast
+  })
+}
+
+test "a press is stopped once if the change came with the answer to something else that she did" {
+  play(() => {
+    (choir, _) = (without_arranger(Group()), new_singer("tia", "C4-A5"))
+    tab = choir.director.open_tab(choir.song_address())
+    tab.set_network(:late_request(3s))
+    tab.click("Take ali off Alto")
+    tab.click("Propose a cast")
+    choir.bob.set_range("A2-E4")
+    expect becomes_true(15s, () => standings(tab).ends_with("in E major, up 2 semitones"))
+    tab.click("Apply this cast")
+    expect is_refused(tab) and choir.cast()[0] == "Soprano: sue"
+  })
+}
+
+test "a double click or a quick second Enter is one press, on a proposal that has changed" {
+  set_time_limit(120s)
+  play(() => {
+    choir = Group.uncast()
+    tab = open_proposal(choir)
+    for range in [each("G3-F5", "G3-C5"), "G3-E5"] {
+      choir.sue.set_range(range)
+      wait(15s)
+    }
+
+    if each(true, false) {
+      tab.double_click("Apply this cast")
+    } else {
+      for _ in 0..2 { tab.press_in("Apply this cast", "enter") }
+    }
+
+    wait(2s)
+    expect is_refused(tab) and choir.cast()[0] == "Soprano: "
+    tab.press("enter")
+    expect choir.cast() == first_cast
+  })
+}
+
+test "a proposal that changes back stops a press just if another cast was offered in between" {
+  play(() => {
+    (choir, is_other_cast) = (Group.uncast(), each(true, false))
+    tab = open_proposal(choir)
+    for range in [if is_other_cast { "G3-E5" } else { "G3-C5" }, "G3-F5"] {
+      choir.sue.set_range(range)
+      wait(15s)
+    }
+
+    tab.click("Apply this cast")
+    expect is_refused(tab) == is_other_cast and (choir.cast() == first_cast) != is_other_cast
   })
 }
 
