@@ -509,13 +509,15 @@ test "a director whose reply is lost isn't told that nobody was moved" {
 
 // ## Any run of her choices and other people's changes
 
-// An open proposal, and the choices that she has made in it and not taken back.
+// An open proposal, and the choices that she has made in it and not taken back. `shown` is all that
+// it has shown since she opened it, last changed her choices or was last refused.
 type Sitting {
   rng: random.Rng,
   choir: Group,
   singers: List<Member>,
   tab: BrowserTab,
   choices: Choices = Choices {},
+  shown: List<Outcome> = [],
 }
 
 fn Sitting.new(seed: Int) -> Sitting {
@@ -541,6 +543,7 @@ fn Sitting.choose_singer(edit self, song: book.Song) {
   free = @free_singers(song)
   if free.is_empty() { return }
   singer = free[@rng.below(free.size)]
+  @shown.clear()
   if @choices.left_out.add(singer.id) { return leave_out(@tab, singer.name) }
   @choices.left_out.swap_remove(singer.id)
   @tab.click("Remove: {singer.name}")
@@ -549,6 +552,7 @@ fn Sitting.choose_singer(edit self, song: book.Song) {
 fn Sitting.choose_part(edit self, song: book.Song) {
   section = song.sections[@rng.below(song.sections.size)]
   if section.singers.is_empty() { return }
+  @shown.clear()
   if not @choices.kept.add(section.id) { @choices.kept.swap_remove(section.id) }
   @tab.click("Keep {section.name}")
 }
@@ -567,6 +571,26 @@ fn Sitting.change_elsewhere(edit self, song: book.Song) {
   }
 
   wait(15s)
+}
+
+fn offers_a_cast(outcome: Outcome) -> Bool {
+  outcome is :found(idea) and not idea.changes_nothing()
+}
+
+fn Sitting.press_apply(edit self, song: book.Song) {
+  now = @outcome(song)
+  expect @tab.is_visible("Apply this cast") == offers_a_cast(now)
+  :found(idea) = now else return
+  if idea.changes_nothing() { return }
+  has_changed = @shown[0] != now or @shown.any(it => offers_a_cast(it) and it != now)
+  @shown.clear()
+  @tab.click("Apply this cast")
+  expect is_refused(@tab) == has_changed
+  saved = Lineup.of(song.arrangement, none, @choir.song().sections).cast
+  expect saved == if has_changed { idea.before.cast } else { idea.cast }
+  if has_changed { return }
+  @choices = Choices {}
+  @tab.click("Propose a cast")
 }
 
 fn Sitting.check_screen(self, song: book.Song) {
@@ -589,19 +613,38 @@ fn Sitting.check_screen(self, song: book.Song) {
   }
 }
 
+type Act = choose_singer | choose_part | change_elsewhere | press_apply
+
+// Each step is drawn from `acts`.
+fn Sitting.play_steps(edit self, acts: [Act]) {
+  for _ in 0..60 {
+    song = @choir.song()
+    @shown.push(@outcome(song))
+    match acts[@rng.below(acts.size)] {
+      :choose_singer => @choose_singer(song)
+      :choose_part => @choose_part(song)
+      :change_elsewhere => @change_elsewhere(song)
+      :press_apply => @press_apply(song)
+    }
+
+    @check_screen(@choir.song())
+  }
+}
+
 test "a proposal respects each choice that she hasn't taken back, whatever else happens" {
   set_time_limit(5m)
   play(() => {
     var sitting = Sitting(each(0..6))
-    for _ in 0..60 {
-      song = sitting.choir.song()
-      match sitting.rng.below(4) {
-        0 => sitting.choose_singer(song)
-        1 => sitting.choose_part(song)
-        else => sitting.change_elsewhere(song)
-      }
+    sitting.play_steps([:choose_singer, :choose_part, :change_elsewhere, :change_elsewhere])
+  })
+}
 
-      sitting.check_screen(sitting.choir.song())
-    }
+test "a press is refused just when the proposal has changed under her, however that came about" {
+  set_time_limit(5m)
+  play(() => {
+    var sitting = Sitting(each(0..8))
+    sitting.play_steps(
+      Act.all + List.filled(2, Act.press_apply) + List.filled(4, Act.change_elsewhere)
+    )
   })
 }
