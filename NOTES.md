@@ -43,7 +43,7 @@ Sound
 
 Proposed casts
 
-15. A proposal puts nobody out of her range, and respects every choice that the director hasn't taken back. Once applied, it leaves the song exactly as shown, and no other song is touched.
+15. A proposal puts nobody out of her range, and respects every choice that the director hasn't taken back. Once applied, it leaves the song exactly as shown, and no other song is touched. One that has changed under her is never applied at the first press.
 16. No working cast that respects her choices lets more people sing, and she's told that there's none only when there's none.
 
 Chosen keys
@@ -84,7 +84,7 @@ Chosen keys
 - A cast works if every open part has a singer, and one shift keeps everyone in range. Of those, the proposal has the most singers, then the most who stay on their parts, then the least sum of the squares of the open parts' sizes, then the shift nearest the written key, the downward one first, and then the least sum of distances between the middles of voices and of their shifted parts. The same book and choices always give the same one.
 - A proposal gives the song's key, shift and status, now and as they would be, each part's singers, and why each other singer wouldn't sing. Its first line counts its singers, and any who would lose a part. Moving to another isn't losing one. If the present cast is the best, it says below that line that there's nothing to apply. If no cast works, it says that the kept parts have no key, or else how many open parts can be filled at best. It comes within two seconds for 60 singers and 24 parts.
 - Applying a proposal is refused if the song's parts, written key, chosen key or cast have changed since it was shown, if someone in it has left this year's list, or if the song wouldn't have the status and shift shown. Any other change, such as to a range, a singer's name or the title, doesn't stop it. After a refusal the page says so, and proposes afresh.
-- An open proposal follows other people's changes. If one has altered it, the next press of Apply is refused in the same way, since the director may not have noticed.
+- An open proposal follows other people's changes. If it isn't the one that was shown when the director opened it, last changed her choices or was last refused, her next press of Apply is refused once, in the same way, whatever it showed in between. So it is if it offered another cast in between and then changed back, since she may have read that one. A double press counts as one.
 - An arrangement that was changed, or a range that was checked, under a minute ago says "just now".
 - The written key is optional. Without it, shifts are given only in semitones, and there's no pitch pipe.
 - "Give the pitch" sounds the home note of the key that's shown, from C4 to B4. A part sounds its lowest note and then its highest. A piano key always sounds the note that it's named for.

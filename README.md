@@ -32,7 +32,7 @@ The proofs take Stet's store at its word, and say nothing of a call that panics.
 - At the nearest miss, no singer is out by more than it says, and no shift asks less. Any other that asks as little is further from the written key.
 - Advice never empties a part, and only moves available singers who have a range, each once. It brings back a key or fills a part, and the song then has the status and the shift that it promised. That no helpful move is missed, and that the best come first, is only tested.
 
-**A proposed cast** (share/proposal.stet and share/proposal_spec.stet). These hold for the singers and the choices that the page passes in. Gathering this year's singers and remembering the director's choices are only tested.
+**A proposed cast** (share/proposal.stet and share/proposal_spec.stet). These hold for the singers and the choices that the page passes in. Gathering this year's singers, remembering the director's choices, and refusing her first press after a proposal has changed under her are only tested.
 - A proposal respects those choices, leaves singers with no range as they are, fills every open part, and puts nobody out of range at the shift that it gives. No other such cast lets more people sing.
 - The cast comes from a library that isn't proved, so the rule above is checked on every call. The page would show an error in place of a bad cast, and that this never happens is only tested.
 - She's told that no cast works only if none does. She's told that the kept parts have no key only if no cast with those choices has one.
@@ -69,7 +69,7 @@ It's only tested that a range or a song is saved as it was entered. Apart from p
   - src/season.tests makes random changes to songs, parts, people, casts and chosen keys, and rewrites songs. After each, it compares every song, and each singer's contents and parts, with a model that tries every shift.
   - share/advice.tests compares the advice for drawn casts with a model that tries every move and swap.
   - share/proposal.tests compares the proposals for drawn songs of up to three parts and six singers with a model that tries every cast. For groups of 16, it tries every move and swap.
-  - src/proposing.tests keeps a proposal open through drawn choices and other people's changes, and compares the dialog with the choices that haven't been taken back.
+  - src/proposing.tests keeps a proposal open through drawn choices and other people's changes, and presses Apply. It compares the dialog with the choices that haven't been taken back, and each press with a model of when one is refused.
   - test/large_cast.py has the built page propose casts for 60 singers and 24 parts in Chromium, and fails if one takes two seconds. It then chooses a key for each.
   - src/directors.tests has drawn directors make drawn changes to the accounts, and compares every role with a model. package.stet keeps the calls that can remove a director in src/people.stet.
   - src/naming.tests types people's and parts' names in drawn ways, and src/old_book.tests opens a book that has repeats, and was saved before keys could be chosen.
@@ -85,6 +85,7 @@ The page uses Stet's look, data_table, sortable, dialog, menus, combobox, toasts
 - **combobox's MultiSelect for a part's singers,** because each needs her own row in the chart, and not a chip. A menu adds her. It does pick whom a proposal leaves out.
 - **data_table for a proposal,** because that's a few names under each part, with nothing to sort or filter.
 - **data_table for the range charts,** because they're drawings whose rows have to line up under one keyboard.
+- **calls.deciding_on for a proposal,** because it lets through a change that brings the Apply button, or that comes with the answer to another save.
 - **tabs for the shifts,** because they wrap into a grid on a phone, and each is an answer to read as much as a choice.
 
 ## Putting it online

@@ -454,7 +454,8 @@ test "a press is stopped once if the change came with the answer to something el
     tab.click("Take ali off Alto")
     tab.click("Propose a cast")
     choir.bob.set_range("A2-E4")
-    expect becomes_true(15s, () => standings(tab).ends_with("in E major, up 2 semitones"))
+    wait(15s)
+    expect standings(tab).ends_with("in E major, up 2 semitones") and choir.cast()[1] == "Alto: "
     tab.click("Apply this cast")
     expect is_refused(tab) and choir.cast()[0] == "Soprano: sue"
   })
@@ -478,7 +479,7 @@ test "a double click or a quick second Enter is one press, on a proposal that ha
 
     wait(2s)
     expect is_refused(tab) and choir.cast()[0] == "Soprano: "
-    tab.press("enter")
+    tab.press_in("Apply this cast", "enter")
     expect choir.cast() == first_cast
   })
 }

@@ -24,24 +24,54 @@ pub view ProposeButton(song: Song, on.apply) {
 
 view ProposalDialog(song: Song, on.close, on.apply) {
   var choices = Choices {}
-  var choice_count = 0
   var was_refused = false
   live before = Lineup.of(song.arrangement, song.key_choice.shift, song.sections)
   live singers = song.available
   live outcome = proposal.for_song(@before, @singers, @choices)
+  live offered: Proposal? =
+    if @outcome is :found(idea) and not idea.changes_nothing() { idea } else { none }
+
+  // The only proposal that a press may apply. It's the one that was offered when she opened this,
+  // last changed her choices or was last refused, so long as no other has been offered since.
+  var known = @offered
+
+  task forget_if_replaced {
+    restart on @offered
+
+    if @offered is not none and @offered != @known { @known = none }
+  }
+
+  // A press keeps the song that it began with, so only a task sees what its refusal has brought.
+  task know_after_refusal {
+    run while @was_refused
+
+    @known = @offered
+  }
 
   fn choose(take next: Choices) {
     @choices = next
-    @choice_count += 1
+    @known = @offered
     @was_refused = false
   }
 
-  fn apply(seen: calls.Seen<Proposal>) {
+  // It runs on for as long as a double press can take.
+  action refuse() {
+    restart if running
+
     @was_refused = false
-    await Server.casting.apply_proposal(song.id, seen) catch refusal {
+    await next_draw()  // so that a second refusal is a new one, to the task and to a screen reader
+    @was_refused = true
+    await sleep(500ms)
+  }
+
+  fn apply(idea: Proposal) {
+    if idea != @known { return refuse() }
+    @was_refused = false
+
+    // allow(unchecked-edit): `known` does the job of deciding_on, which lets some changes through.
+    await Server.casting.apply_proposal(song.id, calls.Seen.of(idea)) catch refusal {
       if refusal.code != "changed_elsewhere" { fail refusal }
-      @was_refused = true
-      return
+      return refuse()
     }
 
     toasts.show("The cast is saved.", kind: :success)
@@ -75,9 +105,17 @@ view ProposalDialog(song: Song, on.close, on.apply) {
         </p>
       }
       <button type="button" on.click={on.close()}>"Close"</button>
-      if @outcome is :found(idea) and not idea.changes_nothing() {
-        // It starts over at each choice, so that only someone else's change stops a press.
-        <ApplyButton key={@choice_count} idea={idea} on.press={await apply(value)}/>
+      if @offered is some(idea) {
+        <button
+          class="primary"
+          on.click={
+            // Stet only drops the rest of a double press if that called a mutation.
+            is_new_click = event.click_count == 1 and not event.touch
+            if is_new_click or not refuse.running { await apply(idea) }
+          }
+        >
+          "Apply this cast"
+        </button>
       }
     </footer>
   </Dialog>
@@ -133,10 +171,4 @@ view LeftOutSingers(free: [Singer], left_out: Set<Text>, on.change: Set<Text>) {
       on.change={set_left_out(value)}
     />
   </div>
-}
-
-view ApplyButton(idea: Proposal, on.press: calls.Seen<Proposal>) {
-  live decision = calls.deciding_on(idea)
-
-  <button class="primary" on.click={await on.press(@decision.seen)}>"Apply this cast"</button>
 }
