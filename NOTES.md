@@ -91,4 +91,5 @@ Chosen keys
 - Notes are spelled C♯, E♭, F♯, A♭ and B♭ in every key, and a field for a note offers both spellings.
 - Saving a range unchanged records that it's still right. An old range still counts.
 - An unsaved song, correction or range stays on the device until it's saved, canceled or discarded. That lasts through a sign-out, but the page shows it only to the same account.
+- Whatever people type wraps, so that no screen is wider than a phone of 320 pixels. Her own name in a wider screen's top bar has one line, and is cut short if it needs more.
 - A piano is one stop for Tab. The arrows, Home and End move along it, and Space or Enter plays.

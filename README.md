@@ -73,6 +73,7 @@ It's only tested that a range or a song is saved as it was entered. Apart from p
   - test/large_cast.py has the built page propose casts for 60 singers and 24 parts in Chromium, and fails if one takes two seconds. It then chooses a key for each.
   - src/directors.tests has drawn directors make drawn changes to the accounts, and compares every role with a model. package.stet keeps the calls that can remove a director in src/people.stet.
   - src/naming.tests types people's and parts' names in drawn ways, and src/old_book.tests opens a book that has repeats, and was saved before keys could be chosen.
+  - src/phone.tests fills every field with the longest word allowed, and measures the screens, menus and dialogs that show them at 320 pixels in Chromium.
   - src/sound.tests compares what each control sounds with the words on the screen, in drawn keys and shifts. test/sound.py measures the pitch of four notes that the built page plays in Chromium.
   - src/races.tests has twelve pairs of changes that arrive at once, and reads the lists of people during a change. `--thorough` runs each test in about 200 orders.
 - **Neither:** how loud or pleasant the notes are, and sound in any browser but Chromium.

@@ -1,4 +1,4 @@
-.entry { display: grid; justify-items: start; gap: .1rem; padding-block: .3rem; overflow-wrap: anywhere }
+.entry { display: grid; justify-items: start; gap: .1rem; padding-block: .3rem }
 .row-link { font: 700 1.1rem var(--font-heading) }
 
 /* On a phone, the songs get most of the first screen. */

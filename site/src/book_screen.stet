@@ -68,7 +68,7 @@ view SongTable(entries: List<Entry>, query: Query, on.query: Query) {
     data_table.column("title", "Song", cell_class: "wrap", also_shows: ["credit"]),
     data_table.column("status", "Status", options: @statuses, cell_class: "wrap"),
     data_table.column("key", "Key", has_data: false),
-    data_table.column("my_part", "Your part"),
+    data_table.column("my_part", "Your part", cell_class: "wrap"),
   ]
   live table = data_table.table(
     entries,

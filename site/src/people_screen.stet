@@ -14,8 +14,8 @@ view PeopleScreen() at "/people" in Shell {
   live everyone = await Server.people.list()
   live directors = @everyone.filter(it => it.role is :director)
   live columns = [
-    data_table.column("name", "Name"),
-    data_table.column("email", "Email"),
+    data_table.column("name", "Name", cell_class: "wrap"),
+    data_table.column("email", "Email", cell_class: "wrap"),
     data_table.column("role", "Role"),
     data_table.actions_column("Changes"),
   ]

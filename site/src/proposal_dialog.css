@@ -1,5 +1,5 @@
 /* It hangs from the top, so that the choices hold still while the cast below them changes. */
-.proposal { width: 46rem; margin-top: 1rem; padding-bottom: 0; overflow-wrap: anywhere }
+.proposal { width: 46rem; margin-top: 1rem; padding-bottom: 0 }
 .proposal[open] { display: grid; grid-template-columns: minmax(0, 1fr); gap: 1rem }
 .proposal > * { margin: 0 }
 .choices, .left-out { display: grid; grid-template-columns: minmax(0, 1fr); gap: .75rem }
