@@ -1,7 +1,7 @@
 # Notes
 
 ## Open questions
-- What should happen to a chosen key that stops suiting someone, as when a singer loses a note or a part is corrected? The ticket doesn't say. For now it's *set aside*: it stays saved, since only a director clears it, but the group is told the suggestion, and that the chosen key doesn't fit. It's back as soon as it suits everyone again. The other way would be to go on giving the chosen key, and stop calling the song ready.
+None.
 
 ## Rules that must always hold
 Who may do what. Each row also includes the rows above it.
@@ -68,6 +68,7 @@ Chosen keys
 - Starting the server changes no roles, even if a director was removed before rule 12 came in.
 - People asks before disabling or demoting such a director. It gives the names and addresses of the invitations that will become a singer's, and of the directors who will still be able to sign in. If she is still such a director when the answer arrives, but the directors have changed, nothing is done, and the page says so.
 - Taking someone off this year's list, or disabling her account, takes her off all her parts. If she's put back, the group sees her range again, but her parts don't return.
+- An arranger may correct all of any song, and no earlier version is kept.
 - A song has from 1 to 24 parts, with different names. A part can have several singers, and keeps them when it's renamed, moved or corrected.
 - A song that has no key says so even while a part is empty, since more singers can't mend that. One that only lacks singers or ranges shows its key "so far".
 - A part "pulls both ways" if no shift suits its own singers. It's "caught in between" if it's too low for one part's keys and too high for another's.
@@ -75,7 +76,7 @@ Chosen keys
 - A song has one chosen key at most. A director can choose any shift that suits everyone on a ready song, even the suggested one, and can clear the choice whatever state the song is in. It's the shift that is saved, so the key's name follows the written key. Choosing doesn't count as changing the arrangement.
 - A correction is a *rewrite* if at least one part stays, and it moves both ends of every part that stays by the same number of semitones, other than 0. Added and removed parts, names and the written key make no difference.
 - A rewrite moves the chosen shift by the opposite amount, in the same change, even if it's set aside. It's refused if that would take the shift past six octaves. That's the only way that an arranger affects the choice, and any other correction leaves the shift alone.
-- A song is sung at its chosen shift while that suits every assigned singer who has a range, and otherwise at the suggested one. The chart opens there, and the star stays on the suggestion. A chosen key makes no difference to a song's status, and is given "so far" while singers or ranges are missing, even if it has no singers at all.
+- A song is sung at its chosen shift while that suits every assigned singer who has a range, and otherwise at the suggested one. A chosen key that stops suiting someone stays saved, is *set aside* with a mark on every screen, and returns once it fits. The chart opens at the shift that's sung, and the star stays on the suggestion. A chosen key makes no difference to a song's status, and is given "so far" while singers or ranges are missing, even if it has no singers at all.
 - Choosing or clearing is refused if the choice has changed since it was shown, even if it has changed back. A rewrite counts as such a change, even if nothing is chosen, since the shift that she saw then means other notes. If an open screen has followed such a change, the next press is refused once, since the director may not have noticed.
 - Advice and proposals never change the choice. Each gives the key that the song would then be sung in, and says if that's the chosen one, or if the chosen one wouldn't fit. The choice makes no difference to which cast is proposed.
 - Advice is one move or one swap. It never empties a part, or moves a singer with no range, and the song then stands as it promised. If a change since it was shown would break that promise, nobody is moved. Only directors are offered it. What gets the song ready comes first, and then what leaves no part empty. Among equals, what drops nobody comes first, then what suits the chosen key, and then the smaller shift.

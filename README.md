@@ -10,6 +10,8 @@ If an arranger rewrites a song higher or lower, its chosen shift moves the other
 
 Open http://127.0.0.1:8081, sign in with those as the director, and invite the group under People. Until mail is set up, each invitation's link is printed in the terminal. The server also starts with no settings, but nobody can sign in until it has a director.
 
+An invitation that the mail relay refuses is reported only in the server's log, by a line that says "the mail was refused" and doesn't give the address. People goes on showing that person as invited, so if her mail doesn't come, check the address there.
+
 Any director can demote or disable another, and every director's invitation that's still waiting then becomes a singer's. People first names those invitations, and the directors who will remain. **Read that list.** If she has already opened a second account, it stays a director's, and you have to remove it by hand.
 
 People's names have to differ, and so do those of a song's parts. Case, extra spaces and how an accented letter was typed don't count as differences. Other look-alikes aren't caught, such as a Cyrillic "а" for a Latin "a", or an invisible character. Case follows Unicode's default rules, so the Turkish "IŞIK" and "Işık" count as different.

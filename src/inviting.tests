@@ -1,7 +1,7 @@
-// Inviting someone at an address where an invitation is already waiting.
+// Invitations to an address where one is already waiting, or that mail can't reach.
 import calls { Seen }
 import test_tabs { css }
-import server/scenarios { anonymous, checkpoint, consistently, wait }
+import server/scenarios { anonymous, checkpoint, consistently, set_peer, wait }
 import ./account { mailed_code, signed_in }
 import ./casting
 import ./group { Group, soprano }
@@ -87,5 +87,16 @@ test "once an invitation is withdrawn, someone else can be invited there, and ha
     choir.director.send(Server.people.withdraw(id_of(choir.director, "family")))
     choir.director.send(Server.people.invite("Ben", family, :singer))
     expect choir.song().available.any(it => it.name == "Ben") and choir.cast()[0] == "Soprano: sue"
+  })
+}
+
+test "an invitation that the mail relay refuses is reported only in the server's log" {
+  play(() => {
+    (director, since) = (signed_in("director"), checkpoint())
+    set_peer("smtp", :status(550))
+    director.send(Server.people.invite("Amy", family, :singer))
+    wait(1m)
+    expect director.send(Server.people.list()).any(it => it.name == "Amy" and it.is_invited)
+    expect since.was_logged("the mail was refused (550")
   })
 }

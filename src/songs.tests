@@ -32,6 +32,17 @@ test "any arranger corrects a song, but only its own or a director deletes it" {
   })
 }
 
+test "an arranger may replace all of another's song" {
+  play(() => {
+    (ari, ash) = (new_arranger("ari"), new_arranger("ash"))
+    id = ari.send(Server.songs.add(shenandoah()))
+    lead = Part { id: 9, name: "Lead", range: shenandoah().parts[0].range }
+    solo = Arrangement { title: "Solo", parts: [lead] }
+    _ = ash.send(Server.songs.correct(id, Edit.of(shenandoah(), solo)))
+    expect ari.send(Server.songs.to_correct(id)) == solo
+  })
+}
+
 test "a song isn't corrected or deleted from a screen that's out of date" {
   play(() => {
     ari = new_arranger()
