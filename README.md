@@ -72,7 +72,7 @@ It's only tested that a range or a song is saved as it was entered. Apart from p
   - share/advice.tests compares the advice for drawn casts with a model that tries every move and swap.
   - share/proposal.tests compares the proposals for drawn songs of up to three parts and six singers with a model that tries every cast. For groups of 16, it tries every move and swap.
   - src/proposing.tests keeps a proposal open through drawn choices and other people's changes, and presses Apply. It compares the dialog with the choices that haven't been taken back, and each press with a model of when one is refused.
-  - test/large_cast.py has the built page propose casts for 60 singers and 24 parts in Chromium, and fails if one takes two seconds. It then chooses a key for each.
+  - test/large_cast.py has the built page propose casts for 60 singers and 24 parts in Chromium, and fails if one takes two seconds. It then chooses a key for each, and rewrites the song.
   - src/directors.tests has drawn directors make drawn changes to the accounts, and compares every role with a model. package.stet keeps the calls that can remove a director in src/people.stet.
   - src/naming.tests types people's and parts' names in drawn ways, and src/old_book.tests opens a book that has repeats, and was saved before keys could be chosen.
   - src/phone.tests fills every field with the longest word allowed, and measures the screens, menus and dialogs that show them at 320 pixels in Chromium.

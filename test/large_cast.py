@@ -1,6 +1,6 @@
 #!/usr/bin/env python3
 """Times proposals for 60 singers and 24 parts on the built page in Chromium, applies them,
-and chooses a key for each."""
+chooses a key for each, and rewrites the song."""
 import http.cookiejar
 import json
 import random
@@ -74,6 +74,7 @@ def propose_and_apply(tab, title, ranges):
     song = tab.call("book/song", id=song_id)
     assert casts[0] == casts[1] == [sorted(it["name"] for it in part["singers"]) for part in song["sections"]]
     choose_key(tab, title, song_id)
+    rewrite(tab, song_id)
     return sorted(map(len, casts[0])), song["suggested_shift"]
 
 
@@ -84,6 +85,15 @@ def choose_key(tab, title, song_id):
     print(f"{title}: chose {highest:+} in {press(tab, 'Sing it in this key', '.verdict .badge.primary'):.2f} s")
     entry = next(it for it in tab.call("book/contents") if it["id"] == song_id)
     assert entry["shift"] == entry["chosen_shift"] == highest
+
+
+def rewrite(tab, song_id):
+    before = tab.call("book/song", id=song_id)
+    was = before["arrangement"]
+    lowered = [part | {"range": {end: note - 2 for end, note in part["range"].items()}} for part in was["parts"]]
+    tab.call("songs/correct", id=song_id, change={"was": was, "now": was | {"parts": lowered}})
+    after = tab.call("book/song", id=song_id)
+    assert after["shift"] == after["key_choice"]["shift"] == before["shift"] + 2
 
 
 with tempfile.NamedTemporaryFile() as log, browser.directors_tab(seconds=300, log=log) as tab:
