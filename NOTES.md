@@ -1,7 +1,7 @@
 # Notes
 
 ## Open questions
-None.
+- Should a proposal that changes and then changes back stop a press? The ticket only says what happens if it ends up different. For now the press is refused once if another cast was offered in between, since the director may have read that one, and not if there was only "No cast works" or nothing to apply. The other way would be to ignore all that came in between.
 
 ## Rules that must always hold
 Who may do what. Each row also includes the rows above it.
@@ -85,12 +85,12 @@ Chosen keys
 - A cast works if every open part has a singer, and one shift keeps everyone in range. Of those, the proposal has the most singers, then the most who stay on their parts, then the least sum of the squares of the open parts' sizes, then the shift nearest the written key, the downward one first, and then the least sum of distances between the middles of voices and of their shifted parts. The same book and choices always give the same one.
 - A proposal gives the song's key, shift and status, now and as they would be, each part's singers, and why each other singer wouldn't sing. Its first line counts its singers, and any who would lose a part. Moving to another isn't losing one. If the present cast is the best, it says below that line that there's nothing to apply. If no cast works, it says that the kept parts have no key, or else how many open parts can be filled at best. It comes within two seconds for 60 singers and 24 parts.
 - Applying a proposal is refused if the song's parts, written key, chosen key or cast have changed since it was shown, if someone in it has left this year's list, or if the song wouldn't have the status and shift shown. Any other change, such as to a range, a singer's name or the title, doesn't stop it. After a refusal the page says so, and proposes afresh.
-- An open proposal follows other people's changes. If it isn't the one that was shown when the director opened it, last changed her choices or was last refused, her next press of Apply is refused once, in the same way, whatever it showed in between. So it is if it offered another cast in between and then changed back, since she may have read that one. A double press counts as one.
+- An open proposal follows other people's changes. If it isn't the one that was shown when the director opened it, last changed her choices or was last refused, her next press of Apply is refused once, in the same way, whatever it showed in between. It's also refused once if the proposal offered another cast and then changed back. A double press counts as one.
 - An arrangement that was changed, or a range that was checked, under a minute ago says "just now".
 - The written key is optional. Without it, shifts are given only in semitones, and there's no pitch pipe.
 - "Give the pitch" sounds the home note of the key that's shown, from C4 to B4. A part sounds its lowest note and then its highest. A piano key always sounds the note that it's named for.
 - Notes are spelled C♯, E♭, F♯, A♭ and B♭ in every key, and a field for a note offers both spellings.
 - Saving a range unchanged records that it's still right. An old range still counts.
 - An unsaved song, correction or range stays on the device until it's saved, canceled or discarded. That lasts through a sign-out, but the page shows it only to the same account.
-- Whatever people type wraps, so that no screen is wider than a phone of 320 pixels. Her own name in a wider screen's top bar has one line, and is cut short if it needs more.
+- Whatever people type wraps, so that no screen is wider than a phone of 320 pixels. On a wider screen, the top bar gives the user's own name one line, and cuts a long one short.
 - A piano is one stop for Tab. The arrows, Home and End move along it, and Space or Enter plays.

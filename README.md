@@ -47,14 +47,14 @@ The proofs take Stet's store at its word, and say nothing of a call that panics.
 - Nobody is given a name that another account has, and nobody but its owner changes an account's name to a different one. So inviting someone can't put her in another's place. Telling when two names are the same (src/naming.stet) is only tested.
 - Only arrangers and directors change songs, and only a director or whoever added a song deletes it.
 - Only a director chooses or clears a song's key, though it goes with the song if that's deleted. An arranger can only move a chosen shift by rewriting the song.
-- A rewrite never changes the notes that were chosen, whoever makes it.
+- Whoever rewrites a song, the parts that stay keep the notes that were chosen for them.
 - Only a director says who sings this year, or changes who sings a part, except that removing a part frees its singers.
 - Every assignment is always of one of this year's singers, to a part that exists. So nobody is left on a part that's removed, and a singer who leaves keeps no parts. Rows that another release saved are checked when the server starts.
 
 **Particular changes:**
 - Placing a singer is accepted exactly when a director asks, the singer is on this year's list, the song and the part exist, and she's where the director last saw her. It puts her on the part, and moves nobody else.
 - Clearing a song's key is accepted exactly when a director asks, and the choice is still the one that she saw. To choose one, the song also has to be ready, and the shift has to suit everyone. The choice is then as she asked, and nothing else in the book changes, whether a cast, a range, the arrangement or another song.
-- If the server accepts a rewrite, a choice of key from a screen that hasn't seen it is refused. Any other correction leaves the choice as it was. That a rewrite is only refused for its shift when that would pass six octaves is only tested.
+- If the server accepts a rewrite, a choice of key from a screen that hasn't seen it is refused. Any other correction leaves the choice as it was. Refusing a rewrite just when the shift would pass six octaves is only tested.
 - If the server accepts advice, it makes each of its moves, and moves nobody else.
 - If the server accepts a proposal, a director sent it, and the song's parts, written key, chosen shift and cast were still those that she saw. The song then has exactly the proposed cast, and no other song's cast changes.
 - After advice or a proposal, the song has the status and shift that were shown. That's checked on every call, and the change is refused otherwise.

@@ -28,8 +28,11 @@ view ProposalDialog(song: Song, on.close, on.apply) {
   live before = Lineup.of(song.arrangement, song.key_choice.shift, song.sections)
   live singers = song.available
   live outcome = proposal.for_song(@before, @singers, @choices)
-  live offered: Proposal? =
-    if @outcome is :found(idea) and not idea.changes_nothing() { idea } else { none }
+  live offered: Proposal? = if @outcome is :found(idea) and not idea.changes_nothing() {
+    idea
+  } else {
+    none
+  }
 
   // The only proposal that a press may apply. It's the one that was offered when she opened this,
   // last changed her choices or was last refused, so long as no other has been offered since.
