@@ -1,7 +1,8 @@
 // Scenes get their users from `joined`, `signed_in` and `join_by_form`, and from people.tests.
-import test_tabs { BrowserTab, open_tab }
+import test_tabs { BrowserTab, css, open_tab }
 import server/scenarios {
-  Checkpoint, Reply, TestClient, anonymous, as_user, becomes_true, checkpoint, last_as_reply,
+  Checkpoint, Reply, TestClient, anonymous, as_user, becomes_true, checkpoint, consistently,
+  last_as_reply,
 }
 import ./main { play }
 import ./people { invited }
@@ -71,13 +72,23 @@ test "signing in takes the right password, which its owner can change" with scen
   })
 }
 
-test "nobody joins without the code that was mailed to their address" with scenarios {
+test "a visitor isn't offered a way to join, and is refused if she calls for one"
+    with scenarios, test_tabs {
   play(() => {
-    since = checkpoint()
-    _ = post_join("ann", none)
-    code = if anyone_may_join { mailed_code("ann", since) } else { "" }
-    refusal = if anyone_may_join { "That code is wrong" } else { "You need an invitation" }
-    expect post_join("bo", code).contains(refusal)
+    (director, tab, since) = (signed_in("director"), open_tab("/"), checkpoint())
+    expect tab.is_visible("New to the group? Ask your director for an invitation.")
+    expect tab.texts(css("button, a")) == ["Sign in", "Forgot your password?"]
+
+    codes: List<Text?> = [none, "", "123456"]
+    for code in codes {
+      expect anonymous()
+          .send(Server.account.join("bo", "bo@example.com", "a-password", code)) fails e
+        and e.kind is :forbidden
+        and e.message == "You need an invitation to join."
+    }
+
+    expect consistently(20s, () => since.outgoing_calls("MAIL").is_empty())
+    expect director.send(Server.people.list()).size == 1
     expect anonymous().send(Server.account.sign_in("bo@example.com", "a-password")) fails _
   })
 }

@@ -67,6 +67,29 @@ test "when a singer's new range leaves no key, an open screen names the parts" w
   })
 }
 
+test "a part that's too low for one part's keys and too high for another's is caught in between"
+    with test_tabs {
+  play(() => {
+    choir = Group()
+    choir.sue.set_range("G3-D5")
+    choir.ali.set_range("G3-B4")
+    choir.bob.set_range("A2-E4")
+    tab = choir.ali.client.open_tab(choir.song_address())
+    expect verdict(tab)[2..] == [
+      "Soprano pulls the key down",
+      "It's written up to G5, and sue can't go above D5. It needs a shift of −5 or lower.",
+      "Alto is caught in between",
+      "It's written down to A3, and ali can't go below G3. It needs a shift of −2 or higher.",
+      "It's written up to B4, and ali can't go above B4. It needs a shift of 0 or lower.",
+      "Bass pulls the key up",
+      "It's written down to G2, and bob can't go below A2. It needs a shift of +2 or higher.",
+      "The nearest miss is to sing it in D♭ major, down 1 semitone, where nobody is out by more than 4 semitones.",
+    ]
+    tab.visit("/")
+    expect row(tab, 1) == "Shenandoah | Traditional | No key fits | Soprano, Alto, Bass | — | Alto"
+  })
+}
+
 test "a part that's too wide for its singer pulls both ways" with test_tabs {
   play(() => {
     choir = Group()
@@ -77,6 +100,23 @@ test "a part that's too wide for its singer pulls both ways" with test_tabs {
       "It's written down to A3, and ali can't go below B♭3. It needs a shift of +1 or higher.",
       "It's written up to B4, and ali can't go above A4. It needs a shift of −2 or lower.",
     ]
+  })
+}
+
+test "a singer whose part is too wide is marked at both ends, and only that part is blamed"
+    with test_tabs {
+  play(() => {
+    choir = Group()
+    choir.ali.set_range("B♭3-A4")
+    tab = choir.ali.client.open_tab(choir.song_address())
+    expect tab.texts(css(".chart-title :is(h3, .badge)"))
+      == ["Parts in D major, as written", "Shown at the nearest miss"]
+    expect tab.texts(css(".singer-label"))
+      == ["sue G3–F5 2 too high", "ali B♭3–A4 1 too low, 2 too high", "bob E2–E4"]
+    tab.visit("/voice")
+    expect tab.texts(css(".my-part p")) == ["Alto A3–B4 1 too low, 2 too high"]
+    tab.visit("/")
+    expect row(tab, 1) == "Shenandoah | Traditional | No key fits | Alto | — | Alto"
   })
 }
 
@@ -257,6 +297,25 @@ test "each screen says \"so far\" of a key just when singers or ranges are missi
       expect tab.has_text(css(place), "C major") == (status is not :no_key)
       expect tab.has_text(css(place), "so far") == (status is :needs_ranges | :needs_singers)
     }
+  })
+}
+
+test "until one of its singers has a range, only My parts gives a song a key" with test_tabs {
+  play(() => {
+    (choir, pia) = (Group.uncast(), new_singer("pia", "?"))
+    choir.place(pia, none, alto)
+    tab = pia.client.open_tab(choir.song_address())
+    expect verdict(tab) == [
+      "Needs singers",
+      "Not ready yet",
+      "Nobody is singing Soprano or Bass.",
+      "We're waiting for a range from pia.",
+    ]
+    expect not tab.is_visible("Try a shift")
+    tab.visit("/")
+    expect row(tab, 1) == "Shenandoah | Traditional | Needs singers | Soprano, Bass | — | Alto"
+    tab.visit("/voice")
+    expect tab.is_visible("Needs singers · in D major, as written, so far")
   })
 }
 

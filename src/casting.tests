@@ -143,6 +143,24 @@ test "a director follows advice, and the song stands as it promised" with test_t
   })
 }
 
+test "advice that fills one of two empty parts says that it would only work so far" with test_tabs {
+  play(() => {
+    choir = Group.uncast()
+    choir.place(choir.sue, none, alto)
+    choir.place(choir.ali, none, alto)
+    tab = choir.director.open_tab(choir.song_address())
+    expect tab.texts(css(".advice div > *")) == [
+      "bob sings Bass",
+      "It wouldn't be ready yet, but would work so far in D major, as written.",
+      "sue moves from Alto to Soprano",
+      "It wouldn't be ready yet, but would work so far in C major, down 2 semitones.",
+    ]
+    tab.click("Apply: bob sings Bass")
+    expect tab.texts(css(".advice div > *"))
+      == ["sue moves from Alto to Soprano", "It would be ready in C major, down 2 semitones."]
+  })
+}
+
 test "advice that's out of date moves nobody" {
   play(() => {
     (choir, viv) = (Group(), new_singer("viv", "C4-A5"))

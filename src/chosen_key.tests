@@ -106,6 +106,18 @@ test "the name of a chosen key follows the written key" {
   })
 }
 
+test "a song in a minor key is suggested and chosen in minor keys" {
+  set_time_limit(120s)
+  play(() => {
+    choir = Group()
+    correct(choir, it => { it.written_key = :b_minor })
+    expect told(choir) == suggested_c.map(it => it.replace("C major", "A minor"))
+    expect line(choir.sue.client.open_tab(choir.song_address()), ".shift.fits span") == "G♯m | Am"
+    choir.choose(-3)
+    expect told(choir) == chosen_b.map(it => it.replace("B major", "G♯ minor"))
+  })
+}
+
 test "a chosen key is set aside while it would put someone out of range, and then comes back" {
   set_time_limit(120s)
   play(() => {

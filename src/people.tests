@@ -1,6 +1,7 @@
 import test_tabs { css, open_tab }
-import server/scenarios { TestClient, anonymous, checkpoint }
+import server/scenarios { TestClient, anonymous, becomes_true, checkpoint }
 import ./account { mailed_code, signed_in }
+import ./group { Group }
 import ./main { play }
 import ./people
 import ./reset
@@ -78,5 +79,16 @@ test "a director can disable another, even the first, but not herself" with scen
     ann.send(Server.people.set_disabled(id_of(ann, "director"), true))
     expect first.send(Server.people.list()) fails e and e.kind is :signed_out
     expect ann.send(Server.people.set_disabled(ann_id, true)) fails e and e.kind is :forbidden
+  })
+}
+
+test "someone who is disabled loses the screen that she has open" with scenarios, test_tabs {
+  play(() => {
+    choir = Group()
+    tab = choir.sue.client.open_tab(choir.song_address())
+    expect tab.screen().contains("Shenandoah")
+    choir.director.send(Server.people.set_disabled(choir.sue.id, true))
+    expect becomes_true(15s, () => tab.is_visible("Sign in"))
+    expect tab.is_visible("Password") and not tab.screen().contains("Shenandoah")
   })
 }

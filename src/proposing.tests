@@ -177,6 +177,15 @@ test "a proposal follows her choices, and forgets them when it's closed" {
   })
 }
 
+test "a proposal gives no key for now, if none of the song's singers has a range" {
+  play(() => {
+    choir = without_arranger(Group.uncast())
+    choir.place(new_singer("pia", "?"), none, alto)
+    expect standings(open_proposal(choir))
+      == "Now | Needs singers | Proposed | Needs ranges | in C major, down 2 semitones, so far"
+  })
+}
+
 test "a singer stays left out through a time when that doesn't apply" {
   set_time_limit(120s)
   play(() => {

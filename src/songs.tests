@@ -139,6 +139,39 @@ test "an arranger writes up a song, corrects it and deletes it" with test_tabs {
   })
 }
 
+test "a new song can start from a usual set of parts" with test_tabs {
+  play(() => {
+    (voicing, names) = each(
+      ("SATB", "Soprano, Alto, Tenor, Bass"),
+      ("SSAA", "Soprano 1, Soprano 2, Alto 1, Alto 2"),
+      ("TTBB", "Tenor 1, Tenor 2, Baritone, Bass"),
+    )
+    tab = new_arranger().open_tab("/songs/new")
+    tab.click(voicing)
+    added = List.filled_by(tab.count(css(".part-row")), i => tab.value("Name of part {i + 1}"))
+    expect added.join(", ") == names
+  })
+}
+
+test "a song's remarks keep their lines, and have no heading if there are none" with test_tabs {
+  play(() => {
+    ari = new_arranger()
+    tab = ari.open_tab("/songs/{ari.send(Server.songs.add(shenandoah()))}")
+    expect not tab.is_visible("Remarks")
+
+    // A test reads a line break as a space, so this counts the lines by their height.
+    var heights = List<F64>()
+    for gap in [" ", "\n"] {
+      written = Arrangement { ..shenandoah(), remarks: "Slowly.{gap}Breathe after bar 8." }
+      tab.visit("/songs/{ari.send(Server.songs.add(written))}")
+      expect tab.texts(css("section > *")) == ["Remarks", "Slowly. Breathe after bar 8."]
+      heights.push(tab.bounding_box(css(".remarks")).height)
+    }
+
+    expect (heights[1] / heights[0]).round() == 2.0
+  })
+}
+
 test "each mistake in a song is explained, and what was typed stays" with test_tabs {
   play(() => {
     tab = new_arranger().open_tab("/songs/new")
