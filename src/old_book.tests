@@ -10,7 +10,7 @@ import ../share/arrangement { Arrangement, PartId }
 import ../share/examples { notes }
 import ./account { signed_in }
 import ./group { Group, Member, alto, bass, new_arranger, shenandoah, soprano }
-import ./main { play }
+import ./main { server_settings }
 import ./naming { name_is_taken, part_name_is_taken, renaming }
 import ./state { AssignmentIndexes, UserName, Voice }
 import ./songs
@@ -66,6 +66,12 @@ fn write_old_book(
   ids
 }
 
+// Runs a scene in which the server hasn't started, so that its disk is still empty.
+fn play_before_start(scene: fn()) {
+  settings = server_settings()
+  scenarios.run(main.main, autostart: false, settings: settings.map(it => it[..]), scene)
+}
+
 // Saves that book on an empty disk, and then starts today's server on it.
 fn open_old_book() -> Group {
   ids = main_host().run_function(() => {
@@ -92,7 +98,7 @@ fn open_old_book() -> Group {
 }
 
 test "repeats that are already saved still open and work" {
-  play(autostart: false, () => {
+  play_before_start(() => {
     choir = open_old_book()
     expect choir.cast() == ["Alto 1: Sam", "Alto  1: Sam", "Bass: bob"]
     expect choir.song().suggested_shift == -2 and choir.song().status is :ready
@@ -106,7 +112,7 @@ test "repeats that are already saved still open and work" {
 }
 
 test "a repeat is refused when that name or that song is next saved" {
-  play(autostart: false, () => {
+  play_before_start(() => {
     choir = open_old_book()
     sam = choir.sue.client
     expect sam.send(renaming(sam, "Sam")) fails e and e.message == name_is_taken
@@ -129,7 +135,7 @@ test "a repeat is refused when that name or that song is next saved" {
 }
 
 test "a song that was saved before keys could be chosen has none, and can be given one" {
-  play(autostart: false, () => {
+  play_before_start(() => {
     choir = open_old_book()
     expect choir.song().key_choice.shift is none
     choir.choose(-3)
