@@ -5,7 +5,7 @@ import server/two_worlds
 import ../share/arrangement { Arrangement, Part }
 import ../share/examples { notes }
 import ../share/key_choice { KeyChoice }
-import ./account { joined, signed_in }
+import ./account { signed_in }
 import ./group { alto, new_arranger, new_singer, shenandoah }
 import ./main { play }
 import ./people { id_of, invited }
@@ -61,7 +61,8 @@ test "only she can tell the range of someone who isn't singing this year" with s
 // This is called for each of two users, on one server. If the test can't make an export work, it
 // prints a line to add here, and a release waits for that.
 fn set_up_users(name: Str) -> Customer {
-  (user, signed_out, director) = (joined(name), joined("old-{name}"), signed_in("director"))
+  ((user, _), (signed_out, _)) = (invited(name), invited("old-{name}"))
+  director = signed_in("director")
   expect signed_out.post("/_calls/sign_out", "").status() == 204
   (arranger, _) = invited("arranger-{name}", :arranger)
   (leaver, leaver_id) = invited("left-{name}", :arranger)

@@ -1,10 +1,7 @@
-// Joining, signing in, and a user's own account.
+// Signing in, and a user's own account. Accounts come from invitations, which are in people.stet.
 import calls { Edit }
-import error
 import server/backend { Password, Session, User }
-import ../share/joining { anyone_may_join }
 import ./access
-import ./account_mail
 import ../share/roles { Role }
 import ./state { database, State }
 
@@ -53,10 +50,9 @@ fn own_name(db: State, user: User) -> UserName {
   db.names.get(user.id) else panic("an account is saved together with its name")
 }
 
-// The page calls this twice: the first call mails a code, and the second brings it. Without that, a
-// stranger could take someone's address, and be given their records by staff who go by it. The
-// function that's passed last runs in the transaction that adds the user. It can refuse them or
-// save rows.
+// Nobody can create her own account. The page never calls this, and it only tells anyone who calls
+// it directly why not.
+// allow(unread): without these, such a call could be refused as malformed or signed out instead.
 export mutation join(
   edit session: Session,
   name: UserName,
@@ -64,13 +60,7 @@ export mutation join(
   password: Password,
   code: Text?,
 ) by anyone {
-  safe to repeat
-
-  if not anyone_may_join { fail calls.forbidden("You need an invitation to join.") }
-  account_mail.check_can_send()
-  backend.sign_up_with_code(edit session, email, password, code, database, (draft, user) => {
-    save_name(edit draft.state, user.id, name) catch _ { fail error.bad_request(name_is_taken) }
-  })
+  fail calls.forbidden("You need an invitation to join.")
 }
 
 export mutation sign_in(edit session: Session, email: Text, password: Password) by anyone {

@@ -1,54 +1,25 @@
-// Scenes get their users from `joined`, `signed_in` and `join_by_form`, and from people.tests.
+// Scenes get their users from `signed_in` here, and from `invited` in people.tests.
+// `Server.FILE.NAME(…)` makes the call that the page would. A client's `send` sends it and returns
+// the result, or fails as it would on the page. `post_call` returns the whole reply.
 import test_tabs { BrowserTab, css, open_tab }
 import server/scenarios {
-  Checkpoint, Reply, TestClient, anonymous, as_user, becomes_true, checkpoint, consistently,
-  last_as_reply,
+  Checkpoint, TestClient, anonymous, as_user, becomes_true, checkpoint, consistently, last_as_reply,
 }
 import ./main { play }
 import ./people { invited }
 
-// `Server.FILE.NAME(…)` makes the call that the page would. A client's `send` sends it and returns
-// the result, or fails as it would on the page. `post_call` returns the whole reply.
-pub fn joined(name: Str) -> TestClient {
-  if not anyone_may_join { return invited(name).0 }
-  since = checkpoint()
-  _ = post_join(name, none)
-  as_user(name).with_login(post_join(name, mailed_code(name, since)))
-}
-
-fn post_join(name: Str, code: Text?) -> Reply {
-  anonymous().post_call(Server.account.join(name, "{name}@example.com", "a-password", code))
-}
-
-// Returns the code in the newest mail to them, which starts with that or with a link that ends in
-// it.
+// Returns the code at the end of the link in the newest mail to them.
 pub fn mailed_code(name: Str, since: Checkpoint) -> Text {
   to_them: Text = "MAIL {name.lower_ascii()}@example.com"
   expect becomes_true(20s, () => not since.outgoing_calls(to_them).is_empty())
   line = copy last_as_reply(since.outgoing_calls(to_them)).body.lines()[0]
-  Text(line.cut('#').1 else line)
+  Text(line.cut('#').1 else panic("each mail starts with a link"))
 }
 
 // The settings in `play` add a director, who is `signed_in("director")`.
 pub fn signed_in(name: Str) -> TestClient {
   signing_in = Server.account.sign_in("{name}@example.com", "a-password")
   as_user(name).with_login(anonymous().post_call(signing_in))
-}
-
-pub fn join_by_form(tab: BrowserTab, name: Str) {
-  if not anyone_may_join {
-    _ = invited(name)
-    return sign_in_by_form(tab, name, "a-password")
-  }
-
-  tab.click("Create an account")
-  tab.type("Email", "{name}@example.com")
-  tab.type("Name", name)
-  tab.type("Password", "a-password")
-  since = checkpoint()
-  tab.click("Join")
-  tab.type("Code", mailed_code(name, since))
-  tab.click("Join")
 }
 
 pub fn sign_in_by_form(tab: BrowserTab, name: Str, password: Str) {
@@ -59,7 +30,7 @@ pub fn sign_in_by_form(tab: BrowserTab, name: Str, password: Str) {
 
 test "signing in takes the right password, which its owner can change" with scenarios, test_tabs {
   play(() => {
-    (_, tab) = (joined("ann"), open_tab("/"))
+    (_, tab) = (invited("ann"), open_tab("/"))
     expect tab.is_visible("A Key for Everyone")
     sign_in_by_form(tab, "ann", "a-wrong-one")
     expect tab.is_visible("Those details don't match an account.")
@@ -79,12 +50,16 @@ test "a visitor isn't offered a way to join, and is refused if she calls for one
     expect tab.is_visible("New to the group? Ask your director for an invitation.")
     expect tab.texts(css("button, a")) == ["Sign in", "Forgot your password?"]
 
+    signed_out = signed_in("director")
+    expect signed_out.post("/_calls/sign_out", "").status() == 204
     codes: List<Text?> = [none, "", "123456"]
-    for code in codes {
-      expect anonymous()
-          .send(Server.account.join("bo", "bo@example.com", "a-password", code)) fails e
-        and e.kind is :forbidden
-        and e.message == "You need an invitation to join."
+    for visitor in [anonymous(), signed_out] {
+      for code in codes {
+        joining = Server.account.join("bo", "bo@example.com", "a-password", code)
+        expect visitor.send(joining) fails e
+          and e.kind is :forbidden
+          and e.message == "You need an invitation to join."
+      }
     }
 
     expect consistently(20s, () => since.outgoing_calls("MAIL").is_empty())
@@ -95,7 +70,7 @@ test "a visitor isn't offered a way to join, and is refused if she calls for one
 
 test "a member changes her name, and the header follows" with scenarios, test_tabs {
   play(() => {
-    tab = joined("ann").open_tab("/account")
+    tab = invited("ann").0.open_tab("/account")
     tab.type("Your name", "Annie")
     tab.click("Save name")
     expect tab.is_visible("Annie")

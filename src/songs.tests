@@ -1,8 +1,9 @@
 import test_tabs { BrowserTab, css }
 import server/scenarios { anonymous, becomes_true, wait }
-import ./account { joined, signed_in }
+import ./account { signed_in }
 import ./group { new_arranger, shenandoah }
 import ./main { play }
+import ./people { invited }
 
 with scenarios
 
@@ -12,7 +13,7 @@ fn retitled() -> Edit<Arrangement> {
 
 test "a singer or a visitor can't add, correct or delete a song" {
   play(() => {
-    (ann, id) = (joined("ann"), new_arranger().send(Server.songs.add(shenandoah())))
+    (ann, id) = (invited("ann").0, new_arranger().send(Server.songs.add(shenandoah())))
     refusal = "Only arrangers and directors can change the song book."
     expect ann.send(Server.songs.add(shenandoah())) fails e and e.message == refusal
     expect ann.send(Server.songs.correct(id, retitled())) fails e and e.message == refusal
@@ -211,7 +212,7 @@ test "two arrangers correct different parts at once, and neither's work is lost"
 test "a singer isn't offered the editor" with test_tabs {
   play(() => {
     address = "/songs/{new_arranger().send(Server.songs.add(shenandoah()))}"
-    tab = joined("ann").open_tab(address)
+    tab = invited("ann").0.open_tab(address)
     expect not tab.is_visible("Edit song") and not tab.is_visible("Delete song")
     tab.visit("{address}/edit")
     expect tab.is_visible("Only arrangers and directors can change the song book.")

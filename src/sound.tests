@@ -6,9 +6,9 @@ import ../share/arrangement { Arrangement }
 import ../share/examples { notes }
 import ../share/keys { SongKey }
 import ../site/src/tones { Speaker }
-import ./account { joined }
 import ./group { Group, new_arranger, shenandoah }
 import ./main { play }
+import ./people { invited }
 import ./songs
 
 with scenarios, test_tabs, Speaker = Ear {}
@@ -59,7 +59,7 @@ test "a song sounds in its chosen key, until another shift is tried" {
 
 test "a piano key sounds its own note, by mouse or by keyboard" {
   play(() => {
-    tab = joined("ann").open_tab("/voice")
+    tab = invited("ann").0.open_tab("/voice")
     expect hertz_heard(() => tab.click("Play A4")) == ["440.00"]
     expect hertz_heard(() => tab.press("right")).is_empty()
     expect hertz_heard(() => tab.press("space")) == ["466.16"]  // B♭4

@@ -1,14 +1,14 @@
 import test_tabs { BrowserTab, css }
 import server/scenarios { TestClient }
-import ./account { joined }
 import ./group { Group, soprano }
 import ./main { play }
+import ./people { invited }
 
 with scenarios
 
 test "a singer saves her range, and nobody else's changes" with test_tabs {
   play(() => {
-    (ann, bo) = (joined("ann"), joined("bo"))
+    ((ann, _), (bo, _)) = (invited("ann"), invited("bo"))
     tab = ann.open_tab("/voice")
     tab.type("Lowest note", "G3")
     tab.type("Highest note", "D5")
@@ -20,7 +20,7 @@ test "a singer saves her range, and nobody else's changes" with test_tabs {
 
 test "a range that's upside down or missing is refused, with the reason" with test_tabs {
   play(() => {
-    ann = joined("ann")
+    (ann, _) = invited("ann")
     tab = ann.open_tab("/voice")
     tab.type("Lowest note", "D5")
     tab.type("Highest note", "G3")
@@ -34,7 +34,7 @@ test "a range that's upside down or missing is refused, with the reason" with te
 
 test "a singer finds her range on the piano" with test_tabs {
   play(() => {
-    ann = joined("ann")
+    (ann, _) = invited("ann")
     tab = ann.open_tab("/voice")
     tab.click("Play A♭3")
     tab.click("That's my lowest")
@@ -93,7 +93,7 @@ fn tab_to(tab: BrowserTab, target: Str) -> Bool {
 test "a singer finds her range on the piano with no mouse" with test_tabs {
   set_time_limit(120s)
   play(() => {
-    ann = joined("ann")
+    (ann, _) = invited("ann")
     tab = ann.open_tab("/voice")
     expect tab_to(tab, "Play C4")
     for key in ["left", "left", "left", "enter"] { tab.press(key) }
