@@ -1,5 +1,4 @@
 // Where a director makes her choices, sees the cast that they lead to, and applies it.
-import calls
 import icons { Icon }
 import text_search
 import widgets/combobox { MultiSelect, Option }
@@ -10,7 +9,7 @@ import ../../share/fit { Section, Singer }
 import ../../share/lineup { Lineup }
 import ../../share/proposal { Choices, Proposal }
 import ../../src/book { Song }
-import ../../src/casting
+import ./apply_guard { apply_guard }
 import ./proposed_cast { OutcomeView, by_name }
 
 pub view ProposeButton(song: Song, on.apply) {
@@ -24,7 +23,6 @@ pub view ProposeButton(song: Song, on.apply) {
 
 view ProposalDialog(song: Song, on.close, on.apply) {
   var choices = Choices {}
-  var was_refused = false
   live before = Lineup.of(song.arrangement, song.key_choice.shift, song.sections)
   live singers = song.available
   live outcome = proposal.for_song(@before, @singers, @choices)
@@ -34,49 +32,16 @@ view ProposalDialog(song: Song, on.close, on.apply) {
     none
   }
 
-  // The only proposal that a press may apply. It's the one that was offered when she opened this,
-  // last changed her choices or was last refused, so long as no other has been offered since.
-  var known = @offered
-
-  task forget_if_replaced {
-    restart on @offered
-
-    if @offered is not none and @offered != @known { @known = none }
-  }
-
-  // A press keeps the song that it began with, so only a task sees what its refusal has brought.
-  task know_after_refusal {
-    run while @was_refused
-
-    @known = @offered
-  }
+  live guard = apply_guard(song.id, @offered)
 
   fn choose(take next: Choices) {
     @choices = next
-    @known = @offered
-    @was_refused = false
+    @guard.note_new_choices()
   }
 
-  // It runs on for as long as a double press can take.
-  action refuse() {
-    restart if running
-
-    @was_refused = false
-    await next_draw()  // so that a second refusal is a new one, to the task and to a screen reader
-    @was_refused = true
-    await sleep(500ms)
-  }
-
-  fn apply(idea: Proposal) {
-    if idea != @known { return refuse() }
-    @was_refused = false
-
-    // allow(unchecked-edit): `known` does the job of deciding_on, which lets some changes through.
-    await Server.casting.apply_proposal(song.id, calls.Seen.of(idea)) catch refusal {
-      if refusal.code != "changed_elsewhere" { fail refusal }
-      return refuse()
-    }
-
+  fn apply(idea: Proposal, click: PointerEvent) {
+    is_saved = await @guard.press(idea, click)
+    if not is_saved { return }
     toasts.show("The cast is saved.", kind: :success)
     await on.apply()
     await on.close()
@@ -102,23 +67,15 @@ view ProposalDialog(song: Song, on.close, on.apply) {
     </div>
     <OutcomeView song={song} choices={@choices} outcome={@outcome}/>
     <footer>
-      if @was_refused {
-        <p class="alert warning" role="alert">
+      if @guard.refusals > 0 {
+        // With the key, a screen reader announces each refusal.
+        <p key={@guard.refusals} class="alert warning" role="alert">
           "Nobody was moved, since this song or its singers had changed. Have another look."
         </p>
       }
       <button type="button" on.click={on.close()}>"Close"</button>
       if @offered is some(idea) {
-        <button
-          class="primary"
-          on.click={
-            // Stet only drops the rest of a double press if that called a mutation.
-            is_new_click = event.click_count == 1 and not event.touch
-            if is_new_click or not refuse.running { await apply(idea) }
-          }
-        >
-          "Apply this cast"
-        </button>
+        <button class="primary" on.click={await apply(idea, event)}>"Apply this cast"</button>
       }
     </footer>
   </Dialog>
