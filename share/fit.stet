@@ -147,6 +147,11 @@ pub fn has_known_range(sections: [Section]) -> Bool {
   sections.any(section => section.singers.any(singer => singer.range is not none))
 }
 
+// There's no key to give until one is chosen, or one of the song's singers has a range.
+pub fn is_too_early_for_key(sections: [Section], chosen: Shift?) -> Bool {
+  chosen is none and not has_known_range(sections)
+}
+
 // ## The suggestion
 
 pub fn suggested_shift(sections: [Section]) -> Shift? {

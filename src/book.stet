@@ -17,6 +17,22 @@ import ./book_spec {
 import ./roster
 import ./state { State }
 
+// How a song stands with its present cast. `shift` is the one to sing it at.
+pub data Standing { sections: List<Section>, status: Status, shift: Shift? }
+
+pub fn standing_of(db: State, user: User, song_id: Str, saved: state.Song) -> Standing {
+  claim if db.is_valid() and db.songs.row(song_id) == saved {
+    is_verdict(db, song_id, result.status, result.shift)
+  }
+
+  sections = sections_of(db, user, song_id, saved.arrangement)
+  Standing {
+    status: fit.status(sections),
+    shift: fit.sung_shift(sections, saved.key_choice.shift),
+    sections,
+  }
+}
+
 pub data Song {
   id: Text,
   arrangement: Arrangement,
@@ -45,12 +61,12 @@ export query song(user: User, db: State, id: Text) -> Song {
   }
 
   saved = access.song(db, user, id, :read)
-  sections = sections_of(db, user, id, saved.arrangement)
+  Standing { sections, status, shift } = take standing_of(db, user, id, saved)
   Song {
     id,
     arrangement: saved.arrangement,
-    status: fit.status(sections),
-    shift: fit.sung_shift(sections, saved.key_choice.shift),
+    status,
+    shift,
     suggested_shift: fit.suggested_shift(sections),
     key_choice: saved.key_choice,
     sections,
@@ -71,7 +87,7 @@ pub data Entry {
   credit: Text,
   written_key: SongKey?,
   status: Status,
-  shift: Shift?,  // It's also none while none is chosen and no singer's range is known.
+  shift: Shift?,  // It's also none while it's too early for a key.
   chosen_shift: Shift?,
   holdups: List<Text>,  // the names of the parts or the singers that the status is about
   my_part: Text?,
@@ -107,26 +123,22 @@ fn entry(db: State, user: User, id: Str) -> Entry {
 
   saved = access.song(db, user, id, :read)
   (written, chosen_shift) = (saved.arrangement, saved.key_choice.shift)
-  sections = sections_of(db, user, id, written)
+  Standing { sections, status, shift } = standing_of(db, user, id, saved)
   Entry {
     id,
     title: written.title,
     credit: written.credit,
     written_key: written.written_key,
-    status: fit.status(sections),
-    shift: if fit.has_known_range(sections) {
-      fit.sung_shift(sections, chosen_shift)
-    } else {
-      chosen_shift
-    },
+    status,
+    shift: if fit.is_too_early_for_key(sections, chosen_shift) { none } else { shift },
     chosen_shift,
-    holdups: holdups(sections),
+    holdups: holdups(sections, status),
     my_part: fit.section_of(sections, user.id)?.name,
   }
 }
 
-fn holdups(sections: [Section]) -> List<Text> {
-  match fit.status(sections) {
+fn holdups(sections: [Section], status: Status) -> List<Text> {
+  match status {
     :ready => []
     :needs_ranges => fit.singers_with_no_range(sections)
     :needs_singers => fit.empty_parts(sections)
@@ -174,22 +186,17 @@ fn my_part(db: State, user: User, song_id: Str) -> MyPart {
   claim if succeeds and db.is_valid() { result.is_right(db, user) }
 
   saved = access.song(db, user, song_id, :read)
-  (written, chosen_shift) = (saved.arrangement, saved.key_choice.shift)
-  sections = sections_of(db, user, song_id, written)
+  Standing { sections, status, shift } = standing_of(db, user, song_id, saved)
   section =
     fit.section_of(sections, user.id) else panic("every assignment is to a part that exists")
   MyPart {
     song_id,
-    title: written.title,
-    written_key: written.written_key,
-    status: fit.status(sections),
-    shift: fit.sung_shift(sections, chosen_shift),
-    chosen_shift,
-    nearest_miss: if fit.status(sections) is :no_key {
-      clash.nearest_miss(sections).shift
-    } else {
-      none
-    },
+    title: saved.arrangement.title,
+    written_key: saved.arrangement.written_key,
+    status,
+    shift,
+    chosen_shift: saved.key_choice.shift,
+    nearest_miss: if status is :no_key { clash.nearest_miss(sections).shift } else { none },
     name: section.name,
     range: section.range,
   }

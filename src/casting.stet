@@ -3,7 +3,7 @@ import calls { Seen }
 import server/backend { User }
 import ../share/advice { Advice }
 import ../share/arrangement { PartId }
-import ../share/fit { Section }
+import ../share/fit { Section, Shift, Status }
 import ../share/lineup { Cast, Lineup }
 import ../share/proposal { Proposal }
 import ../share/roles { Role }
@@ -74,11 +74,7 @@ export mutation recast(
 
   // `seen` doesn't have the range of a singer who is brought in, and that may have changed too. So
   // may the chosen key.
-  sections = book.sections_of(db, user, id, song.arrangement)
-  if fit.status(sections) != idea.status
-      or fit.sung_shift(sections, song.key_choice.shift) != idea.shift {
-    fail out_of_date()
-  }
+  check_promise(book.standing_of(db, user, id, song), idea.status, idea.shift)
 }
 
 // Saves the whole of a proposed cast, or none of it. A range may have changed since it was shown,
@@ -113,11 +109,12 @@ export mutation apply_proposal(user: User, edit db: State, id: Text, seen: Seen<
   if not shown.cast.all((singer_id, _) => db.roster.has(singer_id)) { fail out_of_date() }
 
   replace_cast(edit db, id, shown.cast)
-  sections = book.sections_of(db, user, id, song.arrangement)
-  if fit.status(sections) != shown.status
-      or fit.sung_shift(sections, song.key_choice.shift) != shown.shift {
-    fail out_of_date()
-  }
+  check_promise(book.standing_of(db, user, id, song), shown.status, shown.shift)
+}
+
+// Refuses a change of cast unless it leaves the song as the director was told that it would.
+fn check_promise(after: book.Standing, status: Status, shift: Shift) {
+  if after.status != status or after.shift != shift { fail out_of_date() }
 }
 
 fn lineup_of(db: State, user: User, song_id: Str, song: Song) -> Lineup {

@@ -111,10 +111,7 @@ view EntryCell(entry: Entry, field: Str) {
 view SungKey(entry: Entry) {
   if entry.shift is some(shift) {
     if entry.written_key is some(written) { <strong>{written.shifted(shift).label}</strong> }
-    <small class="muted">
-      {wording.shift_name(shift)}
-      if entry.status is not :ready { ", so far" }
-    </small>
+    <small class="muted">{wording.so_far(wording.shift_name(shift), entry.status)}</small>
   } else {
     <span>"—"</span>
   }

@@ -106,12 +106,8 @@ view Standing(label: Str, before: Lineup, sections: [Section], status: Status, s
   <div>
     <dt>{label}</dt>
     <dd><StatusBadge status={status}/></dd>
-    // As elsewhere, there's no key to give until one is chosen, or one of the singers has a range.
-    if shift is some(sung) and (before.chosen_shift is not none or fit.has_known_range(sections)) {
-      <dd>
-        {wording.in_key(before.written_key, sung)}
-        if status is not :ready { ", so far" }
-      </dd>
+    if shift is some(sung) and not fit.is_too_early_for_key(sections, before.chosen_shift) {
+      <dd>{wording.so_far(wording.in_key(before.written_key, sung), status)}</dd>
     }
     if before.chosen_shift is not none {
       <dd><ChoiceBadge chosen={before.chosen_shift} sung={shift}/></dd>

@@ -20,10 +20,8 @@ pub view Verdict(song: Song) {
       }
       some(shift) => {
         <h2>"Not ready yet"</h2>
-        if song.key_choice.shift == shift {
-          <p>"So far, it's to be sung {in_key(song.arrangement.written_key, shift)}."</p>
-        } else if fit.has_known_range(song.sections) {
-          <p>"The singers so far could sing it {in_key(song.arrangement.written_key, shift)}."</p>
+        if not fit.is_too_early_for_key(song.sections, song.key_choice.shift) {
+          <p>{key_so_far(song, shift)}</p>
         }
       }
       none => <Clash song={song}/>
@@ -39,6 +37,12 @@ fn choices(song: Song) -> Text {
   window = fit.song_window(song.sections)
   if window.lowest == window.highest { return "It's the only key that keeps everyone in range." }
   "Any shift from {signed(window.lowest)} to {signed(window.highest)} keeps everyone in range."
+}
+
+fn key_so_far(song: Song, shift: Shift) -> Text {
+  sung = in_key(song.arrangement.written_key, shift)
+  if song.key_choice.shift == shift { return "So far, it's to be sung {sung}." }
+  "The singers so far could sing it {sung}."
 }
 
 fn why_set_aside(song: Song, chosen: Shift) -> Text {

@@ -120,8 +120,7 @@ view MyParts(parts: [MyPart], voice: Range?) {
             if part.shift is none {
               "shown at the nearest miss, {wording.in_key(part.written_key, shift)}"
             } else {
-              {wording.in_key(part.written_key, shift)}
-              if part.status is not :ready { ", so far" }
+              {wording.so_far(wording.in_key(part.written_key, shift), part.status)}
             }
           </small>
           if part.chosen_shift is not none {

@@ -20,6 +20,11 @@ pub fn in_key(written_key: SongKey?, shift: Shift) -> Text {
   "in {written.shifted(shift).label}, {shift_name(shift)}"
 }
 
+// Marks the words for a song's key as not final, unless the song is ready.
+pub fn so_far(words: Str, status: Status) -> Text {
+  if status is :ready { words } else { "{words}, so far" }
+}
+
 pub table status_name(status: Status) -> Str {
   :ready         => "Ready"
   :needs_ranges  => "Needs ranges"
