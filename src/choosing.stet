@@ -50,11 +50,8 @@ export mutation set_key(
     check_can_be_sung(book.sections_of(db, user, id, saved.arrangement), wanted)
   }
 
-  if shift == saved.key_choice.shift { return }
-  db.songs.put(id, Song {
-    ..saved,
-    key_choice: KeyChoice { shift, revision: saved.key_choice.revision + 1 },
-  })
+  key_choice = saved.key_choice.after_choosing(shift)
+  if key_choice != saved.key_choice { db.songs.put(id, Song { ..saved, key_choice }) }
 }
 
 fn check_can_be_sung(sections: [Section], shift: Shift) {

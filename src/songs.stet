@@ -78,7 +78,7 @@ export mutation correct(
     changed_by: user.id,
     changed_at: tx.now,
     key_choice: match rewrite_distance(saved.arrangement, corrected) {
-      some(semitones) => after_rewrite(saved.key_choice, semitones)
+      some(semitones) => saved.key_choice.after_rewrite(semitones) else fail calls.invalid(too_far)
       none => saved.key_choice
     },
   })
@@ -89,15 +89,6 @@ export mutation correct(
 
 const too_far = "That would leave the chosen key more than six octaves from the written notes. "
   + "A director has to clear it first."
-
-// Gives the choice that stands for the same notes once they're written `semitones` higher. It's a
-// new revision even if nothing is chosen, since a shift on an older screen now means other notes.
-fn after_rewrite(choice: KeyChoice, semitones: Int) -> KeyChoice {
-  revision = choice.revision + 1
-  chosen = choice.shift else return KeyChoice { revision }
-  shift = Shift.of(chosen - semitones) else fail calls.invalid(too_far)
-  KeyChoice { shift, revision }
-}
 
 export mutation delete(user: User, edit db: State, id: Text, seen: Seen<Arrangement>) {
   seen.check_unchanged(access.song(db, user, id, :delete).arrangement)
