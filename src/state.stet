@@ -132,92 +132,23 @@ pub State is saved_state.Stored {
   keeps_jobs = true
   staff_role = Role.director.rank()  // The lowest rank for an export that takes `Staff`.
 
-  // This runs after every change, whichever mutation or job made it. If a rule is broken,
-  // nothing is saved.
+  // This runs after every change, whichever mutation or job made it. If a rule is broken, nothing
+  // is saved.
   fn rules(before: State, after: State, edit tx: saved_state.Tx) {
-    State { names, voices, songs, roster, assignments } = after
-    is_director = tx.role >= Role.director.rank()
+    // A new table won't compile until it's listed here, as a reminder to give it rules.
+    State { voices, names: _, songs: _, roster: _, assignments: _ } = after
 
-    only_own_name = names.all_changes(before.names, (member_id, _, _) => member_id == tx.user_id)
-    tx.guard_rule("only a director can set someone else's name", only_own_name or is_director)
-
-    // Parts and a place on this year's list go with the account, so it has to stay the same
-    // person's.
-    is_same_person = names.all_changes(before.names, (member_id, old_name, new_name) => {
-      (some(was), some(now)) = (old_name, new_name) else return true
-      member_id == tx.user_id or naming.key(now) == naming.key(was)
-    })
-
-    kept_people = tx.keeps_rule("only its owner gives an account a different name", is_same_person)
-    proved require kept_people
-
-    // This isn't an invariant, since an earlier release may have saved repeats.
-    are_free = names.all_changes(before.names, (member_id, _, new_name) => {
-      name = new_name else return true
-      after.is_name_free(name, member_id)
-    })
-
-    kept_names = tx.keeps_rule("nobody is given a name that another account has", are_free)
-    proved require kept_names
-
+    // This rule stays here, since the others' proofs only pass on to the mutations through a
+    // function that has a `proved require` of its own.
     only_own_range = voices.all_changes(before.voices, (singer_id, _, _) => singer_id == tx.user_id)
-    kept_ranges = tx.keeps_rule("only a singer can change her own range", only_own_range)
-    proved require kept_ranges
+    kept_only_own_range = tx.keeps_rule("only a singer can change her own range", only_own_range)
+    proved require kept_only_own_range
 
-    only_arrangers = songs.all_changes(before.songs, (_, _, _) => tx.role >= Role.arranger.rank())
-    kept_songs = tx.keeps_rule("only arrangers and directors change songs", only_arrangers)
-    proved require kept_songs
-
-    only_own_songs = songs.all_changes(
-      before.songs,
-      (_, old_song, new_song) => match (old_song, new_song) {
-        (some(deleted), none) => is_director or deleted.added_by == tx.user_id
-        (some(was), some(now)) => now.added_by == was.added_by
-        (none, _) => new_song?.added_by == tx.user_id
-      },
-    )
-    kept_deletion =
-      tx.keeps_rule("only a director or whoever added a song deletes it", only_own_songs)
-    proved require kept_deletion
-
-    choices_are_kept = songs.all_changes(before.songs, (_, old_song, new_song) => {
-      song = new_song else return true
-      was = old_song else return song.key_choice == KeyChoice {}
-      song.key_choice == was.key_choice
-        or (rewrite_distance(was.arrangement, song.arrangement) is not none
-          and (song.key_choice.shift is none) == (was.key_choice.shift is none))
-    })
-
-    kept_choices =
-      tx.keeps_rule("only a director chooses or clears a key", is_director or choices_are_kept)
-    proved require kept_choices
-
-    // This binds directors too.
-    notes_are_kept = songs.all_changes(before.songs, (_, old_song, new_song) => {
-      (some(was), some(now)) = (old_song, new_song) else return true
-      semitones = rewrite_distance(was.arrangement, now.arrangement) else return true
-      chosen = was.key_choice.shift else return true
-      now.key_choice.shift is some(shift) and semitones + shift == chosen
-    })
-
-    kept_notes = tx.keeps_rule("a rewrite never changes the chosen notes", notes_are_kept)
-    proved require kept_notes
-
-    only_removed_parts = assignments.all_changes(before.assignments, (key, old_part, new_part) => {
-      new_part is none and old_part is some(part_id) and not after.has_part(key.0, part_id)
-    })
-
-    kept_cast = tx.keeps_rule("only a director assigns singers", is_director or only_removed_parts)
-    proved require kept_cast
-
-    only_directors = roster.all_changes(before.roster, (_, _, _) => is_director)
-    kept_roster = tx.keeps_rule("only a director says who is singing this year", only_directors)
-    proved require kept_roster
-
-    // An invariant can't see the accounts, and nothing says which of them a change has edited. So
-    // this looks at the whole list, which is only as long as the group is large.
-    are_enabled = roster.all().keys().all(id => tx.members.get(id)?.disabled == false)
-    tx.guard_rule("a disabled or withdrawn account is off this year's list", are_enabled)
+    check_names(before, after, edit tx)
+    check_songs(before, after, edit tx)
+    check_key_choices(before, after, edit tx)
+    check_assignments(before, after, edit tx)
+    check_roster(before, after, edit tx)
   }
 
   // Each reference takes two rules, since a change at either end could break it.
@@ -252,4 +183,108 @@ pub State is saved_state.Stored {
 
     proved require if before.is_valid() and checks.have_passed() { after.is_valid() }
   }
+}
+
+// ## The rest of `State.rules`
+// Each is tested on every change. One that's followed by `proved require` is also proved of every
+// mutation and job.
+
+fn is_by_director(tx: saved_state.Tx) -> Bool { tx.role >= Role.director.rank() }
+
+fn check_names(before: State, after: State, edit tx: saved_state.Tx) {
+  only_own_name = after.names.all_changes(before.names, (id, _, _) => id == tx.user_id)
+  tx.guard_rule("only a director can set someone else's name", only_own_name or is_by_director(tx))
+
+  // Parts and a place on this year's list go with the account, so it has to stay the same person's.
+  only_owner_renames = after.names.all_changes(before.names, (id, old_name, new_name) => {
+    (some(was), some(now)) = (old_name, new_name) else return true
+    id == tx.user_id or naming.key(now) == naming.key(was)
+  })
+
+  kept_only_owner_renames =
+    tx.keeps_rule("only its owner gives an account a different name", only_owner_renames)
+  proved require kept_only_owner_renames
+
+  // This isn't an invariant, since an earlier release may have saved repeats.
+  no_new_repeats = after.names.all_changes(before.names, (id, _, new_name) => {
+    name = new_name else return true
+    after.is_name_free(name, id)
+  })
+
+  kept_no_new_repeats =
+    tx.keeps_rule("nobody is given a name that another account has", no_new_repeats)
+  proved require kept_no_new_repeats
+}
+
+fn check_songs(before: State, after: State, edit tx: saved_state.Tx) {
+  only_arrangers =
+    after.songs.all_changes(before.songs, (_, _, _) => tx.role >= Role.arranger.rank())
+  kept_only_arrangers = tx.keeps_rule("only arrangers and directors change songs", only_arrangers)
+  proved require kept_only_arrangers
+
+  // Who may delete a song goes by `added_by`, so that has to start out true and never change.
+  only_adder_deletes = after.songs.all_changes(
+    before.songs,
+    (_, old_song, new_song) => match (old_song, new_song) {
+      (some(deleted), none) => is_by_director(tx) or deleted.added_by == tx.user_id
+      (some(was), some(now)) => now.added_by == was.added_by
+      (none, _) => new_song?.added_by == tx.user_id
+    },
+  )
+  kept_only_adder_deletes =
+    tx.keeps_rule("only a director or whoever added a song deletes it", only_adder_deletes)
+  proved require kept_only_adder_deletes
+}
+
+// These two rules work as a pair. The first lets an arranger's rewrite move a chosen shift, and
+// doesn't say where to. It's the second that leaves it just one shift to move to.
+fn check_key_choices(before: State, after: State, edit tx: saved_state.Tx) {
+  only_rewrites_move_it = after.songs.all_changes(before.songs, (_, old_song, new_song) => {
+    now = new_song else return true
+    was = old_song else return now.key_choice == KeyChoice {}
+    now.key_choice == was.key_choice
+      or (rewrite_distance(was.arrangement, now.arrangement) is not none
+        and (now.key_choice.shift is none) == (was.key_choice.shift is none))
+  })
+
+  kept_only_director_chooses = tx.keeps_rule(
+    "only a director chooses or clears a key",
+    is_by_director(tx) or only_rewrites_move_it,
+  )
+  proved require kept_only_director_chooses
+
+  // This binds directors too.
+  same_notes_after_rewrite = after.songs.all_changes(before.songs, (_, old_song, new_song) => {
+    (some(was), some(now)) = (old_song, new_song) else return true
+    semitones = rewrite_distance(was.arrangement, now.arrangement) else return true
+    chosen = was.key_choice.shift else return true
+    now.key_choice.shift is some(shift) and semitones + shift == chosen
+  })
+
+  kept_same_notes_after_rewrite =
+    tx.keeps_rule("a rewrite never changes the chosen notes", same_notes_after_rewrite)
+  proved require kept_same_notes_after_rewrite
+}
+
+// An arranger who removes a part frees its singers, which doesn't count as assigning them.
+fn check_assignments(before: State, after: State, edit tx: saved_state.Tx) {
+  only_removed_parts = after.assignments.all_changes(before.assignments, (key, was, now) => {
+    now is none and was is some(part_id) and not after.has_part(key.0, part_id)
+  })
+
+  kept_only_director_assigns =
+    tx.keeps_rule("only a director assigns singers", is_by_director(tx) or only_removed_parts)
+  proved require kept_only_director_assigns
+}
+
+fn check_roster(before: State, after: State, edit tx: saved_state.Tx) {
+  only_directors = after.roster.all_changes(before.roster, (_, _, _) => is_by_director(tx))
+  kept_only_directors =
+    tx.keeps_rule("only a director says who is singing this year", only_directors)
+  proved require kept_only_directors
+
+  // An invariant can't see the accounts, and nothing says which of them a change has edited. So
+  // this looks at the whole list, which is only as long as the group is large.
+  all_enabled = after.roster.all().keys().all(id => tx.members.get(id)?.disabled == false)
+  tx.guard_rule("a disabled or withdrawn account is off this year's list", all_enabled)
 }
