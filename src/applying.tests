@@ -9,20 +9,13 @@ import ./group { Group, alto, bass, new_singer, shenandoah, soprano }
 import ./main { play }
 import ./people { invited }
 import ./roster
-import ./songs
 
 with scenarios
-
-fn correct(choir: Group, change: fn(edit Arrangement)) {
-  var corrected = shenandoah()
-  change(edit corrected)
-  _ = choir.arranger.send(Server.songs.correct(choir.song_id, Edit.of(shenandoah(), corrected)))
-}
 
 test "applying a proposal adds, moves and drops singers, in that song alone" {
   play(() => {
     (choir, nat) = (Group.uncast(), new_singer("nat", "C4-C5"))
-    other = Group { ..choir, song_id: choir.arranger.send(Server.songs.add(shenandoah())) }
+    other = choir.with_song(shenandoah())
     for song in [copy choir, copy other] {
       song.place(nat, none, soprano)
       song.place(choir.ali, none, bass)
@@ -55,10 +48,10 @@ test "a proposal that's out of date moves nobody" {
       :singer_left => choir.director.send(Server.roster.set_singing(choir.bob.id, false))
       :singer_placed => invited("dee", :director).0.send(choir.placing(choir.ali, none, alto))
       :part_added =>
-        correct(choir, it => it.parts.push(Part { id: 4, name: "Tenor", range: notes("C3-G4") }))
-      :part_corrected => correct(choir, it => { it.parts[1].range = notes("A3-A4") })
-      :part_renamed => correct(choir, it => { it.parts[1].name = "Solo" })
-      :key_corrected => correct(choir, it => { it.written_key = :b_minor })
+        choir.correct(it => it.parts.push(Part { id: 4, name: "Tenor", range: notes("C3-G4") }))
+      :part_corrected => choir.correct(it => { it.parts[1].range = notes("A3-A4") })
+      :part_renamed => choir.correct(it => { it.parts[1].name = "Solo" })
+      :key_corrected => choir.correct(it => { it.written_key = :b_minor })
     }
 
     before = choir.cast()
@@ -111,7 +104,7 @@ test "a proposal is still applied after changes that leave it as it was shown" {
     _ = choir.ali.client.send(Server.account.rename(Edit.of("ali", "Alison")))
     choir.director.send(Server.roster.set_singing(nat.id, false))
     _ = new_singer("tia", "C4-A5")
-    correct(choir, it => { it.title = "Oh Shenandoah" })
+    choir.correct(it => { it.title = "Oh Shenandoah" })
     choir.director.send(applying)
     expect choir.cast() == ["Soprano: sue", "Alto: Alison", "Bass: bob"]
     expect choir.song().status is :ready and choir.song().suggested_shift == -2

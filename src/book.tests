@@ -6,7 +6,6 @@ import ../share/examples { notes }
 import ../share/fit { Status }
 import ./group { Group, alto, bass, new_singer, shenandoah, soprano }
 import ./main { play }
-import ./songs
 
 with scenarios
 
@@ -223,11 +222,11 @@ fn right_edge(box: test_tabs.BoundingBox) -> F64 { box.x + box.width }
 
 // ## The table of contents
 
-// Adds a copy of Shenandoah, and returns the group with that as its song.
-fn with_another(choir: Group, title: Str, bass_notes: Str) -> Group {
+// Shenandoah under another title, with another Bass.
+fn variation(title: Str, bass_notes: Str) -> Arrangement {
   var written = Arrangement { ..shenandoah(), title, credit: "" }
   written.parts[2].range = notes(bass_notes)
-  Group { ..choir, song_id: choir.arranger.send(Server.songs.add(written)) }
+  written
 }
 
 fn row(tab: BrowserTab, number: Int) -> Text {
@@ -237,9 +236,9 @@ fn row(tab: BrowserTab, number: Int) -> Text {
 test "the book gives each song's status and key, and the reader's own part" with test_tabs {
   play(() => {
     choir = Group()
-    _ = with_another(choir, "Water Night", "G2-B3")
-    with_another(choir, "Lullabye", "G2-F4").place(choir.bob, none, bass)
-    deep = with_another(choir, "Deep River", "E2-B3")
+    _ = choir.with_song(variation("Water Night", "G2-B3"))
+    choir.with_song(variation("Lullabye", "G2-F4")).place(choir.bob, none, bass)
+    deep = choir.with_song(variation("Deep River", "E2-B3"))
     deep.place(choir.sue, none, soprano)
     deep.place(choir.bob, none, bass)
 

@@ -6,7 +6,6 @@ import ./group { Group, alto, bass, new_singer, shenandoah, soprano }
 import ./main { play }
 import ./people { invited }
 import ./roster
-import ./songs
 
 with scenarios
 
@@ -43,16 +42,17 @@ test "only a director assigns singers, or says who sings this year" {
 test "a part keeps its singers when it's renamed or moved, and loses them when it's removed" {
   play(() => {
     choir = Group()
-    var duet = shenandoah()
-    _ = duet.parts.remove(1)
-    duet.parts.swap(0, 1)
-    duet.parts[1].name = "Solo"
-    _ = choir.arranger.send(Server.songs.correct(choir.song_id, Edit.of(shenandoah(), duet)))
+    choir.correct(it => {
+      _ = it.parts.remove(1)
+      it.parts.swap(0, 1)
+      it.parts[1].name = "Solo"
+    })
+
     expect choir.cast() == ["Bass: bob", "Solo: sue"]
     expect choir.place(choir.ali, none, alto) fails e
       and e.message == "That part has been removed from the song."
 
-    _ = choir.arranger.send(Server.songs.correct(choir.song_id, Edit.of(duet, shenandoah())))
+    choir.correct(it => { it = shenandoah() })
     expect choir.cast() == ["Soprano: sue", "Alto: ", "Bass: bob"]
   })
 }

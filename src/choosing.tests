@@ -1,7 +1,6 @@
 // What the server does when it's asked to choose or clear a song's key.
 import calls { Edit }
 import server/scenarios { kill, start }
-import ../share/arrangement { Arrangement }
 import ./group { Group, alto, bass, new_singer, shenandoah }
 import ./main { play }
 import ./people { invited }
@@ -90,8 +89,7 @@ test "choosing the same key again, or correcting the song, doesn't stop another 
     choir.choose(-3)
     down_two = choir.choosing(-2)
     choir.choose(-3)
-    retitled = Arrangement { ..shenandoah(), title: "Oh Shenandoah" }
-    _ = choir.arranger.send(Server.songs.correct(choir.song_id, Edit.of(shenandoah(), retitled)))
+    choir.correct(it => { it.title = "Oh Shenandoah" })
     dee.send(down_two)
     expect choir.song().key_choice.shift == -2
   })

@@ -1,6 +1,5 @@
 // What the screens say of a chosen key, against answers that were worked out by hand from
 // `Group.new`. choosing.tests has what the server accepts.
-import calls { Edit }
 import test_tabs { BrowserTab, css }
 import server/scenarios { becomes_true, kill, start, wait }
 import ../share/arrangement { Arrangement, Part }
@@ -8,7 +7,6 @@ import ../share/examples { notes }
 import ./group { Group, alto, bass, move_parts, new_singer, shenandoah, soprano }
 import ./main { play }
 import ./people { invited }
-import ./songs
 
 with scenarios, test_tabs
 
@@ -45,13 +43,6 @@ const chosen_c: List<Text> = [
   "Ready | C major | down 2 semitones | Chosen key",
   "Soprano C4–F5 | Ready · in C major, down 2 semitones | Chosen key",
 ]
-
-fn correct(choir: Group, change: fn(edit Arrangement)) {
-  saved = choir.song().arrangement
-  var corrected = copy saved
-  change(edit corrected)
-  _ = choir.arranger.send(Server.songs.correct(choir.song_id, Edit.of(saved, corrected)))
-}
 
 test "every screen gives the chosen key for that song alone, even after a restart" {
   set_time_limit(120s)
@@ -91,13 +82,13 @@ test "the name of a chosen key follows the written key" {
   play(() => {
     choir = Group()
     choir.choose(-3)
-    correct(choir, it => {
+    choir.correct(it => {
       (it.title, it.written_key) = ("Oh Shenandoah", :e_flat_major)
     })
 
     expect told(choir) == chosen_b.map(it => it.replace("B major", "C major"))
 
-    correct(choir, it => { it.written_key = none })
+    choir.correct(it => { it.written_key = none })
     expect told(choir) == [
       "Ready | Chosen key | Sing it down 3 semitones | Parts down 3 semitones",
       "Ready | down 3 semitones | Chosen key",
@@ -110,7 +101,7 @@ test "a song in a minor key is suggested and chosen in minor keys" {
   set_time_limit(120s)
   play(() => {
     choir = Group()
-    correct(choir, it => { it.written_key = :b_minor })
+    choir.correct(it => { it.written_key = :b_minor })
     expect told(choir) == suggested_c.map(it => it.replace("C major", "A minor"))
     expect line(choir.sue.client.open_tab(choir.song_address()), ".shift.fits span") == "G♯m | Am"
     choir.choose(-3)
@@ -125,7 +116,7 @@ test "a chosen key is set aside while it would put someone out of range, and the
     choir.choose(-3)
     match cause {
       0 => choir.bob.set_range("F2-E4")
-      1 => correct(choir, it => { it.parts[2].range = notes("F♯2-B3") })
+      1 => choir.correct(it => { it.parts[2].range = notes("F♯2-B3") })
       else => choir.place(tom, none, bass)
     }
 
@@ -319,7 +310,7 @@ test "a director chooses a key and clears it with no mouse" {
 // ## When the song is rewritten higher or lower
 
 fn rewrite_in_c(choir: Group) {
-  correct(choir, it => {
+  choir.correct(it => {
     move_parts(edit it, -2)
     it.written_key = :c_major
   })
@@ -363,7 +354,7 @@ test "a rewrite goes by the parts that stay, and not by their names or the writt
   play(() => {
     (choir, has_tenor) = (Group(), each(false, true))
     choir.choose(-3)
-    correct(choir, it => {
+    choir.correct(it => {
       move_parts(edit it, -2)
       if has_tenor {
         it.parts[1].name = "Mezzo"
@@ -373,7 +364,7 @@ test "a rewrite goes by the parts that stay, and not by their names or the writt
 
     expect choir.song().key_choice.shift == -1 and told(choir)[2].starts_with("Soprano B3–E5")
     if has_tenor { return }
-    correct(choir, it => { it.written_key = :c_major })
+    choir.correct(it => { it.written_key = :c_major })
     expect told(choir) == chosen_b_down_one
   })
 }
@@ -398,14 +389,14 @@ test "any other correction leaves the chosen shift alone, even if several add up
     choir.choose(-3)
     chosen = choir.song().key_choice
     match each(0..4) {
-      0 => correct(choir, it => { it.parts[0].range = notes("C4-F5") })
-      1 => correct(choir, it => { it.written_key = :e_flat_major })
-      2 => correct(choir, it => {
+      0 => choir.correct(it => { it.parts[0].range = notes("C4-F5") })
+      1 => choir.correct(it => { it.written_key = :e_flat_major })
+      2 => choir.correct(it => {
         move_parts(edit it, -2)
         for edit part in it.parts { part.id += 10 }
       })
       else => for i, range in ["C4-F5", "G3-A4", "F2-A3"] {
-        correct(choir, it => { it.parts[i].range = notes(range) })
+        choir.correct(it => { it.parts[i].range = notes(range) })
       }
     }
 
@@ -421,20 +412,20 @@ test "a rewrite that would take the chosen shift past six octaves is refused" {
     choir.ali.set_range("C1-C7")
     choir.bob.set_range("C1-C7")
     one_note = notes(if sign == 1 { "C1-C1" } else { "C7-C7" })
-    correct(choir, it => {
+    choir.correct(it => {
       for edit part in it.parts { part.range = one_note }
     })
 
     choir.choose(sign * 70)
-    correct(choir, it => {
+    choir.correct(it => {
       for edit part in it.parts { part.range = notes("C4-D4") }
     })
 
-    correct(choir, it => move_parts(edit it, -sign * 2))
+    choir.correct(it => move_parts(edit it, -sign * 2))
     before = choir.song()
     expect before.key_choice.shift == sign * 72
 
-    expect correct(choir, it => move_parts(edit it, -sign)) fails e
+    expect choir.correct(it => move_parts(edit it, -sign)) fails e
       and e.message.contains("more than six octaves")
     expect choir.song() == before
   })

@@ -5,7 +5,6 @@ import server/scenarios { kill, start, wait }
 import ./book
 import ./group { Group, new_arranger, shenandoah, soprano }
 import ./main { play }
-import ./songs
 
 with scenarios
 
@@ -52,9 +51,7 @@ test "a correction is saved whole, even if the server crashes or its disk fails"
   set_time_limit(120s)
   play(() => {
     choir = Group()
-    var duet = shenandoah()
-    _ = duet.parts.remove(0)
-    correcting = Server.songs.correct(choir.song_id, Edit.of(shenandoah(), duet))
+    correcting = choir.correcting(it => { _ = it.parts.remove(0) })
     same_call = choir.arranger.with_header("idempotency-key", "duet")
     _ = simulate(() => same_call.post_call(correcting))
     _ = same_call.send(correcting)

@@ -87,18 +87,33 @@ pub fn Group.uncast() -> Group {
   }
 }
 
-// Adds a song with the same key, parts and cast, and returns the group with that as its song.
+// Adds a song that has no singers, and returns the group with that as its song.
+pub fn Group.with_song(self, written: Arrangement) -> Group {
+  Group { ..self, song_id: @arranger.send(Server.songs.add(written)) }
+}
+
+// The same, for a song with this one's key, parts and cast.
 pub fn Group.with_copy(self, title: Str) -> Group {
   shown = @song()
-  song_id = @arranger.send(Server.songs.add(Arrangement { ..shown.arrangement, title }))
+  other = @with_song(Arrangement { ..shown.arrangement, title })
   for section in shown.sections {
     for singer in section.singers {
-      @director.send(Server.casting.place(song_id, singer.id, Seen.of(none), section.id))
+      @director.send(Server.casting.place(other.song_id, singer.id, Seen.of(none), section.id))
     }
   }
 
-  Group { ..self, song_id }
+  other
 }
+
+// The call that corrects the song, from a screen that shows it as it now stands.
+pub fn Group.correcting(self, change: fn(edit Arrangement)) -> ExportCall<Arrangement> {
+  saved = @song().arrangement
+  var corrected = copy saved
+  change(edit corrected)
+  Server.songs.correct(@song_id, Edit.of(saved, corrected))
+}
+
+pub fn Group.correct(self, change: fn(edit Arrangement)) { _ = @arranger.send(@correcting(change)) }
 
 pub fn Group.placing(self, singer: Member, from: PartId?, to: PartId?) -> ExportCall<()> {
   Server.casting.place(@song_id, singer.id, Seen.of(from), to)

@@ -1,5 +1,4 @@
 // A book that was saved before names had to differ, and before keys could be chosen.
-import calls { Edit, Seen }
 import server/members
 import server/private_rows { Private }
 import server/rules
@@ -13,7 +12,6 @@ import ./group { Group, Member, alto, bass, new_arranger, shenandoah, soprano }
 import ./main { server_settings }
 import ./naming { name_is_taken, part_name_is_taken, renaming }
 import ./state { AssignmentIndexes, UserName, Voice }
-import ./songs
 
 with scenarios
 
@@ -120,16 +118,11 @@ test "a repeat is refused when that name or that song is next saved" {
     expect sam.send(renaming(sam, "Sam")) fails e and e.message == name_is_taken
     _ = choir.ali.client.send(renaming(choir.ali.client, "SAM"))
 
-    saved = choir.song().arrangement
-    for written in [saved, Arrangement { ..saved, credit: "Anon." }] {
-      expect choir.arranger.send(
-        Server.songs.correct(choir.song_id, Edit.of(saved, written))
-      ) fails e and e.message == part_name_is_taken
+    for credit in [copy choir.song().arrangement.credit, "Anon."] {
+      expect choir.correct(it => { it.credit = credit }) fails e and e.message == part_name_is_taken
     }
 
-    var mended = copy saved
-    mended.parts[1].name = "Alto 2"
-    _ = choir.arranger.send(Server.songs.correct(choir.song_id, Edit.of(saved, mended)))
+    choir.correct(it => { it.parts[1].name = "Alto 2" })
     expect choir.cast() == ["Alto 1: Sam K.", "Alto 2: SAM", "Bass: bob"]
   })
 }

@@ -9,7 +9,6 @@ import ./main { play }
 import ./naming { renaming }
 import ./people
 import ./roster
-import ./songs
 
 with scenarios, test_tabs
 
@@ -17,9 +16,11 @@ test "a song with long links and names doesn't scroll sideways, and shows its ti
   set_time_limit(5m)
   play(() => {
     (choir, link) = (Group(), "https://example.com/{"a1".repeat(35)}")
-    var written = Arrangement { ..shenandoah(), title: link, credit: link }
-    written.parts[0].name = "W".repeat(40)
-    _ = choir.arranger.send(Server.songs.correct(choir.song_id, Edit.of(shenandoah(), written)))
+    choir.correct(it => {
+      (it.title, it.credit) = (link, link)
+      it.parts[0].name = "W".repeat(40)
+    })
+
     _ = choir.sue.client.send(renaming(choir.sue.client, "W".repeat(100)))
 
     (tab, song) = (choir.sue.client.open_tab("/"), choir.song_address())
@@ -58,7 +59,7 @@ fn wide_song() -> Arrangement {
 fn wide_group() -> Group {
   choir = Group()
   (viv, rae) = (new_singer("viv", "C4-A5"), new_singer("rae", "?"))
-  _ = choir.arranger.send(Server.songs.correct(choir.song_id, Edit.of(shenandoah(), wide_song())))
+  choir.correct(it => { it = wide_song() })
   choir.choose(-3)
   choir.director.send(Server.roster.set_singing(rae.id, false))
   choir.director.send(Server.people.set_role(choir.sue.id, :director))
@@ -163,9 +164,11 @@ test "whatever was typed fits a phone in every message that quotes it" {
     tab.visit("{choir.song_address()}/edit")
     tab.type("Title", wide(120, "mine"))
     tab.type("Name of part 1", wide(40, "mine"))
-    var theirs = Arrangement { ..wide_song(), title: wide(120, "theirs") }
-    theirs.parts[0].name = wide(40, "theirs")
-    _ = choir.arranger.send(Server.songs.correct(choir.song_id, Edit.of(wide_song(), theirs)))
+    choir.correct(it => {
+      it.title = wide(120, "theirs")
+      it.parts[0].name = wide(40, "theirs")
+    })
+
     tab.click("Save changes")
     wait(15s)
     expect tab.has_text(css("form"), wide(120, "theirs"))

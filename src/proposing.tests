@@ -13,7 +13,6 @@ import ./group { Group, Member, alto, new_singer, shenandoah, soprano }
 import ./main { play }
 import ./people { id_of, invited }
 import ./roster
-import ./songs
 
 with scenarios, test_tabs
 
@@ -49,8 +48,7 @@ test "a proposal changes nothing until it's applied, and then every screen has i
   set_time_limit(120s)
   play(() => {
     (choir, tia) = (without_arranger(Group.uncast()), new_singer("tia", "C4-A5"))
-    another = Arrangement { ..shenandoah(), title: "Water Night" }
-    other = Group { ..choir, song_id: choir.arranger.send(Server.songs.add(another)) }
+    other = choir.with_song(Arrangement { ..shenandoah(), title: "Water Night" })
     other.place(choir.sue, none, soprano)
     tab = open_proposal(choir)
     expect headline(tab) == "This cast has 4 singers."
@@ -136,7 +134,7 @@ test "a song with no written key is proposed in semitones, and follows who is le
       parts: [Part { id: 1, name: "Lead", range: notes("C4-C5") }],
     }
 
-    tab = open_proposal(Group { ..choir, song_id: choir.arranger.send(Server.songs.add(solo)) })
+    tab = open_proposal(choir.with_song(solo))
     expect parts(tab) == "Lead | sue new" and standings(tab).ends_with("| down 2 semitones")
     leave_out(tab, "sue")
     expect parts(tab) == "Lead | ali new" and standings(tab).ends_with("| up 2 semitones")
@@ -336,14 +334,12 @@ test "a proposal is refused after a singer leaves or is placed, or a part is add
   set_time_limit(120s)
   play(() => {
     (choir, (dee, _)) = (Group.uncast(), invited("dee", :director))
-    var quartet = shenandoah()
-    quartet.parts.push(Part { id: 4, name: "Tenor", range: notes("C3-G4") })
+    tenor = Part { id: 4, name: "Tenor", range: notes("C3-G4") }
     (tab, change) = (open_proposal(choir), each(0..3))
     apply_behind(tab, () => match change {
       0 => dee.send(Server.roster.set_singing(choir.bob.id, false))
       1 => dee.send(choir.placing(choir.ali, none, alto))
-      else =>
-        _ = choir.arranger.send(Server.songs.correct(choir.song_id, Edit.of(shenandoah(), quartet)))
+      else => choir.correct(it => it.parts.push(tenor))
     })
 
     expect is_refused(tab) and choir.cast()[0] == "Soprano: "

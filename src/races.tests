@@ -64,14 +64,13 @@ test "a singer who is assigned just as the part or its song goes ends up with no
 ) {
   play(() => {
     (choir, tom) = (Group(), new_singer("tom", "C3-A4"))
-    var duet = shenandoah()
-    _ = duet.parts.remove(2)
+    dropping_bass = choir.correcting(it => { _ = it.parts.remove(2) })
     (placed, removed) = at_once(
       () => choir.director.post_call(choir.placing(tom, none, bass)),
       () => if is_deleted {
         choir.arranger.post_call(Server.songs.delete(choir.song_id, Seen.of(shenandoah())))
       } else {
-        choir.arranger.post_call(Server.songs.correct(choir.song_id, Edit.of(shenandoah(), duet)))
+        choir.arranger.post_call(dropping_bass)
       },
     )
     refusal = if is_deleted { "isn't in the book any more" } else { "has been removed" }
@@ -158,10 +157,8 @@ test "a key that's chosen just as the song is rewritten keeps its notes, or is r
   play(() => {
     choir = Group()
     choir.bob.set_range("C2-E4")  // so that down 2 suits everyone afterwards too
-    var lowered = shenandoah()
-    move_parts(edit lowered, -2)
     down_two = choir.choosing(-2)
-    rewriting = Server.songs.correct(choir.song_id, Edit.of(shenandoah(), lowered))
+    rewriting = choir.correcting(it => move_parts(edit it, -2))
     (chosen, rewritten) =
       at_once(() => choir.director.post_call(down_two), () => choir.arranger.post_call(rewriting))
     expect rewritten.status() == 200

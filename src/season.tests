@@ -224,10 +224,13 @@ fn Season.correct_song(edit self, change: Change) -> Bool {
     else => return false
   }
 
-  corrected = Arrangement { ..song.written, parts }
+  save_correction(editor, edit song, Arrangement { ..song.written, parts })
+  true
+}
+
+fn save_correction(editor: TestClient, edit song: Song, corrected: Arrangement) {
   _ = editor.send(Server.songs.correct(song.id, Edit.of(song.written, corrected)))
   song.correct(corrected)
-  true
 }
 
 // Moves all the parts together. It may also replace one, or move an end of one a little further.
@@ -245,9 +248,8 @@ fn Season.rewrite_song(edit self) -> Bool {
   }
 
   edit song = @model.songs[at]
-  _ = editor.send(Server.songs.correct(song.id, Edit.of(song.written, corrected)))
   chosen = song.chosen
-  song.correct(corrected)
+  save_correction(editor, edit song, corrected)
   if song.chosen != chosen { @seen.add("moved by a rewrite") }
   true
 }
