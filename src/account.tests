@@ -1,6 +1,7 @@
 // Scenes get their users from `signed_in` here, and from `invited` in people.tests.
 // `Server.FILE.NAME(…)` makes the call that the page would. A client's `send` sends it and returns
 // the result, or fails as it would on the page. `post_call` returns the whole reply.
+import calls { ExportCall }
 import test_tabs { BrowserTab, css, open_tab }
 import server/scenarios {
   Checkpoint, TestClient, anonymous, as_user, becomes_true, checkpoint, consistently, last_as_reply,
@@ -20,6 +21,10 @@ pub fn mailed_code(name: Str, since: Checkpoint) -> Text {
 pub fn signed_in(name: Str) -> TestClient {
   signing_in = Server.account.sign_in("{name}@example.com", "a-password")
   as_user(name).with_login(anonymous().post_call(signing_in))
+}
+
+pub fn renaming(client: TestClient, name: Str) -> ExportCall<UserName> {
+  Server.account.rename(Edit.of(client.send(Server.account.me()).name, name))
 }
 
 pub fn sign_in_by_form(tab: BrowserTab, name: Str, password: Str) {

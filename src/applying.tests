@@ -1,5 +1,5 @@
 // What the server does with a proposed cast, however old the screen that sent it.
-import calls { Edit, Seen }
+import calls { Edit }
 import server/scenarios
 import ../share/arrangement { Arrangement, Part }
 import ../share/examples { notes }

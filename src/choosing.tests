@@ -1,5 +1,4 @@
 // What the server does when it's asked to choose or clear a song's key.
-import calls { Edit }
 import server/scenarios { kill, start }
 import ./group { Group, alto, bass, new_singer, shenandoah }
 import ./main { play }

@@ -6,6 +6,7 @@ import ../share/examples { notes }
 import ./account { sign_in_by_form }
 import ./group { Group, new_arranger, shenandoah }
 import ./main { play }
+import ./song_form { add_part }
 import ./songs
 import ./voices
 
@@ -26,13 +27,6 @@ fn interrupt(tab: BrowserTab) {
       tab.visit(address)
     }
   }
-}
-
-fn add_part(tab: BrowserTab, number: Int, name: Str, low: Str, high: Str) {
-  tab.click("Add a part")
-  tab.type("Name of part {number}", name)
-  tab.type("Lowest note of part {number}", low)
-  tab.type("Highest note of part {number}", high)
 }
 
 test "a new song keeps its parts through an interruption" with test_tabs {

@@ -1,10 +1,10 @@
 // Lost replies, restarts and crashes.
-import calls { Edit }
 import test_tabs { css }
 import server/scenarios { kill, start, wait }
 import ./book
 import ./group { Group, new_arranger, shenandoah, soprano }
 import ./main { play }
+import ./song_form { add_part }
 
 with scenarios
 
@@ -13,10 +13,7 @@ test "a song is added once, whatever the network does" with test_tabs {
     ari = new_arranger()
     tab = ari.open_tab("/songs/new")
     tab.type("Title", "Solo")
-    tab.click("Add a part")
-    tab.type("Name of part 1", "Lead")
-    tab.type("Lowest note of part 1", "C4")
-    tab.type("Highest note of part 1", "C5")
+    add_part(tab, 1, "Lead", "C4", "C5")
     tab.set_network(each(:lost_request(1), :lost_reply(1), :repeat(5s)))
     tab.click("Add to the book")
     wait(45s)

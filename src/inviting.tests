@@ -6,17 +6,13 @@ import ./account { mailed_code, signed_in }
 import ./casting
 import ./group { Group, soprano }
 import ./main { play }
-import ./naming { name_is_taken }
 import ./people { id_of }
+import ./refusals { already_invited, name_is_taken }
 import ./reset
 
 with scenarios
 
 const family = "family@example.com"
-
-pub fn already_invited(name: Str) -> Text {
-  "{name} is already invited at this address. Use another, or withdraw that invitation."
-}
 
 // Invites Amy at the family's address, puts her on Soprano, and returns the code in her link.
 fn invite_amy(choir: Group) -> Text {

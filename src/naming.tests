@@ -1,32 +1,25 @@
 // No two people have the same name, and nor do two parts of a song.
-import calls { Edit, ExportCall }
+import calls { Edit }
 import random
 import test_tabs { css }
 import server/scenarios { TestClient, checkpoint, consistently, kill, start }
 import ../share/arrangement { Arrangement, Part }
 import ../share/examples { notes }
-import ./account { UserName, mailed_code, signed_in }
+import ./account { mailed_code, renaming, signed_in }
 import ./group { new_arranger }
-import ./inviting { already_invited }
 import ./main { play }
 import ./people { accept, id_of, invited, send_invitation }
+import ./refusals { already_invited, is_accepted, name_is_taken, part_name_is_taken }
 import ./songs
 import ./roster
 
 with scenarios
 
-pub const name_is_taken = "Someone already has this name. Add an initial or a surname."
-pub const part_name_is_taken = "Another part already has this name."
-
-pub fn renaming(client: TestClient, name: Str) -> ExportCall<UserName> {
-  Server.account.rename(Edit.of(client.send(Server.account.me()).name, name))
-}
-
 fn listed_names(director: TestClient) -> List<Text> {
   director.send(Server.people.list()).map(it => it.name)
 }
 
-pub fn song_with(part_names: [Str]) -> Arrangement {
+fn song_with(part_names: [Str]) -> Arrangement {
   var parts = List<Part>()
   for id, name in part_names { parts.push(Part { id, name, range: notes("A3-B4") }) }
   Arrangement { title: "Duet", parts }
@@ -134,16 +127,6 @@ fn draw_name(edit rng: random.Rng) -> (Text, Text) {
   (name, typed + " ".repeat(rng.below(3)))
 }
 
-// Any refusal but the one with `message` fails the test.
-fn is_accepted<T: Owned>(client: TestClient, call: ExportCall<T>, message: Str) -> Bool {
-  _ = client.send(call) catch refusal {
-    expect refusal.message == message
-    return false
-  }
-
-  true
-}
-
 test "a name is refused just when it's another account's or not the invited one's, however it's typed" (
   seed: u32,
 ) {
@@ -161,12 +144,12 @@ test "a name is refused just when it's another account's or not the invited one'
       before = director.send(Server.people.list())
       waiting = before.first_where(it => it.email == "p{who}@example.com")?.name else ""
       is_saved = if singers.get(who) is some((client, _)) {
-        is_accepted(client, renaming(client, typed), name_is_taken)
+        is_accepted(client, renaming(client, typed), reason: name_is_taken)
       } else {
         is_accepted(
           director,
           Server.people.invite(typed, "p{who}@example.com", :singer),
-          if is_free { already_invited(waiting) } else { name_is_taken },
+          reason: if is_free { already_invited(waiting) } else { name_is_taken },
         )
       }
 
@@ -201,8 +184,9 @@ test "a song is refused just when two parts have one name, however it's typed" (
       are_different = Set.of(drawn.map(it => it.0)).size == drawn.size
       written = song_with(drawn.map(it => it.1[..]))
       correction = Edit.of(ari.send(Server.songs.to_correct(id)), written)
-      expect is_accepted(ari, Server.songs.add(written), part_name_is_taken) == are_different
-      expect is_accepted(ari, Server.songs.correct(id, correction), part_name_is_taken)
+      expect is_accepted(ari, Server.songs.add(written), reason: part_name_is_taken)
+        == are_different
+      expect is_accepted(ari, Server.songs.correct(id, correction), reason: part_name_is_taken)
         == are_different
     }
   })

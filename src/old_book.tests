@@ -7,10 +7,10 @@ import server/scenarios { main_host, start }
 import server/store
 import ../share/arrangement { Arrangement, PartId }
 import ../share/examples { notes }
-import ./account { signed_in }
+import ./account { renaming, signed_in }
 import ./group { Group, Member, alto, bass, new_arranger, shenandoah, soprano }
 import ./main { server_settings }
-import ./naming { name_is_taken, part_name_is_taken, renaming }
+import ./refusals { name_is_taken, part_name_is_taken }
 import ./state { AssignmentIndexes, UserName, Voice }
 
 with scenarios

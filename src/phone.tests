@@ -1,12 +1,10 @@
 // Whatever people type has to wrap on a phone.
-import calls { Edit }
 import test_tabs { BrowserTab, css, role }
 import server/scenarios { wait }
 import ../share/arrangement { Arrangement }
-import ./account { signed_in }
+import ./account { renaming, signed_in }
 import ./group { Group, alto, bass, new_singer, shenandoah }
 import ./main { play }
-import ./naming { renaming }
 import ./people
 import ./roster
 

@@ -1,5 +1,4 @@
 // "Propose a cast" on a song's screen. share/proposal.tests has more on which cast is the best.
-import calls { Edit }
 import random
 import test_tabs { BrowserTab, css, role }
 import server/scenarios { becomes_true, kill, start, wait }

@@ -1,6 +1,6 @@
 // Plays a season of random changes, and after each one compares the server's answers with those of
 // the plain model in model.tests.
-import calls { Edit, ExportCall, Seen }
+import calls { Edit, Seen }
 import random
 import server/scenarios { TestClient }
 import ../share/advice
@@ -18,6 +18,7 @@ import ./group { move_parts }
 import ./main { play }
 import ./model { Model, Person, Song }
 import ./people { id_of, invited }
+import ./refusals { is_accepted }
 import ./roster
 import ./songs
 import ./voices
@@ -158,16 +159,6 @@ fn Season.change_person(edit self, change: Change) -> Bool {
       _ = client.send(Server.voices.save(Edit.of(person.range, range)))
       person.range = range
     }
-  }
-
-  true
-}
-
-// The only refusal that's allowed is one that gives its reason, so a broken rule fails the test.
-fn is_accepted(client: TestClient, call: ExportCall<()>) -> Bool {
-  client.send(call) catch refusal {
-    expect refusal.kind is :invalid
-    return false
   }
 
   true

@@ -1,9 +1,10 @@
-import test_tabs { BrowserTab, css }
+import test_tabs { css }
 import server/scenarios { anonymous, becomes_true, wait }
 import ./account { signed_in }
 import ./group { new_arranger, shenandoah }
 import ./main { play }
 import ./people { invited }
+import ./song_form { add_part, fill_part }
 
 with scenarios
 
@@ -84,11 +85,6 @@ test "a correction can't give two parts the same name" {
 }
 
 // ## Through the page
-
-fn fill_part(tab: BrowserTab, number: Int, low: Str, high: Str) {
-  tab.type("Lowest note of part {number}", low)
-  tab.type("Highest note of part {number}", high)
-}
 
 test "an arrangement was changed \"just now\" for a minute, and again when it's corrected"
     with test_tabs {
@@ -179,12 +175,8 @@ test "each mistake in a song is explained, and what was typed stays" with test_t
     tab.type("Title", "Duet")
     tab.click("Add to the book")
     expect tab.has_text(css("form"), "A song needs from 1 to 24 parts.")
-    for number in 1..=2 {
-      tab.click("Add a part")
-      tab.type("Name of part {number}", if number == 1 { "Lead" } else { "lead " })
-      fill_part(tab, number, "C5", "C4")
-    }
-
+    add_part(tab, 1, "Lead", "C5", "C4")
+    add_part(tab, 2, "lead ", "C5", "C4")
     tab.click("Add to the book")
     expect tab.has_text(css("form"), "The lowest note can't be above the highest.")
     for number in 1..=2 { fill_part(tab, number, "C4", "C5") }
