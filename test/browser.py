@@ -1,4 +1,4 @@
-"""Starts the built server and a Chromium, for the scripts beside this file."""
+"""Opens the built server's page in Chromium, for the scripts beside this file."""
 import contextlib
 import itertools
 import json
@@ -9,9 +9,9 @@ import subprocess
 import sys
 import tempfile
 import time
-import urllib.request
 
-URL = os.environ["URL"]
+import server
+
 names = [os.environ.get("CHROME"), os.environ.get("CHROME_PATH"), "chromium", "chromium-browser", "google-chrome"]
 CHROMIUM = next((name for name in names if name and shutil.which(name)), None)
 
@@ -38,8 +38,8 @@ class Tab:
                 return message
 
     def visit(self, path):
-        self.send("Page.navigate", url=URL + path)
-        while not self.run(f"location.href === {json.dumps(URL + path)}"):
+        self.send("Page.navigate", url=server.URL + path)
+        while not self.run(f"location.href === {json.dumps(server.URL + path)}"):
             time.sleep(0.1)
 
     def run(self, expression):
@@ -52,16 +52,6 @@ class Tab:
         return self.run(f"fetch('/_calls/{route}', {json.dumps(options)}).then(reply => reply.json())")
 
 
-def wait_for_server():
-    direct = urllib.request.build_opener(urllib.request.ProxyHandler({}))
-    for _ in range(300):
-        try:
-            return direct.open(f"{URL}/healthz", timeout=5).close()
-        except OSError:
-            time.sleep(0.1)
-    raise SystemExit("the server didn't start")
-
-
 @contextlib.contextmanager
 def directors_tab(seconds, log=subprocess.DEVNULL):
     """Gives a tab in which the first director is signed in. The server prints its mail to `log`."""
@@ -72,21 +62,17 @@ def directors_tab(seconds, log=subprocess.DEVNULL):
 
     signal.signal(signal.SIGALRM, lambda *_: sys.exit(f"the page didn't finish in {seconds} seconds"))
     signal.alarm(seconds)
-    with tempfile.TemporaryDirectory() as data, tempfile.TemporaryDirectory(ignore_cleanup_errors=True) as profile:
-        settings = {"DATA": data, "ADMIN_EMAIL": "director@example.com", "ADMIN_PASSWORD": "a-long-password", "SMTP": "log"}
-        server = subprocess.Popen([os.environ["PROGRAM"]], env=os.environ | settings, stderr=log)
+    with server.running(log), tempfile.TemporaryDirectory(ignore_cleanup_errors=True) as profile:
         # Its pipe is descriptors 3 and 4. It only opens our own page, and its sandbox won't run as root.
         flags = ["--headless", "--no-sandbox", "--no-proxy-server", "--disable-background-networking"]
         flags += ["--remote-debugging-pipe", f"--user-data-dir={profile}"]
         command = ["sh", "-c", 'exec "$@" 3<&0 4>&1 >/dev/null 2>&1', "sh", CHROMIUM, *flags]
         chromium = subprocess.Popen(command, stdin=subprocess.PIPE, stdout=subprocess.PIPE)
         try:
-            wait_for_server()
             tab = Tab(chromium)
             tab.visit("/")
-            tab.call("account/sign_in", email="director@example.com", password="a-long-password")
+            tab.call("account/sign_in", **server.DIRECTOR)
             yield tab
         finally:
-            for process in chromium, server:
-                process.terminate()
-                process.wait()
+            chromium.terminate()
+            chromium.wait()

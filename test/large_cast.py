@@ -1,15 +1,14 @@
 #!/usr/bin/env python3
 """Times proposals for 60 singers and 24 parts on the built page in Chromium, applies them,
 chooses a key for each, and rewrites the song."""
-import http.cookiejar
 import json
 import random
 import re
 import tempfile
 import time
-import urllib.request
 
 import browser
+import server
 
 SINGERS, PARTS, LIMIT = 60, 24, 2.0
 
@@ -32,24 +31,17 @@ SHOWN_CAST = """[...document.querySelectorAll(".parts ul")]
   .map(part => [...part.children].map(it => it.textContent.match(/Singer \\d+/)[0]).sort())"""
 
 
-class Singer:
+class Singer(server.Client):
     """Accepts her invitation by the link in the server's log."""
 
     def __init__(self, tab, log, number):
+        super().__init__()
         self.range, email = None, f"singer{number}@example.com"
-        cookies = urllib.request.HTTPCookieProcessor(http.cookiejar.CookieJar())
-        self.opener = urllib.request.build_opener(urllib.request.ProxyHandler({}), cookies)
         tab.call("people/invite", name=f"Singer {number}", email=email, role="singer")
         while len(codes := re.findall(r"/reset#([\w.~-]+)", open(log.name).read())) <= number:
             time.sleep(0.02)
         self.call("reset/set_password", code=codes[number], password="a-long-password")
         self.call("account/sign_in", email=email, password="a-long-password")
-
-    def call(self, route, **arguments):
-        headers = {"content-type": "application/json", "origin": browser.URL}
-        request = urllib.request.Request(f"{browser.URL}/_calls/{route}", json.dumps(arguments).encode(), headers)
-        with self.opener.open(request, timeout=30) as reply:
-            return json.loads(reply.read() or "null")
 
     def set_range(self, low, high):
         self.range = self.call("voices/save", change={"was": self.range, "now": {"low": low, "high": high}})
