@@ -1,8 +1,8 @@
 // What the screens say of a chosen key, against answers that were worked out by hand from
-// `Group.new`. choosing.tests has what the server accepts.
+// `Group.new`. choosing.tests has what the server does with one.
 import test_tabs { BrowserTab, css }
 import server/scenarios { becomes_true, kill, start, wait }
-import ../share/arrangement { Arrangement, Part }
+import ../share/arrangement { Part }
 import ../share/examples { notes }
 import ./group { Group, alto, bass, move_parts, new_singer, shenandoah, soprano }
 import ./main { play }
@@ -379,55 +379,6 @@ test "a chosen key that's set aside comes back with the same notes after a rewri
     expect told(choir)[1] == "Ready | C major | as written | Not the chosen key"
     choir.bob.set_range("E2-E4")
     expect told(choir) == chosen_b_down_one
-  })
-}
-
-test "any other correction leaves the chosen shift alone, even if several add up to a rewrite" {
-  set_time_limit(120s)
-  play(() => {
-    choir = Group()
-    choir.choose(-3)
-    chosen = choir.song().key_choice
-    match each(0..4) {
-      0 => choir.correct(it => { it.parts[0].range = notes("C4-F5") })
-      1 => choir.correct(it => { it.written_key = :e_flat_major })
-      2 => choir.correct(it => {
-        move_parts(edit it, -2)
-        for edit part in it.parts { part.id += 10 }
-      })
-      else => for i, range in ["C4-F5", "G3-A4", "F2-A3"] {
-        choir.correct(it => { it.parts[i].range = notes(range) })
-      }
-    }
-
-    expect choir.song().key_choice == chosen
-  })
-}
-
-test "a rewrite that would take the chosen shift past six octaves is refused" {
-  set_time_limit(120s)
-  play(() => {
-    (choir, sign) = (Group(), each(-1, 1))
-    choir.sue.set_range("C1-C7")
-    choir.ali.set_range("C1-C7")
-    choir.bob.set_range("C1-C7")
-    one_note = notes(if sign == 1 { "C1-C1" } else { "C7-C7" })
-    choir.correct(it => {
-      for edit part in it.parts { part.range = one_note }
-    })
-
-    choir.choose(sign * 70)
-    choir.correct(it => {
-      for edit part in it.parts { part.range = notes("C4-D4") }
-    })
-
-    choir.correct(it => move_parts(edit it, -sign * 2))
-    before = choir.song()
-    expect before.key_choice.shift == sign * 72
-
-    expect choir.correct(it => move_parts(edit it, -sign)) fails e
-      and e.message.contains("more than six octaves")
-    expect choir.song() == before
   })
 }
 

@@ -24,7 +24,7 @@ pub view AdviceList(song: Song) {
   }
 }
 
-// Two singers may have the same name, so the words can't be the key.
+// The words can't be the key, since an old book may have two singers with the same name.
 fn identity(idea: Advice) -> Text {
   idea.moves.map(move => "{move.singer.id} {move.to else -1}").join(" ")
 }

@@ -10,7 +10,8 @@ import ../../share/lineup { Lineup }
 import ../../share/proposal { Choices, Proposal }
 import ../../src/book { Song }
 import ./apply_guard { apply_guard }
-import ./proposed_cast { OutcomeView, by_name }
+import ./name_order { by_name }
+import ./proposed_cast { OutcomeView }
 
 pub view ProposeButton(song: Song, on.apply) {
   var is_open = false

@@ -1,9 +1,9 @@
 // What a proposal would do to a song, or why there's none.
-import locale
-import ../../share/fit { Section, Shift, Singer, Status }
+import ../../share/fit { Section, Shift, Status }
 import ../../share/lineup { Lineup }
 import ../../share/proposal { Absence, Choices, Outcome, Proposal }
 import ../../src/book { Song }
+import ./name_order { by_name }
 import ./wording { ChoiceBadge, StatusBadge }
 
 pub view OutcomeView(song: Song, choices: Choices, outcome: Outcome) {
@@ -95,11 +95,6 @@ view ProposedCast(song: Song, choices: Choices, idea: Proposal) {
       </ul>
     </div>
   }
-}
-
-pub fn by_name(take singers: List<Singer>) -> List<Singer> {
-  locale.sort_by(edit singers, singer => singer.name)
-  singers
 }
 
 view Standing(label: Str, before: Lineup, sections: [Section], status: Status, shift: Shift?) {
